@@ -1,0 +1,65 @@
+// Lengths as a dressmaker writes them. They're kept in whole micrometers, so that a panel that is
+// an exact number of repeats is never given one more by a rounding error.
+
+// Up to a kilometer, which keeps the arithmetic on lengths from overflowing.
+pub type Micrometers = Int where 1 <= it <= 1_000_000_000
+
+pub table Unit | micrometers: Int | places: Int {
+  mm           | 1_000            | 2
+  cm           | 10_000           | 3
+  inches       | 25_400           | 3
+}
+
+pub fn Unit.suffix(self) -> Str {
+  if self is :inches { "in" } else { @name }
+}
+
+// Writes a number of micrometers in this unit, without the suffix.
+pub fn Unit.number(self, micrometers: Int) -> Text {
+  (F64(micrometers) / F64(@micrometers)).to_fixed(@places).without_trailing_zeros()
+}
+
+pub fn Unit.show(self, micrometers: Int) -> Text { "{@number(micrometers)} {@suffix()}" }
+
+pub fn Unit.show_size(self, width: Int, height: Int) -> Text {
+  "{@number(width)} x {@show(height)}"
+}
+
+// A length, and the unit that it was written in.
+pub data Length { micrometers: Micrometers, unit: Unit }
+
+pub const length_hint = "a length from 0.001mm to 1 km with its unit, such as 12mm, 1.5cm or 3/8in"
+
+pub Length is Shown, FromText {
+  misfit = "must be {length_hint}"
+
+  fn text(self) -> Text { "{@unit.number(@micrometers)}{@unit.suffix()}" }
+
+  fn read(text: Str) -> Length? { parse_length(text) }
+}
+
+// Reads a length such as 12mm, 1.5cm, 3/8in or 1-1/2in, to the nearest micrometer.
+pub fn parse_length(text: Str) -> Length? {
+  unit = try Unit.all.first_where(each_unit => text.ends_with(each_unit.suffix()))
+  amount = try parse_amount(text.trim_suffix(unit.suffix()).trim())
+  micrometers = try (amount * F64(unit.micrometers)).round().to_int()
+  Length { micrometers: try Micrometers.of(micrometers), unit }
+}
+
+fn parse_amount(text: Str) -> F64? {
+  (above, some(below)) = text.cut('/') else return parse_decimal(text)
+  (whole, numerator) = if above.cut('-') is (first, some(rest)) {
+    (first, rest)
+  } else {
+    ("0", above)
+  }
+
+  denominator = try below.parse_digits(10)
+  if denominator == 0 { return none }
+  F64(try whole.parse_digits(10)) + F64(try numerator.parse_digits(10)) / F64(denominator)
+}
+
+// Reads digits with an optional point, but no sign, exponent or "inf".
+pub fn parse_decimal(text: Str) -> F64? {
+  if text.bytes.all(byte => byte.is_digit() or byte == '.') { text.to_float() } else { none }
+}

@@ -1,0 +1,34 @@
+fn micrometers_in(text: Str) -> Int? { parse_length(text)?.micrometers }
+
+test "lengths are read in each unit" {
+  expect micrometers_in("12mm") == 12_000
+  expect micrometers_in("12 mm") == 12_000
+  expect micrometers_in("1.5cm") == 15_000
+  expect micrometers_in("0.1in") == 2_540
+  expect micrometers_in("3/8in") == 9_525
+  expect micrometers_in("1-1/2in") == 38_100
+  expect micrometers_in("1/16in") == 1_588
+  expect micrometers_in("100000cm") == 1_000_000_000
+}
+
+test "anything else isn't a length" {
+  expect parse_length(each("", "12", "mm", "12m", "-3mm", "1e3mm", "nanmm", "1.2.3cm")) is none
+}
+
+test "a fraction needs both its parts" {
+  expect parse_length(each("1/0in", "/2in", "1/in", "-1/2in", "1-2in")) is none
+}
+
+test "a length must be in range" {
+  expect parse_length(each("0mm", "0.0004mm", "100001cm", "99999999999999999999999in")) is none
+}
+
+test "thousandths of a millimeter are read exactly" (micrometers: Micrometers) {
+  expect micrometers_in("{micrometers / 1000}.{(micrometers % 1000).zero_pad(3)}mm") == micrometers
+}
+
+test "lengths are shown without needless zeros" {
+  expect Unit.mm.show(300_000) == "300 mm"
+  expect Unit.cm.show(8_660) == "0.866 cm"
+  expect Unit.inches.show_size(9_525, 254_000) == "0.375 x 10 in"
+}
