@@ -1,0 +1,125 @@
+// One repeat of a smocking pattern, and the file that describes it:
+//
+//     repeat 2 x 2           # columns and rows of dots
+//     spacing 10mm x 15mm    # between columns and between rows, or one length for both
+//     tie 0,0 1,0            # two or more dots, each as COLUMN,ROW
+//     tie 1,1 2,1            # column 2 is column 0 of the next repeat
+import ./length { Micrometers }
+
+pub const max_repeat_side = 100
+pub const max_tie_reach = 10_000
+
+// A count of columns or rows.
+pub type RepeatSide = Int where 1 <= it <= max_repeat_side
+
+// Below a millimeter, rounding to micrometers could pass for stretching.
+pub type Spacing = Micrometers where it >= 1000
+
+// A dot on the endless grid. Columns go right and rows go down, from the first repeat's top left.
+pub data Dot { column: Int, row: Int }
+
+pub Dot is Shown {
+  fn text(self) -> Text { "{@column},{@row}" }
+}
+
+pub data Tie { from: Dot, to: Dot }
+
+// The dots that one repeat has. They're indexed in reading order.
+pub data Repeat { columns: RepeatSide, rows: RepeatSide }
+
+pub fn Repeat.dot_count(self) -> Size { @columns * @rows }
+
+pub fn Repeat.dot_at(self, index: Size) -> Dot {
+  Dot { column: index % @columns, row: index / @columns }
+}
+
+// Returns the index that a dot has within whichever repeat it's in.
+pub fn Repeat.index_of(self, dot: Dot) -> Size {
+  dot.row.floor_mod(@rows) * @columns + dot.column.floor_mod(@columns)
+}
+
+// Returns the matching dot of the repeat that's this many to the right and down.
+pub fn Repeat.moved(self, dot: Dot, across: Int, down: Int) -> Dot {
+  Dot { column: dot.column + across * @columns, row: dot.row + down * @rows }
+}
+
+pub data Pattern { repeat: Repeat, column_spacing: Spacing, row_spacing: Spacing, ties: List<Tie> }
+
+// The size of one repeat before it's gathered, in micrometers.
+pub fn Pattern.flat_width(self) -> Int { @repeat.columns * @column_spacing }
+pub fn Pattern.flat_height(self) -> Int { @repeat.rows * @row_spacing }
+
+pub table Mistake | message: Str {
+  unknown_line    | "expected a line that begins with repeat, spacing or tie"
+  bad_repeat      | "expected columns and rows from 1 to 100, as in `repeat 2 x 2`"
+  bad_spacing     | "expected one or two lengths from 1mm to 1 km, as in `spacing 10mm x 15mm`"
+  bad_dot         | "expected dots as COLUMN,ROW from -10000 to 10000, as in `tie 0,0 1,0`"
+  short_tie       | "a tie needs at least two different dots"
+  second_repeat   | "the repeat was already given"
+  second_spacing  | "the spacing was already given"
+  no_repeat       | "the pattern needs a line such as `repeat 2 x 2`"
+  no_spacing      | "the pattern needs a line such as `spacing 10mm`"
+}
+
+// `line` is none if the mistake is something that the file lacks.
+pub data BadPattern { line: Int?, mistake: Mistake }
+
+pub fn parse(text: Str) -> Pattern {
+  var repeat: Repeat? = none, spacings: (Spacing, Spacing)? = none, ties = List<Tie>()
+  for index, line in text.trim_prefix("\u{feff}").lines() {
+    content = line.cut('#').0.trim()
+    keyword = content.words().first() else continue
+    rest = content.trim_prefix(keyword)
+    {
+      match keyword {
+        "repeat" if repeat is not none => fail Mistake.second_repeat
+        "repeat" => repeat = parse_repeat(rest) else fail Mistake.bad_repeat
+        "spacing" if spacings is not none => fail Mistake.second_spacing
+        "spacing" => spacings = parse_spacings(rest) else fail Mistake.bad_spacing
+        "tie" => ties.append(parse_ties(rest))
+        else => fail Mistake.unknown_line
+      }
+    } catch mistake {
+      fail BadPattern { line: index + 1, mistake }
+    }
+  }
+
+  given_repeat = repeat else fail BadPattern { line: none, mistake: :no_repeat }
+  (column_spacing, row_spacing) = spacings else fail BadPattern { line: none, mistake: :no_spacing }
+  Pattern { repeat: given_repeat, column_spacing, row_spacing, ties }
+}
+
+fn parse_repeat(text: Str) -> Repeat? {
+  (columns, rows) = text.cut('x')
+  Repeat { columns: try parse_side(columns), rows: try parse_side(try rows) }
+}
+
+fn parse_side(text: Str) -> RepeatSide? { RepeatSide.of(try text.trim().to_int()) }
+
+fn parse_spacings(text: Str) -> (Spacing, Spacing)? {
+  (across, down) = text.cut('x')
+  (try parse_spacing(across), try parse_spacing(down else across))
+}
+
+fn parse_spacing(text: Str) -> Spacing? {
+  Spacing.of((try length.parse_length(text.trim())).micrometers)
+}
+
+// Ties each dot on the line to the next.
+fn parse_ties(text: Str) -> List<Tie> {
+  var dots = List<Dot>()
+  for word in text.words() { dots.push(parse_dot(word) else fail Mistake.bad_dot) }
+  dots.dedup()
+  if dots.size < 2 { fail Mistake.short_tie }
+  List.filled_by(dots.size - 1, at => Tie { from: dots[at], to: dots[at + 1] })
+}
+
+fn parse_dot(word: Str) -> Dot? {
+  (column, row) = word.cut(',')
+  Dot { column: try parse_coordinate(column), row: try parse_coordinate(try row) }
+}
+
+fn parse_coordinate(text: Str) -> Int? {
+  number = try text.to_int()
+  if -max_tie_reach <= number <= max_tie_reach { number } else { none }
+}
