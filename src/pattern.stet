@@ -43,6 +43,12 @@ pub fn Repeat.moved(self, dot: Dot, across: Int, down: Int) -> Dot {
   Dot { column: dot.column + across * @columns, row: dot.row + down * @rows }
 }
 
+// Going by whole repeats changes which repeat a column or a row is in, but not its place there.
+pub proof fn whole_repeats(line: Int, repeats: Int, side: RepeatSide) {
+  claim (line + repeats * side).floor_div(side) == line.floor_div(side) + repeats
+  claim (line + repeats * side).floor_mod(side) == line.floor_mod(side)
+}
+
 pub data Pattern { repeat: Repeat, column_spacing: Spacing, row_spacing: Spacing, ties: List<Tie> }
 
 // The size of one repeat before it's gathered, in micrometers.
