@@ -41,7 +41,7 @@ fn linked_dots(given: Pattern, start: Dot) -> Set<Dot>? {
 
 test "two dots are one point exactly if a walk along ties links them" (sketch: Sketch) {
   given = sketch.pattern()
-  starts = List.filled_by(given.repeat.dot_count(), index => given.repeat.dot_at(index))
+  starts = given.repeat.dots()
   gathering = gather(given) catch _ {
     expect starts.any(start => linked_dots(given, start) is none)
     return

@@ -33,6 +33,8 @@ pub fn Repeat.dot_at(self, index: Size) -> Dot {
   Dot { column: index % @columns, row: index / @columns }
 }
 
+pub fn Repeat.dots(self) -> List<Dot> { List.filled_by(@dot_count(), index => @dot_at(index)) }
+
 // Returns the index that a dot has within whichever repeat it's in.
 pub fn Repeat.index_of(self, dot: Dot) -> Size {
   dot.row.floor_mod(@rows) * @columns + dot.column.floor_mod(@columns)

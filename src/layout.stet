@@ -1,0 +1,37 @@
+// Where the gathered points lie. Every repeat has the same arrangement.
+import ./gather { Gathering, Point }
+import ./pattern { Dot, Pattern }
+
+// A place on the flat or the gathered cloth, in micrometers.
+pub data Spot { x: Int, y: Int }
+
+pub type Extent = Int where it >= 1
+
+pub data Layout {
+  pattern: Pattern,
+  gathering: Gathering,
+  // The size of one repeat, once it's gathered.
+  width: Extent,
+  height: Extent,
+  // Where each family's point of the first repeat lies.
+  places: Map<Int, Spot>,
+}
+
+// A dot's position depends only on its point, so tied dots can't come apart.
+pub fn Layout.position(self, dot: Dot) -> Spot { @place(@gathering.point_of(dot)) }
+
+fn Layout.place(self, point: Point) -> Spot {
+  first = @places.get(point.family) else panic("every family has a place")
+  Spot { x: first.x + point.across * @width, y: first.y + point.down * @height }
+}
+
+pub fn Layout.flat_position(self, dot: Dot) -> Spot {
+  Spot { x: dot.column * @pattern.column_spacing, y: dot.row * @pattern.row_spacing }
+}
+
+// The fractions of the flat cloth's width and height that the gathering takes up.
+pub fn Layout.shrinkage(self) -> (F64, F64) {
+  (1.0 - F64(@width) / F64(@pattern.flat_width()), 1.0 - F64(@height) / F64(@pattern.flat_height()))
+}
+
+pub fn distance(a: Spot, b: Spot) -> F64 { F64(a.x - b.x).hypot(F64(a.y - b.y)) }

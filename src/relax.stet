@@ -1,0 +1,161 @@
+// Relaxes the gathered points into a flat arrangement, in which no two dots are farther apart than
+// they were on the flat cloth.
+//
+// That's a limit for every pair of dots, but few of them matter. So this begins with each dot's
+// neighbors, looks for pairs that the result would stretch, links those too, and goes again.
+import vectors { Vec2 }
+import ./gather { Gathering }
+import ./layout { Extent, Layout, Spot }
+import ./pattern { Dot, Pattern }
+import ./spread { Link, Spread }
+
+// A pair of dots is linked once it's this many times too far apart. Where width trades evenly for
+// height, the size can be off by the square root of the excess, so that has to be tiny.
+const give = 1.0 + 1e-7
+
+// The most that rounding may enlarge a layout by.
+const rounding_give = 1.0001
+
+// The neighbors that a dot begins linked to. The rest of them link to it.
+const neighbors = [(1, 0), (0, 1), (1, 1), (-1, 1), (2, 1), (-2, 1), (1, 2), (-1, 2)]
+
+// The ties draw a whole repeat into less than a micrometer.
+pub data GatheredToNothing {}
+
+type Cloth {
+  pattern: Pattern,
+  gathering: Gathering,
+  // Each family's position in a Spread's places.
+  numbers: Map<Int, Size>,
+  // The shortest cloth that's known between two points, by a Link's from, to, across and down.
+  lengths: Map<(Size, Size, Int, Int), F64> = Map(),
+}
+
+pub fn relax(pattern: Pattern) -> Layout {
+  var cloth = Cloth(pattern)
+  loop {
+    found = spread.spread(cloth.numbers.size, cloth.links())
+    strained = cloth.strained_pairs(found)
+    if strained.is_empty() { return cloth.rounded(found) }
+    for (a, b) in strained { cloth.link(a, b) }
+  }
+}
+
+fn Cloth.new(pattern: Pattern) -> Cloth {
+  var cloth = Cloth { pattern, gathering: gather.gather(pattern), numbers: Map() }
+  for dot in pattern.repeat.dots() {
+    next_number = cloth.numbers.size
+    _ = cloth.numbers.get_or_insert(cloth.gathering.point_of(dot).family, next_number)
+  }
+
+  for dot in pattern.repeat.dots() {
+    for (right, down) in neighbors {
+      cloth.link(dot, Dot { column: dot.column + right, row: dot.row + down })
+    }
+  }
+
+  cloth
+}
+
+fn Cloth.number(self, family: Int) -> Size {
+  @numbers.get(family) else panic("every family is numbered")
+}
+
+fn Cloth.flat(self, dot: Dot) -> Vec2<F64> {
+  Vec2 { x: F64(dot.column * @pattern.column_spacing), y: F64(dot.row * @pattern.row_spacing) }
+}
+
+fn Cloth.gathered(self, found: Spread, dot: Dot) -> Vec2<F64> {
+  point = @gathering.point_of(dot)
+  found.places[@number(point.family)]
+    + Vec2 { x: F64(point.across) * found.width, y: F64(point.down) * found.height }
+}
+
+fn Cloth.link(edit self, a: Dot, b: Dot) {
+  (from, to) = (@gathering.point_of(a), @gathering.point_of(b))
+  if from == to { return }
+
+  (first, second) = (@number(from.family), @number(to.family))
+  (across, down) = (to.across - from.across, to.down - from.down)
+  forward = (first, second, across, down)
+  backward = (second, first, -across, -down)
+  length = (@flat(a) - @flat(b)).length()
+  edit shortest =
+    @lengths.get_or_insert(if forward < backward { forward } else { backward }, length)
+  shortest = min(shortest, length)
+}
+
+fn Cloth.links(self) -> List<Link> {
+  @lengths.map(((from, to, across, down), length) => Link { from, to, across, down, length })
+}
+
+// Pairs each dot of the repeat with the dot, in any repeat, that strains it most, if one does.
+fn Cloth.strained_pairs(self, found: Spread) -> List<(Dot, Dot)> {
+  dots = @pattern.repeat.dots()
+  positions = dots.map(dot => (@flat(dot), @gathered(found, dot)))
+  flat_size = Vec2 { x: F64(@pattern.flat_width()), y: F64(@pattern.flat_height()) }
+  gathered_size = Vec2 { x: found.width, y: found.height }
+
+  var pairs = List<(Dot, Dot)>()
+  for at, (flat_from, gathered_from) in positions {
+    var worst: Dot? = none, worst_strain = give * give
+    for other, (flat_to, gathered_to) in positions {
+      (flat, gathered) = (flat_to - flat_from, gathered_to - gathered_from)
+      shift = tightest_shift(flat, flat_size, gathered, gathered_size)
+      cloth = (flat + shift * flat_size).length_squared()
+      apart = (gathered + shift * gathered_size).length_squared()
+      if apart > worst_strain * cloth {
+        worst = @pattern.repeat.moved(dots[other], whole(shift.x), whole(shift.y))
+        worst_strain = apart / cloth
+      }
+    }
+
+    if worst is some(dot) { pairs.push((dots[at], dot)) }
+  }
+
+  pairs
+}
+
+// Returns how many repeats to move the second of two dots by, to strain the cloth between them
+// most. On each axis, gathered² - (give * flat)² is a parabola in that number, and this is its
+// peak.
+fn tightest_shift(
+  flat: Vec2<F64>,
+  flat_size: Vec2<F64>,
+  gathered: Vec2<F64>,
+  gathered_size: Vec2<F64>,
+) -> Vec2<F64> {
+  slope = gathered * gathered_size - flat * flat_size * (give * give)
+  bend = flat_size * flat_size * (give * give) - gathered_size * gathered_size
+  (slope / bend).map(peak => peak.round())
+}
+
+// Rounds to micrometers, and centers the points on where an even shrinking would have put them.
+fn Cloth.rounded(self, found: Spread) -> Layout {
+  (width, height) = (rounded_extent(found.width), rounded_extent(found.height))
+  size = Vec2 { x: F64(width), y: F64(height) }
+  scale = size / Vec2 { x: found.width, y: found.height }
+  shrink = size / Vec2 { x: F64(@pattern.flat_width()), y: F64(@pattern.flat_height()) }
+
+  var drift = Vec2 { x: 0.0, y: 0.0 }
+  for dot in @pattern.repeat.dots() { drift += @gathered(found, dot) * scale - @flat(dot) * shrink }
+  drift /= F64(@pattern.repeat.dot_count())
+
+  var places = Map<Int, Spot>()
+  for family, number in @numbers {
+    place = found.places[number] * scale - drift
+    places[family] = Spot { x: whole(place.x), y: whole(place.y) }
+  }
+
+  Layout { pattern: @pattern, gathering: @gathering, width, height, places }
+}
+
+// The solver stops just short of taut, so this rounds up too, where that's a small step.
+fn rounded_extent(micrometers: F64) -> Extent {
+  nearest = min(micrometers.round(), (micrometers * rounding_give).floor())
+  Extent.of(whole(nearest)) else fail GatheredToNothing {}
+}
+
+fn whole(number: F64) -> Int {
+  number.round().to_int() else panic("the solver's numbers are finite")
+}
