@@ -45,6 +45,10 @@ pub fn Repeat.moved(self, dot: Dot, across: Int, down: Int) -> Dot {
   Dot { column: dot.column + across * @columns, row: dot.row + down * @rows }
 }
 
+pub fn Repeat.moved_tie(self, tie: Tie, across: Int, down: Int) -> Tie {
+  Tie { from: @moved(tie.from, across, down), to: @moved(tie.to, across, down) }
+}
+
 // Going by whole repeats changes which repeat a column or a row is in, but not its place there.
 pub proof fn whole_repeats(line: Int, repeats: Int, side: RepeatSide) {
   claim (line + repeats * side).floor_div(side) == line.floor_div(side) + repeats

@@ -66,11 +66,7 @@ test "a pattern that's turned on its side has the same size, turned" (sketch: Sk
 
 test "giving two repeats as one doubles the width" (sketch: Sketch) {
   single = sketch.pattern()
-  copies = single.ties.map(tie => pattern.Tie {
-    from: single.repeat.moved(tie.from, 1, 0),
-    to: single.repeat.moved(tie.to, 1, 0),
-  })
-
+  copies = single.ties.map(tie => single.repeat.moved_tie(tie, 1, 0))
   repeat = pattern.Repeat { columns: 2 * sketch.columns, rows: sketch.rows }
   first = relax(single) catch gather.EndlessChain(_) { return }
   second = relax(Pattern { ..single, repeat, ties: single.ties + copies })
