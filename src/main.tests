@@ -1,0 +1,68 @@
+// These tests run the real main on a simulated machine.
+import server/scenarios { CommandResult, run_command, write_file }
+import ./samples { honeycomb }
+
+fn with_tool(scene: fn()) {
+  scenarios.run(main, autostart: false, files: [("honeycomb", honeycomb)], scene)
+}
+
+fn refusal(message: Str) -> CommandResult {
+  CommandResult { exit_code: 1, stderr: "smock: {message}\n" }
+}
+
+fn run_pattern(text: Str, size: Str = "--width 1cm --height 1cm") -> CommandResult {
+  write_file("pattern", text)
+  run_command("pattern {size}")
+}
+
+test "a honeycomb panel is planned" with scenarios {
+  with_tool(() => {
+    expect run_command("honeycomb --width 30cm --height 200mm") == CommandResult {
+      stdout: """
+        Repeat     2 x 2 cm gathers to 1 x 1.732 cm
+        Shrinkage  50% in width, 13.4% in height
+        Mark       30 x 12 repeats: 61 x 25 dots, 1 x 1 cm apart
+        Cloth      60 x 24 cm from the first dot to the last, before seam allowances
+        Sew        750 knots of 1500 dots, which gathers 1525 dots into 775 points
+        Finished   about 30 x 20.785 cm, for a panel of 30 x 20 cm
+
+        """,
+    }
+  })
+}
+
+test "a panel in inches that fits exactly gets no extra repeat" with scenarios {
+  with_tool(() => {
+    planned = run_pattern(honeycomb.replace("10mm", "3/8in"), "--width 12in --height 1/2in")
+    expect planned.stdout.contains(
+      "Mark       32 x 1 repeats: 65 x 3 dots, 0.375 x 0.375 in apart\n"
+    )
+  })
+}
+
+test "a pattern that can't be planned is refused with the reason" with scenarios {
+  with_tool(() => {
+    expect run_pattern("") == refusal("the pattern needs a line such as `repeat 2 x 2`")
+    expect run_pattern(honeycomb + "tie 0,0")
+      == refusal("line 5: a tie needs at least two different dots")
+    expect run_pattern(honeycomb + "tie 1,0 2,0") == refusal(
+      "the tie from 1,0 to 2,0 makes a chain that runs through every repeat in its line and draws them all into one point, so no number of repeats can cover a panel"
+    )
+    expect run_pattern("repeat 2x1\nspacing 1mm\ntie 0,0 9999,0")
+      == refusal("the ties gather a repeat to nothing, so no number of repeats can cover a panel")
+    expect run_pattern(honeycomb, "--width 3000cm --height 3000cm")
+      == refusal("the panel needs 6001 x 3467 dots, and a plan can have at most 4,000,000")
+  })
+}
+
+test "a wrong command line exits with 2" with scenarios {
+  with_tool(() => {
+    expect run_command("missing --width 1cm --height 1cm")
+      == CommandResult { exit_code: 2, stderr: "smock: \"missing\": no such file or folder\n" }
+    expect run_command("honeycomb --width 1cm").exit_code == 2
+
+    no_unit = run_command("honeycomb --width 30 --height 1cm")
+    expect no_unit.exit_code == 2 and no_unit.stderr.contains("with its unit")
+    expect run_command("--help").stdout.contains("--width LENGTH")
+  })
+}

@@ -1,0 +1,45 @@
+// The plan in words.
+import ./length { Unit }
+import ./plan { Plan }
+
+pub fn report(plan: Plan, unit: Unit) -> Text {
+  layout = plan.layout
+  pattern = layout.pattern
+  knots = plan.knots()
+  dot_count = plan.columns * plan.rows
+  tied_count = knots.sum(knot => knot.dots.size)
+  point_count = dot_count - tied_count + knots.size
+  """
+    Repeat     {unit.show_size(pattern.flat_width(), pattern.flat_height())} gathers to {unit.show_size(layout.width, layout.height)}
+    Shrinkage  {shrinkage(plan)}
+    Mark       {repeats(plan)}: {grid(plan, unit)}
+    Cloth      {cloth(plan, unit)} from the first dot to the last, before seam allowances
+    Sew        {knots.size.with_noun("knot", "knots")} of {tied_count} dots, which gathers {dot_count} dots into {point_count} points
+    Finished   {finished(plan, unit)}
+
+    """
+}
+
+pub fn repeats(plan: Plan) -> Text { "{plan.across} x {plan.down} repeats" }
+
+pub fn grid(plan: Plan, unit: Unit) -> Text {
+  pattern = plan.layout.pattern
+  "{plan.columns} x {plan.rows} dots, {unit.show_size(pattern.column_spacing, pattern.row_spacing)} apart"
+}
+
+pub fn cloth(plan: Plan, unit: Unit) -> Text {
+  (width, height) = plan.flat_size()
+  unit.show_size(width, height)
+}
+
+pub fn finished(plan: Plan, unit: Unit) -> Text {
+  (width, height) = plan.finished_size()
+  "about {unit.show_size(width, height)}, for a panel of {unit.show_size(plan.panel.width, plan.panel.height)}"
+}
+
+pub fn shrinkage(plan: Plan) -> Text {
+  (across, down) = plan.layout.shrinkage()
+  "{percent(across)} in width, {percent(down)} in height"
+}
+
+fn percent(fraction: F64) -> Text { "{(fraction * 100.0).to_fixed(1).without_trailing_zeros()}%" }
