@@ -38,6 +38,9 @@ pub fn gather(pattern: Pattern) -> Gathering {
 }
 
 pub fn Gathering.point_of(self, dot: Dot) -> Point {
+  claim result.family == @family_of(dot)
+  claim result.across == @across_of(dot) and result.down == @down_of(dot)
+
   first = @points[@repeat.index_of(dot)]
   Point {
     family: first.family,
@@ -88,15 +91,22 @@ pub fn Gathering.clusters(self) -> List<List<Dot>> {
   })
 }
 
+// The parts of a dot's point, in exact arithmetic.
+pub spec fn Gathering.family_of(self, dot: Dot) -> Int { @points[@repeat.index_of(dot)].family }
+
+pub spec fn Gathering.across_of(self, dot: Dot) -> Int {
+  @points[@repeat.index_of(dot)].across + dot.column.floor_div(@repeat.columns)
+}
+
+pub spec fn Gathering.down_of(self, dot: Dot) -> Int {
+  @points[@repeat.index_of(dot)].down + dot.row.floor_div(@repeat.rows)
+}
+
 // Whether the tie's two ends are the same point.
 pub spec fn Gathering.joins(self, tie: Tie) -> Bool {
-  from = @points[@repeat.index_of(tie.from)]
-  to = @points[@repeat.index_of(tie.to)]
-  from.family == to.family
-    and from.across + tie.from.column.floor_div(@repeat.columns)
-      == to.across + tie.to.column.floor_div(@repeat.columns)
-    and from.down + tie.from.row.floor_div(@repeat.rows)
-      == to.down + tie.to.row.floor_div(@repeat.rows)
+  @family_of(tie.from) == @family_of(tie.to)
+    and @across_of(tie.from) == @across_of(tie.to)
+    and @down_of(tie.from) == @down_of(tie.to)
 }
 
 // Whether the second tie is the first, as it's sewn in the repeat that's this far away.

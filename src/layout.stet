@@ -1,5 +1,5 @@
 // Where the gathered points lie. Every repeat has the same arrangement.
-import ./gather { Gathering, Point }
+import ./gather { Gathering }
 import ./pattern { Dot, Pattern }
 
 // A place on the flat or the gathered cloth, in micrometers.
@@ -18,11 +18,21 @@ pub data Layout {
 }
 
 // A dot's position depends only on its point, so tied dots can't come apart.
-pub fn Layout.position(self, dot: Dot) -> Spot { @place(@gathering.point_of(dot)) }
+pub fn Layout.position(self, dot: Dot) -> Spot {
+  claim result.x == @x_of(dot) and result.y == @y_of(dot)
 
-fn Layout.place(self, point: Point) -> Spot {
+  point = @gathering.point_of(dot)
   first = @places.get(point.family) else panic("every family has a place")
   Spot { x: first.x + point.across * @width, y: first.y + point.down * @height }
+}
+
+// A dot's position, in exact arithmetic.
+pub spec fn Layout.x_of(self, dot: Dot) -> Int {
+  (@places.get(@gathering.family_of(dot))?.x else 0) + @gathering.across_of(dot) * @width
+}
+
+pub spec fn Layout.y_of(self, dot: Dot) -> Int {
+  (@places.get(@gathering.family_of(dot))?.y else 0) + @gathering.down_of(dot) * @height
 }
 
 pub fn Layout.flat_position(self, dot: Dot) -> Spot {

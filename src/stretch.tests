@@ -1,0 +1,45 @@
+import ./gather
+import ./layout { Spot }
+import ./relax
+import ./samples { Sketch, dot, honeycomb }
+
+test "half a percent is allowed, and no more" {
+  plain = relax.relax(pattern.parse("repeat 1 x 1\nspacing 10mm"))
+  grid = Grid { columns: 2, rows: 2 }
+  expect find_stretch(Layout { ..plain, width: 10_050, height: 10_050 }, grid) is none
+  expect find_stretch(Layout { ..plain, width: 10_051 }, grid) is not none
+  expect find_stretch(Layout { ..plain, height: 10_051 }, grid) is not none
+}
+
+test "a honeycomb that's pulled too wide is stretched between its knots" {
+  pulled = Layout { ..relax.relax(pattern.parse(honeycomb)), width: 12_000 }
+  found = find_stretch(pulled, Grid { columns: 9, rows: 9 }) else panic("it wasn't found")
+  expect (found.apart(pulled), found.cloth(pulled)) == (12_000.0, 10_000.0)
+}
+
+test "a relaxed layout stretches nothing" (sketch: Sketch) {
+  relaxed = relax.relax(sketch.pattern()) catch gather.EndlessChain(_) { return }
+  expect find_stretch(relaxed, Grid { columns: 500, rows: 500 }) is none
+}
+
+type Lines = Size where it <= 9
+
+test "it agrees with measuring every pair of dots" (
+  sketch: Sketch,
+  columns: Lines,
+  rows: Lines,
+  nudge: (i8, i8, u8),
+) {
+  var nudged = relax.relax(sketch.pattern()) catch gather.EndlessChain(_) { return }
+  edit place = nudged.places.get(0) else panic("the first dot names a family")
+  place = Spot { x: place.x + 4 * Int(nudge.0), y: place.y + 4 * Int(nudge.1) }
+  nudged.width += nudge.2
+
+  dots = List.filled_by(columns * rows, at => dot(at % columns, at / columns))
+  is_too_far = dots.any(from => dots.any(to => {
+    pair = Stretch { from, to }
+    pair.apart(nudged) > 1.005 * pair.cloth(nudged) + 1e-9
+  }))
+
+  expect (find_stretch(nudged, Grid { columns, rows }) is not none) == is_too_far
+}
