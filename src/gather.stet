@@ -102,6 +102,16 @@ pub spec fn Gathering.down_of(self, dot: Dot) -> Int {
   @points[@repeat.index_of(dot)].down + dot.row.floor_div(@repeat.rows)
 }
 
+// A dot's point is its counterpart's in the first repeat, moved by as many repeats as the dot is.
+pub proof fn point_follows_repeat(gathering: Gathering, first: Dot, dot: Dot) {
+  require gathering.repeat.is_first_copy(first, dot)
+  claim gathering.family_of(dot) == gathering.family_of(first)
+  claim gathering.across_of(dot)
+    == gathering.across_of(first) + dot.column.floor_div(gathering.repeat.columns)
+  claim gathering.down_of(dot)
+    == gathering.down_of(first) + dot.row.floor_div(gathering.repeat.rows)
+}
+
 // Whether the tie's two ends are the same point.
 pub spec fn Gathering.joins(self, tie: Tie) -> Bool {
   @family_of(tie.from) == @family_of(tie.to)

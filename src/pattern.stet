@@ -49,6 +49,11 @@ pub fn Repeat.moved_tie(self, tie: Tie, across: Int, down: Int) -> Tie {
   Tie { from: @moved(tie.from, across, down), to: @moved(tie.to, across, down) }
 }
 
+// Whether `first` is the first repeat's counterpart of the dot.
+pub spec fn Repeat.is_first_copy(self, first: Dot, dot: Dot) -> Bool {
+  first.column == dot.column.floor_mod(@columns) and first.row == dot.row.floor_mod(@rows)
+}
+
 // Going by whole repeats changes which repeat a column or a row is in, but not its place there.
 pub proof fn whole_repeats(line: Int, repeats: Int, side: RepeatSide) {
   claim (line + repeats * side).floor_div(side) == line.floor_div(side) + repeats

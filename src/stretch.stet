@@ -1,6 +1,7 @@
 // Checks a layout against the cloth, in exact arithmetic and without trusting how it was found.
+import ./gather
 import ./layout { Layout }
-import ./pattern { Dot }
+import ./pattern { Dot, Repeat }
 
 // Two dots that a layout puts farther apart than the cloth between them reaches.
 pub data Stretch { from: Dot, to: Dot }
@@ -18,6 +19,10 @@ pub spec fn is_stretched(layout: Layout, a: Dot, b: Dot) -> Bool {
   (x, y) = (layout.x_of(b) - layout.x_of(a), layout.y_of(b) - layout.y_of(a))
   flat_x = (b.column - a.column) * layout.pattern.column_spacing
   flat_y = (b.row - a.row) * layout.pattern.row_spacing
+  is_too_long(x, y, flat_x, flat_y)
+}
+
+spec fn is_too_long(x: Int, y: Int, flat_x: Int, flat_y: Int) -> Bool {
   1000 * 1000 * (x * x + y * y) > 1005 * 1005 * (flat_x * flat_x + flat_y * flat_y)
 }
 
@@ -35,11 +40,26 @@ pub fn find_stretch(layout: Layout, grid: Grid) -> Stretch? {
     }
   }
 
-  dots =
-    layout.gathering.repeat.dots().filter(dot => dot.column < grid.columns and dot.row < grid.rows)
+  dots = first_dots(layout.gathering.repeat, grid)
   var worst: Stretch? = none
-  for a in dots {
-    for b in dots {
+  for at, a in dots {
+    invariant if worst is some(known) {
+      known.is_real(layout, grid)
+    } else {
+      every done in dots[..at] {
+        every b in dots { copies_fit(layout, grid, done, b) }
+      }
+    }
+
+    for other, b in dots {
+      invariant if worst is some(known) {
+        known.is_real(layout, grid)
+      } else {
+        (every done in dots[..at] {
+          every c in dots { copies_fit(layout, grid, done, c) }
+        }) and every done in dots[..other] { copies_fit(layout, grid, a, done) }
+      }
+
       found = stretched_copies(layout, grid, a, b) else continue
       if worst is some(known) and known.strain(layout) >= found.strain(layout) { continue }
       worst = found
@@ -49,9 +69,31 @@ pub fn find_stretch(layout: Layout, grid: Grid) -> Stretch? {
   worst
 }
 
+// The grid's dots that are in the first repeat.
+fn first_dots(repeat: Repeat, grid: Grid) -> List<Dot> {
+  claim every first in result { grid.has(first) and repeat.is_first_copy(first, first) }
+  claim every dot: Dot {
+    if grid.has(dot) {
+      any first in result { repeat.is_first_copy(first, dot) }
+    }
+  }
+
+  dots = repeat.dots()
+  prove every dot: Dot { repeat.is_first_copy(dots[repeat.index_of(dot)], dot) }
+  dots.filter(dot => dot.column < grid.columns and dot.row < grid.rows)
+}
+
 // Looks at every copy of `a` with every copy of `b`. The excess is a sum of one term for each axis,
 // so the worst number of repeats across, and the worst number down, can be found separately.
 fn stretched_copies(layout: Layout, grid: Grid, a: Dot, b: Dot) -> Stretch? {
+  proved require grid.has(a) and layout.gathering.repeat.is_first_copy(a, a)
+  proved require grid.has(b) and layout.gathering.repeat.is_first_copy(b, b)
+  claim if result is some(found) {
+    found.is_real(layout, grid)
+  } else {
+    copies_fit(layout, grid, a, b)
+  }
+
   repeat = layout.gathering.repeat
   (from, to) = (layout.position(a), layout.position(b))
   sideways = Gap {
@@ -74,18 +116,55 @@ fn stretched_copies(layout: Layout, grid: Grid, a: Dot, b: Dot) -> Stretch? {
   )
   down =
     downward.tightest((grid.rows - 1 - a.row) / repeat.rows, (grid.rows - 1 - b.row) / repeat.rows)
-  if sideways.excess(across) + downward.excess(down) <= 0 { return none }
+  if sideways.excess(across) + downward.excess(down) <= 0 {
+    prove every c: Dot {
+      every d: Dot {
+        if grid.has(c)
+            and grid.has(d)
+            and repeat.is_first_copy(a, c)
+            and repeat.is_first_copy(b, d) {
+          not is_stretched(layout, c, d)
+        }
+      }
+    } by {
+      if grid.has(c) and grid.has(d) and repeat.is_first_copy(a, c) and repeat.is_first_copy(b, d) {
+        excess_measures_stretch(layout, a, b, c, d, sideways, downward)
+        copy_is_in_range(c.column, repeat.columns, grid.columns)
+        copy_is_in_range(d.column, repeat.columns, grid.columns)
+        copy_is_in_range(c.row, repeat.rows, grid.rows)
+        copy_is_in_range(d.row, repeat.rows, grid.rows)
+      }
+    }
 
-  Stretch {
+    return none
+  }
+
+  found = Stretch {
     from: repeat.moved(a, max(-across, 0), max(-down, 0)),
     to: repeat.moved(b, max(across, 0), max(down, 0)),
   }
+
+  proof pattern.whole_repeats(a.column, max(-across, 0), repeat.columns)
+  proof pattern.whole_repeats(b.column, max(across, 0), repeat.columns)
+  proof pattern.whole_repeats(a.row, max(-down, 0), repeat.rows)
+  proof pattern.whole_repeats(b.row, max(down, 0), repeat.rows)
+  proof excess_measures_stretch(layout, a, b, found.from, found.to, sideways, downward)
+  found
 }
 
 // Returns the number of repeats, from `-back` to `forward`, that has the most excess.
 fn Gap.tightest(self, back: Int, forward: Int) -> Int {
+  require back >= 0, forward >= 0
+  claim -back <= result <= forward
+  claim every repeats in -back..=forward { @exact_excess(repeats) <= @exact_excess(result) }
+
   var best = forward, most = @excess(forward)
   for repeats in -back..forward {
+    invariant -back <= best <= forward
+      and most == @exact_excess(best)
+      and @exact_excess(forward) <= most
+    invariant every done in -back..repeats { @exact_excess(done) <= most }
+
     excess = @excess(repeats)
     if excess > most { (best, most) = (repeats, excess) }
   }
@@ -95,6 +174,8 @@ fn Gap.tightest(self, back: Int, forward: Int) -> Int {
 
 // This is gathered² - (1.005 * flat)², times 200², with this many more repeats in the gap.
 fn Gap.excess(self, repeats: Int) -> i128 {
+  claim result == @exact_excess(repeats)
+
   gathered = i128(200 * (@gathered + repeats * @gathered_step))
   allowed = i128(201 * (@flat + repeats * @flat_step))
   gathered * gathered - allowed * allowed
@@ -110,3 +191,76 @@ pub fn Stretch.cloth(self, laid: Layout) -> F64 {
 }
 
 fn Stretch.strain(self, laid: Layout) -> F64 { @apart(laid) / @cloth(laid) }
+
+spec fn Stretch.is_real(self, layout: Layout, grid: Grid) -> Bool {
+  grid.has(@from) and grid.has(@to) and is_stretched(layout, @from, @to)
+}
+
+// Whether no copy of `a` on the grid is stretched from any copy of `b`.
+spec fn copies_fit(layout: Layout, grid: Grid, a: Dot, b: Dot) -> Bool {
+  repeat = layout.gathering.repeat
+  every c: Dot {
+    every d: Dot {
+      if grid.has(c) and grid.has(d) and repeat.is_first_copy(a, c) and repeat.is_first_copy(b, d) {
+        not is_stretched(layout, c, d)
+      }
+    }
+  }
+}
+
+spec fn Gap.exact_excess(self, repeats: Int) -> Int {
+  gathered = @gathered + repeats * @gathered_step
+  flat = @flat + repeats * @flat_step
+  200 * 200 * (gathered * gathered) - 201 * 201 * (flat * flat)
+}
+
+proof fn copy_is_in_range(line: Int, side: Int, lines: Int) {
+  require side >= 1, 0 <= line < lines
+  claim 0 <= line.floor_div(side) <= (lines - 1 - line.floor_mod(side)) / side
+}
+
+// The gaps between `a` and `b` decide whether their copies `c` and `d` are stretched.
+proof fn excess_measures_stretch(
+  layout: Layout,
+  a: Dot,
+  b: Dot,
+  c: Dot,
+  d: Dot,
+  sideways: Gap,
+  downward: Gap,
+) {
+  spec repeat = layout.gathering.repeat
+
+  require repeat.is_first_copy(a, c), repeat.is_first_copy(b, d)
+  require sideways.flat == (b.column - a.column) * layout.pattern.column_spacing
+  require sideways.flat_step == repeat.columns * layout.pattern.column_spacing
+  require sideways.gathered == layout.x_of(b) - layout.x_of(a),
+    sideways.gathered_step == layout.width
+  require downward.flat == (b.row - a.row) * layout.pattern.row_spacing
+  require downward.flat_step == repeat.rows * layout.pattern.row_spacing
+  require downward.gathered == layout.y_of(b) - layout.y_of(a),
+    downward.gathered_step == layout.height
+
+  spec across = d.column.floor_div(repeat.columns) - c.column.floor_div(repeat.columns)
+  spec down = d.row.floor_div(repeat.rows) - c.row.floor_div(repeat.rows)
+  claim is_stretched(layout, c, d)
+    == (sideways.exact_excess(across) + downward.exact_excess(down) > 0)
+
+  gather.point_follows_repeat(layout.gathering, a, c)
+  gather.point_follows_repeat(layout.gathering, b, d)
+  prove layout.x_of(d) - layout.x_of(c) == sideways.gathered + across * sideways.gathered_step
+  prove layout.y_of(d) - layout.y_of(c) == downward.gathered + down * downward.gathered_step
+  prove (d.column - c.column) * layout.pattern.column_spacing
+    == sideways.flat + across * sideways.flat_step
+  prove (d.row - c.row) * layout.pattern.row_spacing == downward.flat + down * downward.flat_step
+  excess_measures_length(sideways, across, downward, down)
+}
+
+proof fn excess_measures_length(sideways: Gap, across: Int, downward: Gap, down: Int) {
+  claim (sideways.exact_excess(across) + downward.exact_excess(down) > 0) == is_too_long(
+    sideways.gathered + across * sideways.gathered_step,
+    downward.gathered + down * downward.gathered_step,
+    sideways.flat + across * sideways.flat_step,
+    downward.flat + down * downward.flat_step,
+  )
+}
