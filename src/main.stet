@@ -1,4 +1,4 @@
-// smock PATTERN --width LENGTH --height LENGTH
+// smock PATTERN --width LENGTH --height LENGTH [--fullness RATIO]
 //
 // Only this module reads and writes. It turns each way of failing into a message and an exit code.
 import cli
@@ -13,13 +13,17 @@ import ./report
 
 // Plans the dots to mark for a smocked panel.
 data Options {
-  pattern: cli.File,  // one repeat of the ties
-  width: Length,      // the finished panel's width, such as 30cm, 300mm or 11-3/4in
-  height: Length,     // the finished panel's height
+  pattern: cli.File,          // one repeat of the ties
+  width: Length,              // the finished panel's width, such as 30cm, 300mm or 11-3/4in
+  height: Length,             // the finished panel's height
+  fullness: relax.Fullness?,  // the flat width over the finished width, in place of the estimate
 }
 
 Options is cli.Cli {
-  pattern as "PATTERN", width as "--width LENGTH", height as "--height LENGTH"
+  pattern as "PATTERN",
+  width as "--width LENGTH",
+  height as "--height LENGTH",
+  fullness as "--fullness RATIO"
 }
 
 table Exit    | code: u8 {
@@ -27,13 +31,14 @@ table Exit    | code: u8 {
   refused     | 1
   bad_call    | 2
   lost_output | 3
+  stretched   | 4
 }
 
 type Failure { exit: Exit, message: Text }
 
 fn make_plan(text: Str, options: Options) -> Plan {
   panel = Panel { width: options.width.micrometers, height: options.height.micrometers }
-  Plan(relax.relax(pattern.parse(text)), panel) catch problem {
+  Plan(relax.relax(pattern.parse(text), options.fullness), panel) catch problem {
     message = match problem {
       pattern.BadPattern(bad) if bad.line is some(line) => "line {line}: {bad.mistake.message}"
       pattern.BadPattern(bad) => "{bad.mistake.message}"
@@ -57,7 +62,9 @@ fn run(options: Options) -> Exit {
     fail Failure { exit: :lost_output, message: "{e}" }
   }
 
-  :planned
+  if planned.stretch is none { return :planned }
+  io.print_error("smock: this preview would stretch the cloth, so try a higher --fullness")
+  :stretched
 }
 
 fn main() -> u8 {

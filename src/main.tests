@@ -25,6 +25,7 @@ test "a honeycomb panel is planned" with scenarios {
         Cloth      60 x 24 cm from the first dot to the last, before seam allowances
         Sew        750 knots of 1500 dots, which gathers 1525 dots into 775 points
         Finished   about 30 x 20.785 cm, for a panel of 30 x 20 cm
+        Stretch    none
 
         """,
     }
@@ -37,6 +38,28 @@ test "a panel in inches that fits exactly gets no extra repeat" with scenarios {
     expect planned.stdout.contains(
       "Mark       32 x 1 repeats: 65 x 3 dots, 0.375 x 0.375 in apart\n"
     )
+  })
+}
+
+test "a preview that would stretch the cloth is flagged" with scenarios {
+  with_tool(() => {
+    expect run_command("honeycomb --width 30cm --height 2cm --fullness 2").exit_code == 0
+
+    pulled = run_command("honeycomb --width 30cm --height 2cm --fullness 1.6")
+    expect pulled.exit_code == 4
+    expect pulled.stdout.contains("Mark       24 x 2 repeats")
+    expect pulled.stdout.ends_with(
+      "Stretch    WOULD STRETCH the 1 cm of cloth between dots 2,0 and 1,0 by 25%\n"
+    )
+    expect pulled.stderr
+      == "smock: this preview would stretch the cloth, so try a higher --fullness\n"
+  })
+}
+
+test "a fullness is a number from 1 up" with scenarios {
+  with_tool(() => {
+    fullness = each("0.9", "0", "-2", "nan", "inf", "wide")
+    expect run_command("honeycomb --width 1cm --height 1cm --fullness={fullness}").exit_code == 2
   })
 }
 

@@ -2,6 +2,7 @@
 import ./layout { Layout }
 import ./length { Micrometers }
 import ./pattern { Dot, Tie }
+import ./stretch { Grid, Stretch }
 
 // This is a 10 m square at 5 mm. It's here so that a slip in a size can't fill the memory.
 pub const max_dots = 4_000_000
@@ -15,10 +16,11 @@ pub type Plan {
   // The number of repeats each way.
   pub readonly across: Int,
   pub readonly down: Int,
-  // The grid of dots to mark, which starts at 0,0.
-  pub readonly columns: Int,
-  pub readonly rows: Int,
+  pub readonly grid: Grid,
+  // Two marked dots between which the layout would stretch the cloth, if there are any.
+  pub readonly stretch: Stretch?,
 }
+  claim stretch.is_verdict(@stretch, @layout, @grid)
   claim is_fewest(@across, @layout.width, @panel.width)
   claim is_fewest(@down, @layout.height, @panel.height)
 
@@ -48,7 +50,9 @@ pub fn Plan.new(take layout: Layout, panel: Panel) -> Plan {
   (columns, rows) = (last.column + 1, last.row + 1)
   if columns > max_dots / rows { fail TooManyDots { columns, rows } }
 
-  Plan { layout, panel, across, down, columns, rows }
+  grid = Grid { columns, rows }
+  found = stretch.find_stretch(layout, grid)
+  Plan { layout, panel, across, down, grid, stretch: found }
 }
 
 // The estimated size of the smocked cloth, in micrometers.
@@ -61,7 +65,7 @@ pub fn Plan.finished_size(self) -> (Int, Int) {
 
 // The distances from the first marked dot to the last, in micrometers.
 pub fn Plan.flat_size(self) -> (Int, Int) {
-  corner = @layout.flat_position(Dot { column: @columns - 1, row: @rows - 1 })
+  corner = @layout.flat_position(Dot { column: @grid.columns - 1, row: @grid.rows - 1 })
   (corner.x, corner.y)
 }
 
@@ -71,8 +75,8 @@ pub fn Plan.knots(self) -> List<Knot> {
   var knots = List<Knot>()
   for knot in first_knots(@layout) {
     corner = far_corner(knot.dots)
-    for down in 0..(@rows - corner.row).ceil_div(repeat.rows) {
-      for across in 0..(@columns - corner.column).ceil_div(repeat.columns) {
+    for down in 0..(@grid.rows - corner.row).ceil_div(repeat.rows) {
+      for across in 0..(@grid.columns - corner.column).ceil_div(repeat.columns) {
         knots.push(Knot {
           dots: knot.dots.map(dot => repeat.moved(dot, across, down)),
           ties: knot.ties.map(tie => repeat.moved_tie(tie, across, down)),

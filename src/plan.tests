@@ -8,7 +8,7 @@ fn plan_for(text: Str, width: Micrometers, height: Micrometers) -> Plan {
 
 test "a panel that fits exactly gets no extra repeat, and a hair more does" {
   exact = plan_for(honeycomb, 300_000, 173_210)
-  expect (exact.across, exact.down, exact.columns, exact.rows) == (30, 10, 61, 21)
+  expect (exact.across, exact.down, exact.grid.columns, exact.grid.rows) == (30, 10, 61, 21)
   expect exact.finished_size() == (300_000, 173_210)
   expect exact.flat_size() == (600_000, 200_000)
 
@@ -25,7 +25,7 @@ test "the smallest panel gets one repeat, and its closing row is sewn too" {
 
 test "the grid grows to hold the last repeat's knots" {
   wide = plan_for("repeat 2 x 1\nspacing 10mm\ntie -1,0 2,0", 1, 1)
-  expect (wide.columns, wide.rows) == (5, 2)
+  expect (wide.grid.columns, wide.grid.rows) == (5, 2)
 }
 
 test "a tie that's given twice is sewn once" {
@@ -35,7 +35,7 @@ test "a tie that's given twice is sewn once" {
 
 test "a plan may have 4 million dots, but no more" {
   plain = "repeat 1 x 1\nspacing 1mm"
-  expect plan_for(plain, 1_999_000, 1_999_000).columns == 2000
+  expect plan_for(plain, 1_999_000, 1_999_000).grid.columns == 2000
   expect plan_for(plain, 1_999_000, 2_000_000) fails TooManyDots { columns: 2000, rows: 2001 }
   expect plan_for(plain, 1_000_000_000, 1_000_000_000) fails TooManyDots { .. }
 }
@@ -71,7 +71,9 @@ test "every repeat's ties are sewn, on the grid, and no others" (
 
   dots = knots.flat_map(knot => knot.dots)
   expect Set.of(dots).size == dots.size
-  expect dots.all(one => 0 <= one.column < planned.columns and 0 <= one.row < planned.rows)
+  expect dots.all(
+    one => 0 <= one.column < planned.grid.columns and 0 <= one.row < planned.grid.rows
+  )
   for knot in knots {
     expect Set.of(knot.ties.flat_map(tie => [tie.from, tie.to])) == Set.of(knot.dots)
     expect knot.dots.all(one => relaxed.position(one) == relaxed.position(knot.dots[0]))

@@ -19,6 +19,12 @@ const rounding_give = 1.0001
 // The neighbors that a dot begins linked to. The rest of them link to it.
 const neighbors = [(1, 0), (0, 1), (1, 1), (-1, 1), (2, 1), (-2, 1), (1, 2), (-1, 2)]
 
+// To reach a given width, the solver gives up this much height for each part of width.
+const width_first = 1000.0
+
+// The flat cloth's width, divided by the width that it's gathered to.
+pub type Fullness = F64 where it >= 1.0, "must be at least 1"
+
 // The ties draw a whole repeat into less than a micrometer.
 pub data GatheredToNothing {}
 
@@ -31,13 +37,37 @@ type Cloth {
   lengths: Map<(Size, Size, Int, Int), F64> = Map(),
 }
 
-pub fn relax(pattern: Pattern) -> Layout {
+// With no fullness, the layout has the most area that the cloth allows. With one, it has that
+// width, and the most height. If the cloth can't open that far, the usual layout is pulled out to
+// it.
+pub fn relax(pattern: Pattern, fullness: Fullness? = none) -> Layout {
   var cloth = Cloth(pattern)
+  if fullness is some(ratio) {
+    // Rounding down could cost a repeat that isn't needed. The 1e-6 is for the division's own
+    // error.
+    width = rounded_extent((F64(pattern.flat_width()) / ratio - 1e-6).ceil())
+    held = cloth.settle(width)
+    found = if held.width * rounding_give >= F64(width) { held } else { cloth.settle(none) }
+    return cloth.rounded(found, width)
+  }
+
+  found = cloth.settle(none)
+  cloth.rounded(found, rounded_extent(found.width))
+}
+
+// Spreads the points until no pair of dots is strained, and as near to any given width as it can.
+fn Cloth.settle(edit self, width: Extent?) -> Spread {
   loop {
-    found = spread.spread(cloth.numbers.size, cloth.links())
-    strained = cloth.strained_pairs(found)
-    if strained.is_empty() { return cloth.rounded(found) }
-    for (a, b) in strained { cloth.link(a, b) }
+    found = if width is some(limit) {
+      pins = Link { from: 0, to: 0, across: 1, down: 0, length: F64(limit) }
+      spread.spread(@numbers.size, @links() + [pins], width_first)
+    } else {
+      spread.spread(@numbers.size, @links())
+    }
+
+    strained = @strained_pairs(found)
+    if strained.is_empty() { return found }
+    for (a, b) in strained { @link(a, b) }
   }
 }
 
@@ -131,8 +161,8 @@ fn tightest_shift(
 }
 
 // Rounds to micrometers, and centers the points on where an even shrinking would have put them.
-fn Cloth.rounded(self, found: Spread) -> Layout {
-  (width, height) = (rounded_extent(found.width), rounded_extent(found.height))
+fn Cloth.rounded(self, found: Spread, width: Extent) -> Layout {
+  height = rounded_extent(found.height)
   size = Vec2 { x: F64(width), y: F64(height) }
   scale = size / Vec2 { x: found.width, y: found.height }
   shrink = size / Vec2 { x: F64(@pattern.flat_width()), y: F64(@pattern.flat_height()) }

@@ -1,4 +1,5 @@
 import ./samples { Sketch, dot, honeycomb }
+import ./stretch
 
 fn gathered_size(text: Str) -> (Int, Int) {
   found = relax(pattern.parse(text))
@@ -79,4 +80,27 @@ test "a slanted pleat has one size, however many of it make a repeat" {
   (width, height) = gathered_size("repeat 1 x 2\n{spacing}\ntie 0,1 1,0")
   doubled = gathered_size("repeat 2 x 2\n{spacing}\ntie 0,1 1,0\ntie 1,1 2,0")
   expect (doubled.0 - 2 * width).abs() <= 1 and (doubled.1 - height).abs() <= 1
+}
+
+test "a honeycomb that's held narrower gets taller" {
+  held = relax(pattern.parse(honeycomb), 4.0)
+  expect (held.width, held.height) == (5_000, 19_365)  // The height is 2 * √(10² - 2.5²) mm.
+}
+
+test "a honeycomb with close rows can trade its height for width" {
+  held = relax(pattern.parse(honeycomb.replace("10mm", "32mm x 10mm")), 4.0)
+  expect (held.width, held.height) == (16_000, 12_000)
+}
+
+test "a fullness that the cloth can't reach is still given" {
+  pulled = relax(pattern.parse(honeycomb), 1.0)
+  expect (pulled.width, pulled.height) == (20_000, 17_321)
+}
+
+test "more fullness than the estimate never stretches the cloth" (sketch: Sketch, extra: u8) {
+  free = relax(sketch.pattern()) catch gather.EndlessChain(_) { return }
+  fullness = F64(free.pattern.flat_width()) / F64(free.width) + F64(extra) / 50.0
+  held = relax(free.pattern, fullness)
+  expect (F64(held.width) - F64(free.pattern.flat_width()) / fullness).abs() <= 1.001
+  expect stretch.find_stretch(held, stretch.Grid { columns: 99, rows: 99 }) is none
 }

@@ -6,7 +6,7 @@ pub fn report(plan: Plan, unit: Unit) -> Text {
   layout = plan.layout
   pattern = layout.pattern
   knots = plan.knots()
-  dot_count = plan.columns * plan.rows
+  dot_count = plan.grid.columns * plan.grid.rows
   tied_count = knots.sum(knot => knot.dots.size)
   point_count = dot_count - tied_count + knots.size
   """
@@ -16,6 +16,7 @@ pub fn report(plan: Plan, unit: Unit) -> Text {
     Cloth      {cloth(plan, unit)} from the first dot to the last, before seam allowances
     Sew        {knots.size.with_noun("knot", "knots")} of {tied_count} dots, which gathers {dot_count} dots into {point_count} points
     Finished   {finished(plan, unit)}
+    Stretch    {warning(plan, unit) else "none"}
 
     """
 }
@@ -24,7 +25,7 @@ pub fn repeats(plan: Plan) -> Text { "{plan.across} x {plan.down} repeats" }
 
 pub fn grid(plan: Plan, unit: Unit) -> Text {
   pattern = plan.layout.pattern
-  "{plan.columns} x {plan.rows} dots, {unit.show_size(pattern.column_spacing, pattern.row_spacing)} apart"
+  "{plan.grid.columns} x {plan.grid.rows} dots, {unit.show_size(pattern.column_spacing, pattern.row_spacing)} apart"
 }
 
 pub fn cloth(plan: Plan, unit: Unit) -> Text {
@@ -40,6 +41,16 @@ pub fn finished(plan: Plan, unit: Unit) -> Text {
 pub fn shrinkage(plan: Plan) -> Text {
   (across, down) = plan.layout.shrinkage()
   "{percent(across)} in width, {percent(down)} in height"
+}
+
+// Returns none if the preview doesn't stretch the cloth.
+pub fn warning(plan: Plan, unit: Unit) -> Text? {
+  claim (result is none) == (plan.stretch is none)
+
+  found = try plan.stretch
+  excess = found.apart(plan.layout) / found.cloth(plan.layout) - 1.0
+  between = found.cloth(plan.layout).round().to_int() else panic("the grid is finite")
+  "WOULD STRETCH the {unit.show(between)} of cloth between dots {found.from} and {found.to} by {percent(excess)}"
 }
 
 fn percent(fraction: F64) -> Text { "{(fraction * 100.0).to_fixed(1).without_trailing_zeros()}%" }

@@ -18,11 +18,13 @@ pub data Link { from: Size, to: Size, across: Int, down: Int, length: F64 }
 pub data Spread { places: List<Vec2<F64>>, width: F64, height: F64 }
 
 // `pull` is the weight of the area, against the barrier that keeps each link within its length.
-type Problem { links: [Link], pull: F64 }
+type Problem { links: [Link], width_weight: F64, pull: F64 }
 
-// The links have to connect all the points, and limit both the width and the height.
-pub fn spread(point_count: Size, links: [Link]) -> Spread {
-  var unknowns = huddled(point_count, links), problem = Problem { links, pull: 1.0 }
+// The links have to connect all the points, and limit both the width and the height. A gain in
+// width counts `width_weight` times as much as one in height.
+pub fn spread(point_count: Size, links: [Link], width_weight: F64 = 1.0) -> Spread {
+  var unknowns = huddled(point_count, links)
+  var problem = Problem { links, width_weight, pull: 1.0 / width_weight }
   loop {
     problem.settle(edit unknowns)
     if F64(links.size) / problem.pull <= accuracy { break }
@@ -63,6 +65,11 @@ fn Link.span(self, unknowns: [F64]) -> Vec2<F64> {
 // This is positive while the link is shorter than its cloth.
 fn Link.slack(self, unknowns: [F64]) -> F64 { @length * @length - @span(unknowns).length_squared() }
 
+// The pulls on the width and the height, each with its unknown.
+fn Problem.pulls(self, unknown_count: Size) -> [(Size, F64); 2] {
+  [(unknown_count - 2, @pull * @width_weight), (unknown_count - 1, @pull)]
+}
+
 // Takes Newton steps to the balance between the pull and the barrier. Every step leaves every link
 // slack, so stopping early could only cost some area.
 fn Problem.settle(self, edit unknowns: List<F64>) {
@@ -93,9 +100,9 @@ fn Problem.advanced(self, unknowns: [F64], step: [F64], expected_gain: F64) -> L
 // How much better `after` is than `before`, or none if it isn't allowed.
 fn Problem.gain(self, before: [F64], after: [F64]) -> F64? {
   var total = 0.0
-  for at in after.size - 2..after.size {
+  for (at, pull) in @pulls(after.size) {
     if after[at] <= 0.0 { return none }
-    total += @pull * (after[at] / before[at]).ln()
+    total += pull * (after[at] / before[at]).ln()
   }
 
   for link in @links {
@@ -111,8 +118,8 @@ fn Problem.gain(self, before: [F64], after: [F64]) -> F64? {
 fn Problem.derivatives(self, unknowns: [F64]) -> (Matrix, List<F64>) {
   count = unknowns.size
   var curvature = @empty_matrix(count), downhill = List.filled(count, 0.0)
-  for at in count - 2..count {
-    downhill[at] = @pull / unknowns[at]
+  for (at, pull) in @pulls(count) {
+    downhill[at] = pull / unknowns[at]
     curvature.add(at, at, downhill[at] / unknowns[at])
 
     // Sliding every point together changes nothing, so the first one is held still.

@@ -26,19 +26,19 @@ spec fn is_too_long(x: Int, y: Int, flat_x: Int, flat_y: Int) -> Bool {
   1000 * 1000 * (x * x + y * y) > 1005 * 1005 * (flat_x * flat_x + flat_y * flat_y)
 }
 
-// Looks at every pair of dots on the grid, and returns a badly stretched one if any is stretched.
-pub fn find_stretch(layout: Layout, grid: Grid) -> Stretch? {
-  claim if result is some(found) {
-    grid.has(found.from) and grid.has(found.to) and is_stretched(layout, found.from, found.to)
-  }
-
-  claim if result is none {
-    every a: Dot {
-      every b: Dot {
-        if grid.has(a) and grid.has(b) { not is_stretched(layout, a, b) }
-      }
+// Whether this is a stretched pair of the grid's dots, or is none because there's no such pair.
+pub spec fn is_verdict(verdict: Stretch?, layout: Layout, grid: Grid) -> Bool {
+  if verdict is some(found) { return found.is_real(layout, grid) }
+  every a: Dot {
+    every b: Dot {
+      if grid.has(a) and grid.has(b) { not is_stretched(layout, a, b) }
     }
   }
+}
+
+// Looks at every pair of dots on the grid, and returns a badly stretched one if any is stretched.
+pub fn find_stretch(layout: Layout, grid: Grid) -> Stretch? {
+  claim is_verdict(result, layout, grid)
 
   dots = first_dots(layout.gathering.repeat, grid)
   var worst: Stretch? = none
