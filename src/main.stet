@@ -1,9 +1,10 @@
-// smock PATTERN --width LENGTH --height LENGTH [--fullness RATIO]
+// smock PATTERN --width LENGTH --height LENGTH [--fullness RATIO] [--out FOLDER]
 //
 // Only this module reads and writes. It turns each way of failing into a message and an exit code.
 import cli
 import io
 import system
+import ./chart
 import ./gather
 import ./length { Length }
 import ./pattern
@@ -13,17 +14,19 @@ import ./report
 
 // Plans the dots to mark for a smocked panel.
 data Options {
-  pattern: cli.File,          // one repeat of the ties
-  width: Length,              // the finished panel's width, such as 30cm, 300mm or 11-3/4in
-  height: Length,             // the finished panel's height
+  pattern: cli.File,  // one repeat of the ties
+  width: Length,  // the finished panel's width, such as 30cm, 300mm or 11-3/4in
+  height: Length,  // the finished panel's height
   fullness: relax.Fullness?,  // the flat width over the finished width, in place of the estimate
+  out: cli.File?,  // the folder for the pictures, which is ./smocking if this is left out
 }
 
 Options is cli.Cli {
   pattern as "PATTERN",
   width as "--width LENGTH",
   height as "--height LENGTH",
-  fullness as "--fullness RATIO"
+  fullness as "--fullness RATIO",
+  out as "--out FOLDER"
 }
 
 table Exit    | code: u8 {
@@ -52,13 +55,31 @@ fn make_plan(text: Str, options: Options) -> Plan {
   }
 }
 
+fn save_picture(options: Options, name: Str, svg: Str) -> Path {
+  folder: Path = if options.out is some(named) { named.path() } else { "smocking" }
+  path: Path = "{folder}/{name}"
+  io.make_folders(folder)
+  if io.is_same_file(path, options.pattern.path()) {
+    fail Failure { exit: :bad_call, message: "{path} is the pattern, so choose another --out" }
+  }
+
+  io.save(path, svg)
+  path
+}
+
+fn deliver(planned: Plan, options: Options) {
+  unit = options.width.unit
+  dots = save_picture(options, "dots.svg", chart.chart(planned, unit))
+  io.write_stdout(report.report(planned, unit) + "Saved      {dots}\n")
+}
+
 fn run(options: Options) -> Exit {
   text = io.read_text(options.pattern.path()) catch e {
     fail Failure { exit: :bad_call, message: "{e}" }
   }
 
   planned = make_plan(text, options)
-  io.write_stdout(report.report(planned, options.width.unit)) catch e {
+  deliver(planned, options) catch io.Error(e) {
     fail Failure { exit: :lost_output, message: "{e}" }
   }
 

@@ -1,5 +1,5 @@
 // These tests run the real main on a simulated machine.
-import server/scenarios { CommandResult, run_command, write_file }
+import server/scenarios { CommandResult, read_file, run_command, write_file }
 import ./samples { honeycomb }
 
 fn with_tool(scene: fn()) {
@@ -26,6 +26,7 @@ test "a honeycomb panel is planned" with scenarios {
         Sew        750 knots of 1500 dots, which gathers 1525 dots into 775 points
         Finished   about 30 x 20.785 cm, for a panel of 30 x 20 cm
         Stretch    none
+        Saved      smocking/dots.svg
 
         """,
     }
@@ -48,7 +49,7 @@ test "a preview that would stretch the cloth is flagged" with scenarios {
     pulled = run_command("honeycomb --width 30cm --height 2cm --fullness 1.6")
     expect pulled.exit_code == 4
     expect pulled.stdout.contains("Mark       24 x 2 repeats")
-    expect pulled.stdout.ends_with(
+    expect pulled.stdout.contains(
       "Stretch    WOULD STRETCH the 1 cm of cloth between dots 2,0 and 1,0 by 25%\n"
     )
     expect pulled.stderr
@@ -75,6 +76,21 @@ test "a pattern that can't be planned is refused with the reason" with scenarios
       == refusal("the ties gather a repeat to nothing, so no number of repeats can cover a panel")
     expect run_pattern(honeycomb, "--width 3000cm --height 3000cm")
       == refusal("the panel needs 6001 x 3467 dots, and a plan can have at most 4,000,000")
+  })
+}
+
+test "a picture never replaces the pattern" with scenarios {
+  with_tool(() => {
+    write_file("dots.svg", honeycomb)
+    expect run_command("dots.svg --width 1cm --height 1cm --out .").exit_code == 2
+    expect read_file("dots.svg") == honeycomb
+  })
+}
+
+test "a picture that can't be saved exits with 3, and prints no plan" with scenarios {
+  with_tool(() => {
+    failed = run_command("honeycomb --width 1cm --height 1cm --out honeycomb")
+    expect failed.exit_code == 3 and failed.stdout == ""
   })
 }
 

@@ -66,6 +66,9 @@ pub data Pattern { repeat: Repeat, column_spacing: Spacing, row_spacing: Spacing
 pub fn Pattern.flat_width(self) -> Int { @repeat.columns * @column_spacing }
 pub fn Pattern.flat_height(self) -> Int { @repeat.rows * @row_spacing }
 
+// The pictures scale their dots and lines by this.
+pub fn Pattern.closest_spacing(self) -> F64 { F64(min(@column_spacing, @row_spacing)) }
+
 pub table Mistake | message: Str {
   unknown_line    | "expected a line that begins with repeat, spacing or tie"
   bad_repeat      | "expected columns and rows from 1 to 100, as in `repeat 2 x 2`"

@@ -1,10 +1,6 @@
 import ./gather
 import ./relax
-import ./samples { Sketch, dot, honeycomb }
-
-fn plan_for(text: Str, width: Micrometers, height: Micrometers) -> Plan {
-  Plan(relax.relax(pattern.parse(text)), Panel { width, height })
-}
+import ./samples { Sketch, dot, honeycomb, plan_for }
 
 test "a panel that fits exactly gets no extra repeat, and a hair more does" {
   exact = plan_for(honeycomb, 300_000, 173_210)
