@@ -97,11 +97,9 @@ fn tie_path(plan: Plan, tie: Tie) -> Text {
 fn dots(plan: Plan) -> Html {
   radius = mm(plan.layout.pattern.closest_spacing() / 11.0)
   var circles: Html = ""
-  for row in 0..plan.grid.rows {
-    for column in 0..plan.grid.columns {
-      (x, y) = at(plan, Dot { column, row })
-      circles.add("<circle cx='{mm(x)}' cy='{mm(y)}' r='{radius}'/>\n")
-    }
+  for dot in plan.grid.dots() {
+    (x, y) = at(plan, dot)
+    circles.add("<circle cx='{mm(x)}' cy='{mm(y)}' r='{radius}'/>\n")
   }
 
   "<g id='dots'>\n{circles}</g>\n"

@@ -9,6 +9,7 @@ import ./gather
 import ./length { Length }
 import ./pattern
 import ./plan { Panel, Plan }
+import ./preview
 import ./relax
 import ./report
 
@@ -70,7 +71,8 @@ fn save_picture(options: Options, name: Str, svg: Str) -> Path {
 fn deliver(planned: Plan, options: Options) {
   unit = options.width.unit
   dots = save_picture(options, "dots.svg", chart.chart(planned, unit))
-  io.write_stdout(report.report(planned, unit) + "Saved      {dots}\n")
+  gathered = save_picture(options, "gathered.svg", preview.preview(planned, unit))
+  io.write_stdout(report.report(planned, unit) + "Saved      {dots} and {gathered}\n")
 }
 
 fn run(options: Options) -> Exit {

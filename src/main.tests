@@ -26,7 +26,7 @@ test "a honeycomb panel is planned" with scenarios {
         Sew        750 knots of 1500 dots, which gathers 1525 dots into 775 points
         Finished   about 30 x 20.785 cm, for a panel of 30 x 20 cm
         Stretch    none
-        Saved      smocking/dots.svg
+        Saved      smocking/dots.svg and smocking/gathered.svg
 
         """,
     }

@@ -22,6 +22,10 @@ pub Dot is Shown {
   fn text(self) -> Text { "{@column},{@row}" }
 }
 
+pub fn Dot.step(self, right: Int, down: Int) -> Dot {
+  Dot { column: @column + right, row: @row + down }
+}
+
 pub data Tie { from: Dot, to: Dot }
 
 // The dots that one repeat has. They're indexed in reading order.

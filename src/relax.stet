@@ -79,9 +79,7 @@ fn Cloth.new(pattern: Pattern) -> Cloth {
   }
 
   for dot in pattern.repeat.dots() {
-    for (right, down) in neighbors {
-      cloth.link(dot, Dot { column: dot.column + right, row: dot.row + down })
-    }
+    for (right, down) in neighbors { cloth.link(dot, dot.step(right, down)) }
   }
 
   cloth

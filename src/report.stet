@@ -48,7 +48,7 @@ pub fn warning(plan: Plan, unit: Unit) -> Text? {
   claim (result is none) == (plan.stretch is none)
 
   found = try plan.stretch
-  excess = found.apart(plan.layout) / found.cloth(plan.layout) - 1.0
+  excess = found.strain(plan.layout) - 1.0
   between = found.cloth(plan.layout).round().to_int() else panic("the grid is finite")
   "WOULD STRETCH the {unit.show(between)} of cloth between dots {found.from} and {found.to} by {percent(excess)}"
 }

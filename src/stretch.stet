@@ -9,6 +9,12 @@ pub data Stretch { from: Dot, to: Dot }
 // The grid of marked dots, which starts at 0,0.
 pub data Grid { columns: Size, rows: Size }
 
+pub fn Grid.holds(self, dot: Dot) -> Bool { 0 <= dot.column < @columns and 0 <= dot.row < @rows }
+
+pub fn Grid.dots(self) -> List<Dot> {
+  List.filled_by(@columns * @rows, at => Dot { column: at % @columns, row: at / @columns })
+}
+
 // How far one dot is from another along one axis, and what each repeat between them adds to that.
 data Gap { flat: Int, gathered: Int, flat_step: Int, gathered_step: Int }
 
@@ -190,7 +196,7 @@ pub fn Stretch.cloth(self, laid: Layout) -> F64 {
   layout.distance(laid.flat_position(@from), laid.flat_position(@to))
 }
 
-fn Stretch.strain(self, laid: Layout) -> F64 { @apart(laid) / @cloth(laid) }
+pub fn Stretch.strain(self, laid: Layout) -> F64 { @apart(laid) / @cloth(laid) }
 
 spec fn Stretch.is_real(self, layout: Layout, grid: Grid) -> Bool {
   grid.has(@from) and grid.has(@to) and is_stretched(layout, @from, @to)
