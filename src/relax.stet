@@ -13,6 +13,10 @@ import ./spread { Link, Spread }
 // height, the size can be off by the square root of the excess, so that has to be tiny.
 const give = 1.0 + 1e-7
 
+// Rough layouts are much quicker, and show most of the pairs that need a link.
+const rough_accuracy = 0.03
+const final_accuracy = 1e-6
+
 // The most that rounding may enlarge a layout by.
 const rounding_give = 1.0001
 
@@ -57,12 +61,17 @@ pub fn relax(pattern: Pattern, fullness: Fullness? = none) -> Layout {
 
 // Spreads the points until no pair of dots is strained, and as near to any given width as it can.
 fn Cloth.settle(edit self, width: Extent?) -> Spread {
+  _ = @settle_to(rough_accuracy, width)
+  @settle_to(final_accuracy, width)
+}
+
+fn Cloth.settle_to(edit self, accuracy: F64, width: Extent?) -> Spread {
   loop {
     found = if width is some(limit) {
       pins = Link { from: 0, to: 0, across: 1, down: 0, length: F64(limit) }
-      spread.spread(@numbers.size, @links() + [pins], width_first)
+      spread.spread(@numbers.size, @links() + [pins], accuracy, width_first)
     } else {
-      spread.spread(@numbers.size, @links())
+      spread.spread(@numbers.size, @links(), accuracy)
     }
 
     strained = @strained_pairs(found)

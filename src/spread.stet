@@ -2,12 +2,11 @@
 //
 // The unknowns are each point's x and y, and then the repeat's width and height. Making the most of
 // log(width) + log(height), with no link too long, is a convex problem, so it has one best size,
-// and a barrier method finds it. A point that's left slack ends up where its links' pushes balance.
+// and a primal-dual barrier method finds it. A point that's left slack ends up where its links'
+// pushes balance.
 import vectors { Vec2 }
 import ./matrix { Matrix }
 
-// The area that's found is within about this fraction of the best.
-const accuracy = 1e-6
 const pull_growth = 8.0
 const max_newton_steps = 200
 const max_step_halvings = 40
@@ -17,18 +16,28 @@ pub data Link { from: Size, to: Size, across: Int, down: Int, length: F64 }
 
 pub data Spread { places: List<Vec2<F64>>, width: F64, height: F64 }
 
-// `pull` is the weight of the area, against the barrier that keeps each link within its length.
-type Problem { links: [Link], width_weight: F64, pull: F64 }
+type Problem {
+  links: [Link],
+  width_weight: F64,
+  // The weight of the area, against the barrier that keeps each link within its length.
+  pull: F64,
+  // An estimate of each link's tension, which is 1 / slack once it's settled. Using that in its
+  // place would take hundreds of steps to slide a point around the end of a taut link.
+  tensions: List<F64>,
+}
 
 // The links have to connect all the points, and limit both the width and the height. A gain in
-// width counts `width_weight` times as much as one in height.
-pub fn spread(point_count: Size, links: [Link], width_weight: F64 = 1.0) -> Spread {
+// width counts `width_weight` times as much as one in height. The area is within about `accuracy`
+// of the best, as a fraction.
+pub fn spread(point_count: Size, links: [Link], accuracy: F64, width_weight: F64 = 1.0) -> Spread {
   var unknowns = huddled(point_count, links)
-  var problem = Problem { links, width_weight, pull: 1.0 / width_weight }
+  tensions = links.map(link => 1.0 / link.slack(unknowns))
+  var problem = Problem { links, width_weight, pull: 1.0 / width_weight, tensions }
   loop {
     problem.settle(edit unknowns)
     if F64(links.size) / problem.pull <= accuracy { break }
     problem.pull *= pull_growth
+    for edit tension in problem.tensions { tension *= pull_growth }
   }
 
   Spread {
@@ -72,13 +81,23 @@ fn Problem.pulls(self, unknown_count: Size) -> [(Size, F64); 2] {
 
 // Takes Newton steps to the balance between the pull and the barrier. Every step leaves every link
 // slack, so stopping early could only cost some area.
-fn Problem.settle(self, edit unknowns: List<F64>) {
+fn Problem.settle(edit self, edit unknowns: List<F64>) {
   for _ in 0..max_newton_steps {
     (curvature, downhill) = @derivatives(unknowns)
     step = curvature.solve(downhill)
     expected_gain = matrix.dot(step, downhill)
     if expected_gain < 1e-3 { return }
+    @update_tensions(unknowns, step)
     unknowns = @advanced(unknowns, step, expected_gain) else return
+  }
+}
+
+// Takes the tensions' part of a Newton step, but keeps each of them positive.
+fn Problem.update_tensions(edit self, unknowns: [F64], step: [F64]) {
+  for at, link in @links {
+    edit tension = @tensions[at]
+    tightening = 2.0 * link.span(unknowns).dot(link.span(step))
+    tension = max((1.0 + tension * tightening) / link.slack(unknowns), tension / 10.0)
   }
 }
 
@@ -126,15 +145,17 @@ fn Problem.derivatives(self, unknowns: [F64]) -> (Matrix, List<F64>) {
     curvature.add(at - (count - 2), at - (count - 2), downhill[at] / unknowns[at])
   }
 
-  for link in @links {
-    stiffness = 2.0 / link.slack(unknowns)
-    force = link.span(unknowns) * stiffness
+  for at, link in @links {
+    span = link.span(unknowns)
+    force = span * (2.0 / link.slack(unknowns))
     for axis in 0..2 {
       for (row, factor) in link.terms(axis, count) {
         downhill[row] -= factor * force.component(axis)
         for other_axis in 0..2 {
-          bend = force.component(axis) * force.component(other_axis)
-            + if axis == other_axis { stiffness } else { 0.0 }
+          bend = 2.0 * @tensions[at] * (
+            force.component(axis) * span.component(other_axis)
+              + if axis == other_axis { 1.0 } else { 0.0 }
+          )
           for (column, other_factor) in link.terms(other_axis, count) {
             if column <= row { curvature.add(row, column, factor * other_factor * bend) }
           }
