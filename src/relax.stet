@@ -56,7 +56,7 @@ pub fn relax(pattern: Pattern, fullness: Fullness? = none) -> Layout {
   }
 
   found = cloth.settle(none)
-  cloth.rounded(found, rounded_extent(found.width))
+  cloth.rounded(found, estimated_extent(found.width, pattern.column_spacing))
 }
 
 // Spreads the points until no pair of dots is strained, and as near to any given width as it can.
@@ -169,7 +169,7 @@ fn tightest_shift(
 
 // Rounds to micrometers, and centers the points on where an even shrinking would have put them.
 fn Cloth.rounded(self, found: Spread, width: Extent) -> Layout {
-  height = rounded_extent(found.height)
+  height = estimated_extent(found.height, @pattern.row_spacing)
   size = Vec2 { x: F64(width), y: F64(height) }
   scale = size / Vec2 { x: found.width, y: found.height }
   shrink = size / Vec2 { x: F64(@pattern.flat_width()), y: F64(@pattern.flat_height()) }
@@ -185,6 +185,14 @@ fn Cloth.rounded(self, found: Spread, width: Extent) -> Layout {
   }
 
   Layout { pattern: @pattern, gathering: @gathering, width, height, places }
+}
+
+// A repeat often opens to a whole number of spacings, and a panel is then often an exact number of
+// repeats. The solver's last micrometer mustn't cost another.
+fn estimated_extent(micrometers: F64, spacing: Int) -> Extent {
+  in_spacings = (micrometers / F64(spacing)).round() * F64(spacing)
+  is_whole = in_spacings / rounding_give <= micrometers <= in_spacings * rounding_give
+  rounded_extent(if is_whole { in_spacings } else { micrometers })
 }
 
 // The solver stops just short of taut, so this rounds up too, where that's a small step.

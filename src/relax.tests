@@ -104,3 +104,8 @@ test "more fullness than the estimate never stretches the cloth" (sketch: Sketch
   expect (F64(held.width) - F64(free.pattern.flat_width()) / fullness).abs() <= 1.001
   expect stretch.find_stretch(held, stretch.Grid { columns: 99, rows: 99 }) is none
 }
+
+test "a repeat that opens to a whole number of spacings is exactly that size" {
+  expect gathered_size("repeat 4 x 4\nspacing 1/2in\ntie 0,0 1,1 2,0\ntie 2,2 3,3 4,2")
+    == (25_400, 25_400)
+}
