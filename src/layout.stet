@@ -1,6 +1,6 @@
 // Where the gathered points lie. Every repeat has the same arrangement.
 import ./gather { Gathering }
-import ./pattern { Dot, Pattern }
+import ./pattern { Dot, Pattern, Tie }
 
 // A place on the flat or the gathered cloth, in micrometers.
 pub data Spot { x: Int, y: Int }
@@ -33,6 +33,12 @@ pub spec fn Layout.x_of(self, dot: Dot) -> Int {
 
 pub spec fn Layout.y_of(self, dot: Dot) -> Int {
   (@places.get(@gathering.family_of(dot))?.y else 0) + @gathering.down_of(dot) * @height
+}
+
+pub proof fn one_point_has_one_position(layout: Layout, tie: Tie) {
+  require layout.gathering.joins(tie)
+  claim layout.x_of(tie.from) == layout.x_of(tie.to)
+  claim layout.y_of(tie.from) == layout.y_of(tie.to)
 }
 
 pub fn Layout.flat_position(self, dot: Dot) -> Spot {

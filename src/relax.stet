@@ -45,6 +45,12 @@ type Cloth {
 // width, and the most height. If the cloth can't open that far, the usual layout is pulled out to
 // it.
 pub fn relax(pattern: Pattern, fullness: Fullness? = none) -> Layout {
+  claim if succeeds {
+    result.pattern == pattern
+      and result.gathering.repeat == pattern.repeat
+      and every tie in pattern.ties { result.gathering.joins(tie) }
+  }
+
   var cloth = Cloth(pattern)
   if fullness is some(ratio) {
     // Rounding down could cost a repeat that isn't needed. The 1e-6 is for the division's own
