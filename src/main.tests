@@ -23,7 +23,7 @@ test "a honeycomb panel is planned" with scenarios {
         Shrinkage  50% in width, 13.4% in height
         Mark       30 x 12 repeats: 61 x 25 dots, 1 x 1 cm apart
         Cloth      60 x 24 cm from the first dot to the last, before seam allowances
-        Sew        750 knots of 1500 dots, which gathers 1525 dots into 775 points
+        Sew        750 knots of 1,500 dots, which gathers 1,525 dots into 775 points
         Finished   about 30 x 20.785 cm, for a panel of 30 x 20 cm
         Stretch    none
         Saved      smocking/dots.svg and smocking/gathered.svg

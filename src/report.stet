@@ -14,7 +14,7 @@ pub fn report(plan: Plan, unit: Unit) -> Text {
     Shrinkage  {shrinkage(plan)}
     Mark       {repeats(plan)}: {grid(plan, unit)}
     Cloth      {cloth(plan, unit)} from the first dot to the last, before seam allowances
-    Sew        {knots.size.with_noun("knot", "knots")} of {tied_count} dots, which gathers {dot_count} dots into {point_count} points
+    Sew        {knots.size.with_noun("knot", "knots")} of {tied_count.with_commas()} dots, which gathers {dot_count.with_commas()} dots into {point_count.with_commas()} points
     Finished   {finished(plan, unit)}
     Stretch    {warning(plan, unit) else "none"}
 

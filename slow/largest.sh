@@ -1,0 +1,20 @@
+#!/bin/sh
+# Runs the built program, $PROGRAM, on the largest grid and the largest repeat. It takes over a
+# minute, 1.5 GB of memory and 700 MB of disk.
+set -eu
+
+folder=$(mktemp -d)
+trap 'rm -r "$folder"' EXIT
+
+printf 'repeat 2 x 2\nspacing 5mm\ntie 0,0 1,0\ntie 1,1 2,1\n' > "$folder/small"
+"$PROGRAM" "$folder/small" --width 4995mm --height 8650mm --out "$folder" > "$folder/out"
+grep -F '999 x 999 repeats: 1999 x 1999 dots' "$folder/out"
+
+# The same honeycomb, with 50 x 50 of it written out as one repeat.
+awk 'BEGIN {
+  print "repeat 100 x 100\nspacing 5mm"
+  for (row = 0; row < 100; row++)
+    for (column = row % 2; column < 100; column += 2) print "tie " column "," row, column + 1 "," row
+}' > "$folder/large"
+"$PROGRAM" "$folder/large" --width 1mm --height 1mm --out "$folder" > "$folder/out"
+grep -F 'gathers to 250 x 433.01 mm' "$folder/out"

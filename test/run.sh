@@ -1,0 +1,35 @@
+#!/bin/sh
+# Runs the built program, $PROGRAM, in an empty folder.
+set -eu
+
+expect_text() {
+  grep -qF -- "$2" "$1" || { echo "expected '$2' in $1"; head -20 "$1"; exit 1; }
+}
+
+expect_well_formed() {
+  python3 -c 'import sys, xml.etree.ElementTree as tree; [tree.parse(f) for f in sys.argv[1:]]' "$@"
+}
+
+printf 'repeat 2 x 2\nspacing 5mm\ntie 0,0 1,0\ntie 1,1 2,1\n' > honeycomb
+
+# A bedspread, with a third of a million dots.
+"$PROGRAM" honeycomb --width 200cm --height 200cm > out
+expect_text out 'Mark       400 x 231 repeats: 801 x 463 dots'
+expect_text out 'Stretch    none'
+test "$(grep -c '<circle' smocking/dots.svg)" = $((801 * 463))
+test "$(grep -c '<circle' smocking/gathered.svg)" = $((400 * 463))
+
+# A flagged plan is still saved, and both pictures carry the warning.
+code=0
+"$PROGRAM" honeycomb --width 10cm --height 5cm --fullness 1.5 --out a/b > out 2> err || code=$?
+test "$code" = 4
+for file in out a/b/dots.svg a/b/gathered.svg; do expect_text "$file" 'WOULD STRETCH'; done
+expect_well_formed a/b/dots.svg a/b/gathered.svg
+
+# A large repeat that's nearly all loose dots is the solver's hardest case. From one knot to the
+# next along the row, the cloth is 14 columns and 1 row, or 14.036 cm.
+printf 'repeat 16 x 16\nspacing 10mm\ntie 0,0 2,1\n' > sparse
+"$PROGRAM" sparse --width 50cm --height 50cm > out
+expect_text out 'gathers to 14.036 x 14.967 cm'
+expect_text out 'Stretch    none'
+expect_well_formed smocking/dots.svg smocking/gathered.svg
