@@ -2,8 +2,9 @@
 
 ## Open questions
 - **How far is the smocking opened out?** Smocking is elastic, and the spec doesn't say. The plan
-  takes the arrangement with the most area that the cloth allows, pinned out square, so that its rows
-  and columns of repeats stay on the grain.
+  takes the arrangement with the most area that the cloth allows, unless `--fullness` sets the width.
+- **May the panel lean?** It's taken to be pinned out square, with its rows and columns of repeats on
+  the grain. A pattern that would lean if left alone is planned with more cloth than it would then need.
 - **What if a chain of ties never ends?** It would draw a whole line of repeats into one point, so
   no number of them could cover a panel. Such a pattern is refused.
 - **How much counts as stretching?** More than 0.5%, which leaves room for rounding.
@@ -14,3 +15,19 @@
 3. The repeats that I'm told to mark cover my panel, by the estimate, and one fewer either way wouldn't.
 4. If the preview would stretch the cloth between any two dots, I'm told.
 5. The chart has every tie of every repeat, at its true size, and no tie that I didn't ask for.
+
+## Other rules
+- The estimated size is the number of repeats times a gathered repeat's size. A scalloped edge is
+  measured along its middle.
+- The grid has one more column and row to close the last repeat, and more if that repeat's knots need them.
+- Every knot that fits on the grid is sewn, and one that would run off its edge is left out whole.
+  The preview places its dots as if the pattern went on.
+- An untied dot is a point too. Two separate points may lie at one place in the preview, where one
+  is folded over the other.
+- With a fullness that the cloth can't reach, the preview is the usual arrangement, pulled out to that width.
+- The warning names one badly stretched pair of dots, which needn't be the worst.
+- Lengths are read to the nearest 0.001 mm, up to 1 km. The spacing is at least 1 mm, and the
+  fullness at least 1.
+- A repeat has at most 100 x 100 dots, a tie's columns and rows are from -10,000 to 10,000, and a
+  plan has at most 4 million dots. These keep a slip of the hand from filling the memory.
+- The pictures replace those of an earlier run, but never the pattern file.
