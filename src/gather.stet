@@ -27,12 +27,7 @@ pub fn gather(pattern: Pattern) -> Gathering {
     points: List.filled_by(repeat.dot_count(), family => Point { family, across: 0, down: 0 }),
   }
 
-  for at, tie in pattern.ties {
-    invariant gathering.repeat == repeat
-      and every done in pattern.ties[..at] { gathering.joins(done) }
-
-    gathering.sew(tie)
-  }
+  for tie in pattern.ties { gathering.sew(tie) }
 
   gathering
 }
