@@ -1,3 +1,4 @@
+import ./model { linked_dots }
 import ./samples { Sketch, dot, honeycomb }
 
 test "the honeycomb's second tie crosses into the next repeat" {
@@ -16,27 +17,6 @@ test "a chain is followed through ties of different repeats" {
 test "a chain that never ends is refused" {
   ties = each("tie 0,0 2,0", "tie 0,0 1,0\ntie 1,0 2,0", "tie 0,0 1,1 2,-2")
   expect gather(pattern.parse("repeat 2x2\nspacing 5mm\n{ties}")) fails EndlessChain { .. }
-}
-
-// Walks from a dot along every copy of every tie. Returns none if it finds more dots than a repeat
-// has, since two of them then match, and the chain between those goes on forever.
-fn linked_dots(given: Pattern, start: Dot) -> Set<Dot>? {
-  var found = Set.of([start]), waiting: List<Dot> = [start]
-  while waiting.pop() is some(here) {
-    for tie in given.ties {
-      for (near, far) in [(tie.from, tie.to), (tie.to, tie.from)] {
-        (right, down) = (here.column - near.column, here.row - near.row)
-        if right % given.repeat.columns != 0 or down % given.repeat.rows != 0 { continue }
-        next = dot(far.column + right, far.row + down)
-        if not found.has(next) { waiting.push(next) }
-        _ = found.add(next)
-      }
-    }
-
-    if found.size > given.repeat.columns * given.repeat.rows { return none }
-  }
-
-  found
 }
 
 test "two dots are one point exactly if a walk along ties links them" (sketch: Sketch) {

@@ -1,6 +1,7 @@
 import ./gather
+import ./model
 import ./relax
-import ./samples { Sketch, dot, honeycomb, plan_for }
+import ./samples { Job, Sketch, dot, each_example, honeycomb, plan_for }
 
 test "a panel that fits exactly gets no extra repeat, and a hair more does" {
   exact = plan_for(honeycomb, 300_000, 173_210)
@@ -74,4 +75,55 @@ test "every repeat's ties are sewn, on the grid, and no others" (
     expect Set.of(knot.ties.flat_map(tie => [tie.from, tie.to])) == Set.of(knot.dots)
     expect knot.dots.all(one => relaxed.position(one) == relaxed.position(knot.dots[0]))
   }
+}
+
+fn expect_the_knots_that_fit(planned: Plan) {
+  (given, grid) = (planned.layout.pattern, planned.grid)
+  knots = planned.knots()
+  expect knots
+      .map(knot => model.in_order(knot.dots))
+      .sorted_by(dots => (dots[0].row, dots[0].column))
+    == model.knots_on(given, grid.columns, grid.rows)
+  expect model.sorted_ties(knots.flat_map(knot => knot.ties))
+    == model.ties_on(given, grid.columns, grid.rows)
+}
+
+test "exactly the knots that fit on the grid are sewn" (job: Job) {
+  expect_the_knots_that_fit(job.plan())
+}
+
+test "each example has exactly the knots that fit" { expect_the_knots_that_fit(each_example()) }
+
+test "a knot is sewn in the closing column, and left out whole where it runs off" {
+  planned = plan_for("repeat 3 x 2\nspacing 10mm\ntie 0,0 0,1\ntie 1,0 2,0 2,1", 1, 1)
+  expect (planned.grid.columns, planned.grid.rows) == (4, 3)
+
+  // The closing row has both ends of the tie 1,2 2,2, but not the rest of its knot.
+  expect planned.knots().map(knot => knot.dots)
+    == [[dot(0, 0), dot(0, 1)], [dot(3, 0), dot(3, 1)], [dot(1, 0), dot(2, 0), dot(2, 1)]]
+}
+
+// Whether a grid closes the plan's last repeat, and has each knot as often as it's planned, each
+// way.
+fn has_room(planned: Plan, columns: Size, rows: Size) -> Bool {
+  given = planned.layout.pattern
+  repeat = given.repeat
+  knotted = model.knots_on(given, columns, rows).flat_map(dots => dots)
+  columns > planned.across * repeat.columns
+    and rows > planned.down * repeat.rows
+    and given.ties.all(tie => {
+      copies = knotted.filter(
+        one => (one.column - tie.from.column) % repeat.columns == 0
+          and (one.row - tie.from.row) % repeat.rows == 0
+      )
+      Set.of(copies.map(one => one.column)).size >= planned.across
+        and Set.of(copies.map(one => one.row)).size >= planned.down
+    })
+}
+
+test "the grid is the smallest that has room for every repeat" (job: Job) {
+  planned = job.plan()
+  (columns, rows) = (planned.grid.columns, planned.grid.rows)
+  expect has_room(planned, columns, rows)
+  expect not has_room(planned, columns - 1, rows) and not has_room(planned, columns, rows - 1)
 }

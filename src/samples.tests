@@ -1,5 +1,7 @@
 // Patterns and helpers that several modules' tests share.
+import ./layout { Layout }
 import ./length { Micrometers }
+import ./model
 import ./pattern { Dot, Pattern, Repeat, Tie }
 import ./plan { Panel, Plan }
 import ./relax
@@ -36,4 +38,42 @@ pub fn Sketch.pattern(self) -> Pattern {
       .map(ends => Tie { from: dot(ends.0, ends.1), to: dot(ends.2, ends.3) })
       .filter(tie => tie.from != tie.to),
   }
+}
+
+// The pattern without each tie that would make an endless chain, so that it can always be planned.
+pub fn Sketch.sewable(self) -> Pattern {
+  drawn = @pattern()
+  var kept = Pattern { ..drawn, ties: [] }
+  for tie in drawn.ties {
+    kept.ties.push(tie)
+    if model.linked_dots(kept, tie.from) is none { _ = kept.ties.pop() }
+  }
+
+  kept
+}
+
+// A generated pattern and panel. The panel is a percentage of a gathered repeat each way.
+pub data Job { sketch: Sketch, width: Percent, height: Percent }
+
+pub type Percent = Int where 1 <= it <= 300
+
+pub fn Job.plan(self) -> Plan {
+  plan_of_repeats(relax.relax(@sketch.sewable()), @width, @height)
+}
+
+fn plan_of_repeats(laid: Layout, width: Percent, height: Percent) -> Plan {
+  panel = Panel {
+    width: (laid.width * width).ceil_div(100),
+    height: (laid.height * height).ceil_div(100),
+  }
+
+  Plan(laid, panel)
+}
+
+const example_files = embed "../patterns/"
+
+// One of the patterns that come with the program, for 2.5 x 1.7 repeats. It tries each in turn.
+pub fn each_example() -> Plan {
+  text = example_files[each(0..example_files.size)].1.utf8() else panic("a pattern is text")
+  plan_of_repeats(relax.relax(pattern.parse(text)), 250, 170)
 }
