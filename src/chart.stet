@@ -59,9 +59,9 @@ fn guides(plan: Plan, page: Sheet) -> Html {
   }
 
   """
-    <rect width="{mm(width)}" height="{mm(height)}" fill="#fdeec9"/>
-    <path d="{lines}" stroke="#c5d3dc" stroke-width="{mm(pattern.closest_spacing() / 50.0)}"/>
-    <g font-size="{mm(size)}" fill="#66757f">
+    <rect id='repeat' width="{mm(width)}" height="{mm(height)}" fill="#fdeec9"/>
+    <path id='rules' d="{lines}" stroke="#c5d3dc" stroke-width="{mm(pattern.closest_spacing() / 50.0)}"/>
+    <g id='numbers' font-size="{mm(size)}" fill="#66757f">
     {numbers}</g>
 
     """

@@ -1,4 +1,7 @@
-import ./samples { honeycomb, lines_in_group, plan_for }
+import ./layout { Spot }
+import ./model
+import ./picture { attribute, element, lines_in_group, micrometers }
+import ./samples { Job, each_example, honeycomb, plan_for }
 
 test "the chart has each dot and tie at its place, in millimeters" {
   svg = chart(plan_for(honeycomb.replace("10mm", "11mm x 1/2in"), 1, 1), :mm)
@@ -7,10 +10,6 @@ test "the chart has each dot and tie at its place, in millimeters" {
   expect lines_in_group(svg, "dots") == ["0", "12.7", "25.4"].flat_map(
     y => [0, 11, 22].map(x => "<circle cx='{x}' cy='{y}' r='1'/>")
   )
-}
-
-fn attribute(svg: Str, name: Str) -> Text {
-  (svg.cut_text(" {name}=\"").1 else panic("it's missing")).cut('"').0
 }
 
 test "the page's units are millimeters" {
@@ -26,4 +25,61 @@ test "the page's units are millimeters" {
 test "a tie bows around a dot that it skips" {
   svg = chart(plan_for("repeat 3 x 2\nspacing 10mm\ntie 0,1 2,1", 1, 1), :mm)
   expect lines_in_group(svg, "ties") == ["<path d='M0 10Q10 4 20 10'/>"]
+}
+
+// Reads the chart as a dressmaker would: which dots are marked, and which of them a tie joins.
+fn expect_a_true_chart(planned: Plan) {
+  (given, grid) = (planned.layout.pattern, planned.grid)
+  svg = chart(planned, :mm)
+  dots = model.grid_dots(grid.columns, grid.rows)
+  marks = picture.centers(svg, "dots")
+  expect marks == dots.map(dot => Spot {
+    x: dot.column * given.column_spacing,
+    y: dot.row * given.row_spacing,
+  })
+
+  lines = lines_in_group(svg, "ties").flat_map(path => picture.strokes(path))
+  drawn = lines.map(line => Tie {
+    from: dots[marks.find(line[0]) else panic("a tie begins between dots")],
+    to: dots[marks.find(line[line.size - 1]) else panic("a tie ends between dots")],
+  })
+
+  expect model.sorted_ties(drawn) == model.ties_on(given, grid.columns, grid.rows)
+  expect picture.is_true_size(svg) and picture.shows(svg, marks + lines.flat_map(line => line))
+}
+
+test "the chart has every dot, and exactly the ties of the knots that fit" (job: Job) {
+  expect_a_true_chart(job.plan())
+}
+
+test "each example's chart is true" { expect_a_true_chart(each_example()) }
+
+test "all three ties of a flower are drawn" {
+  svg = chart(plan_for("repeat 3 x 3\nspacing 15mm\ntie 1,1 2,1 2,2 1,2", 1, 1), :mm)
+  expect lines_in_group(svg, "ties")
+    == ["<path d='M15 15L30 15'/>", "<path d='M30 15L30 30'/>", "<path d='M30 30L15 30'/>"]
+}
+
+test "the guides shade one repeat, and rule off and number the rest" {
+  svg = chart(plan_for("repeat 3 x 2\nspacing 10mm x 7mm", 60_000, 14_000), :mm)
+  expect element(svg, "repeat").starts_with(` width="30" height="14" `)
+  expect attribute(element(svg, "rules"), "d") == "M0 0V14M30 0V14M60 0V14M0 0H60M0 14H60"
+  expect lines_in_group(svg, "numbers") == [
+    "<text x='0' y='-4.7' text-anchor='middle'>0</text>",
+    "<text x='30' y='-4.7' text-anchor='middle'>3</text>",
+    "<text x='60' y='-4.7' text-anchor='middle'>6</text>",
+    "<text x='-4.7' y='0.8' text-anchor='end'>0</text>",
+    "<text x='-4.7' y='14.8' text-anchor='end'>2</text>",
+  ]
+}
+
+test "the ruler is as long as it says" {
+  (unit, label, length) =
+    each((Unit.mm, "50 mm", 50_000), (Unit.cm, "5 cm", 50_000), (Unit.inches, "2 in", 50_800))
+  svg = chart(plan_for(honeycomb, 1, 1), unit)
+  path = attribute(element(svg, "ruler"), "d")
+  left = path[1..].cut(' ').0
+  right = (path.cut('H').1 else panic("the ruler has no length")).cut('V').0
+  expect micrometers(right) - micrometers(left) == length
+  expect svg.contains(">{label} when printed at 100%<")
 }

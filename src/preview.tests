@@ -1,7 +1,8 @@
 import ./gather
+import ./picture { lines_in_group }
 import ./plan { Panel }
 import ./relax
-import ./samples { Sketch, honeycomb, lines_in_group, plan_for }
+import ./samples { Sketch, honeycomb, plan_for }
 
 fn fold_count(svg: Str) -> Int {
   (svg.cut_text("id='folds'").1 else panic("it has no folds")).cut('>').0.count("C")

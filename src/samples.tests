@@ -14,12 +14,6 @@ pub fn plan_for(text: Str, width: Micrometers, height: Micrometers) -> Plan {
   Plan(relax.relax(pattern.parse(text)), Panel { width, height })
 }
 
-// The elements of the SVG group with this id, which are on a line each.
-pub fn lines_in_group(svg: Str, id: Str) -> List<Text> {
-  group = svg.cut_text("<g id='{id}'").1 else panic("the group is missing")
-  group.cut_text("</g>").0.lines()[1..].map(line => Text(line))
-}
-
 // A generated pattern. It's small, so that its ties often meet, and they reach into the repeats on
 // every side.
 pub data Sketch { columns: Side, rows: Side, spacings: (Spacing, Spacing), ties: Ties }

@@ -59,7 +59,7 @@ fn Sheet.ruler(self, left: F64, top: F64) -> Html {
   length = if @unit is :inches { 50_800 } else { 50_000 }
   (tick, right) = (0.4 * @type_size(), left + F64(length))
   """
-    <path d="M{mm(left)} {mm(top - tick)}V{mm(top)}H{mm(right)}V{mm(top - tick)}" fill="none" stroke="{ink}" stroke-width="{mm(tick / 5.0)}"/>
+    <path id='ruler' d="M{mm(left)} {mm(top - tick)}V{mm(top)}H{mm(right)}V{mm(top - tick)}" fill="none" stroke="{ink}" stroke-width="{mm(tick / 5.0)}"/>
     <text x="{mm(right + 2.0 * tick)}" y="{mm(top)}">{@unit.show(length)} when printed at 100%</text>
     """
 }
