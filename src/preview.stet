@@ -82,8 +82,8 @@ fn cloth(plan: Plan, scale: F64) -> Html {
     + down_column[0].reversed()
   grain = (down_column + along_row).map(dots => line_through(plan, dots)).join("\n")
   """
-    <path d="{line_through(plan, edge)}Z" fill="{hollow}" stroke="{hollow}" stroke-width="{mm(0.7 * scale)}"/>
-    <path d="{grain}" fill="none" stroke="#468892" stroke-width="{mm(scale / 40.0)}"/>
+    <path id='edge' d="{line_through(plan, edge)}Z" fill="{hollow}" stroke="{hollow}" stroke-width="{mm(0.7 * scale)}"/>
+    <path id='grain' d="{grain}" fill="none" stroke="#468892" stroke-width="{mm(scale / 40.0)}"/>
 
     """
 }

@@ -1,8 +1,9 @@
 import ./gather
-import ./picture { lines_in_group }
+import ./model
+import ./picture { attribute, element, lines_in_group, strokes }
 import ./plan { Panel }
 import ./relax
-import ./samples { Sketch, honeycomb, plan_for }
+import ./samples { Job, Percent, Sketch, each_example, honeycomb, plan_for }
 
 fn fold_count(svg: Str) -> Int {
   (svg.cut_text("id='folds'").1 else panic("it has no folds")).cut('>').0.count("C")
@@ -41,4 +42,94 @@ test "any pattern can be drawn" (sketch: Sketch) {
   svg = preview(planned, :cm)
   expect lines_in_group(svg, "knots").size == planned.knots().size
   expect not svg.contains("NaN") and not svg.contains("inf") and not svg.contains(alarm)
+}
+
+test "the dashed panel is the one that was asked for, centered on the finished cloth" {
+  // The finished cloth is 30 x 17.321 mm.
+  svg = preview(plan_for(honeycomb, 26_000, 9_321), :mm)
+  expect lines_in_group(svg, "panel").map(path => attribute(path, "d"))
+    == ["M2 4h26v9.321H2Z", "M2 4h26v9.321H2Z"]
+}
+
+fn expect_the_layout_drawn(planned: Plan) {
+  (laid, columns, rows) = (planned.layout, planned.grid.columns, planned.grid.rows)
+  svg = preview(planned, :mm)
+  places = model.grid_dots(columns, rows).map(dot => laid.position(dot))
+  along_rows = List.filled_by(rows, row => copy places[row * columns..(row + 1) * columns])
+  down_columns = List.filled_by(columns, column => along_rows.map(row => row[column]))
+  expect strokes(element(svg, "grain")) == down_columns + along_rows
+  expect strokes(element(svg, "edge")) == [
+    along_rows[0]
+      + down_columns[columns - 1]
+      + along_rows[rows - 1].reversed()
+      + down_columns[0].reversed(),
+  ]
+
+  // Each knot has one bead, which is where all its dots are.
+  knots = model.knots_on(laid.pattern, columns, rows)
+  beads = picture.centers(svg, "knots")
+  expect beads.map(bead => (bead.x, bead.y)).sorted()
+    == knots.map(dots => (laid.position(dots[0]).x, laid.position(dots[0]).y)).sorted()
+  expect knots.all(dots => dots.all(dot => laid.position(dot) == laid.position(dots[0])))
+
+  // A fold runs from a knot to a marked dot that's next to one of the knot's own.
+  var sides = Set<(Spot, Spot)>()
+  for dot in knots.flat_map(dots => dots) {
+    for next in [dot.step(1, 0), dot.step(0, 1), dot.step(-1, 0), dot.step(0, -1)] {
+      if planned.grid.holds(next) { _ = sides.add((laid.position(dot), laid.position(next))) }
+    }
+  }
+
+  expect strokes(element(svg, "folds")).all(curve => sides.has((curve[0], curve[3])))
+
+  corner = Spot { x: planned.across * laid.width, y: planned.down * laid.height }
+  expect picture.is_true_size(svg) and picture.shows(svg, places + [Spot { x: 0, y: 0 }, corner])
+}
+
+test "every dot and knot is drawn where the layout puts it" (job: Job) {
+  expect_the_layout_drawn(job.plan())
+}
+
+test "the layout is drawn at any fullness too" (job: Job, opening: Percent) {
+  expect_the_layout_drawn(job.plan_opened_to(opening))
+}
+
+test "each example's layout is drawn" { expect_the_layout_drawn(each_example()) }
+
+// Whether the places that two dots are drawn at are over 0.5% farther apart than the dots were.
+fn is_too_far(given: pattern.Pattern, a: (Dot, Spot), b: (Dot, Spot)) -> Bool {
+  flat_x = (a.0.column - b.0.column) * given.column_spacing
+  flat_y = (a.0.row - b.0.row) * given.row_spacing
+  (x, y) = (a.1.x - b.1.x, a.1.y - b.1.y)
+  40_000 * (x * x + y * y) > 40_401 * (flat_x * flat_x + flat_y * flat_y)
+}
+
+// This measures the picture, and doesn't look at the layout or at the plan's verdict.
+test "the picture is flagged exactly if the cloth that it shows is stretched" (
+  job: Job,
+  opening: Percent,
+) {
+  planned = job.plan_opened_to(opening)
+  (given, columns, rows) = (planned.layout.pattern, planned.grid.columns, planned.grid.rows)
+  svg = preview(planned, :mm)
+  grain = strokes(element(svg, "grain"))
+  drawn = model.grid_dots(columns, rows).map(dot => (dot, grain[dot.column][dot.row]))
+
+  var too_far = Set<List<Spot>>(), neighbors_too_far = List<List<Spot>>()
+  for a in drawn {
+    for b in drawn.filter(other => is_too_far(given, a, other)) {
+      _ = too_far.add([a.1, b.1])
+      if (a.0.column - b.0.column).abs() <= 1 and (a.0.row - b.0.row).abs() <= 1 {
+        neighbors_too_far.push([a.1, b.1])
+      }
+    }
+  }
+
+  expect svg.contains("WOULD STRETCH") == not too_far.is_empty()
+  expect svg.contains(alarm) == not too_far.is_empty()
+  if too_far.is_empty() { return }
+
+  red = Set.of(lines_in_group(svg, "stretched").flat_map(path => strokes(path)))
+  expect not red.is_empty() and too_far.has_all(red)
+  expect neighbors_too_far.all(ends => red.has(ends) or red.has(ends.reversed()))
 }

@@ -55,6 +55,13 @@ pub fn Job.plan(self) -> Plan {
   plan_of_repeats(relax.relax(@sketch.sewable()), @width, @height)
 }
 
+// The plan with a fullness that opens it to a percentage of its usual width, but at most to flat.
+pub fn Job.plan_opened_to(self, opening: Percent) -> Plan {
+  usual = relax.relax(@sketch.sewable())
+  fullness = F64(100 * usual.pattern.flat_width()) / F64(opening * usual.width)
+  plan_of_repeats(relax.relax(usual.pattern, max(fullness, 1.0)), @width, @height)
+}
+
 fn plan_of_repeats(laid: Layout, width: Percent, height: Percent) -> Plan {
   panel = Panel {
     width: (laid.width * width).ceil_div(100),
