@@ -15,7 +15,10 @@ const give = 1.0 + 1e-7
 
 // Rough layouts are much quicker, and show most of the pairs that need a link.
 const rough_accuracy = 0.03
-const final_accuracy = 1e-6
+
+// This limits the area's error. As with `give`, the width's can be near the square root of that,
+// and has to stay within `rounding_give`.
+const final_accuracy = 1e-8
 
 // The most that rounding may enlarge a layout by.
 const rounding_give = 1.0001

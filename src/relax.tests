@@ -1,4 +1,5 @@
-import ./samples { Sketch, dot, honeycomb }
+import ./ceiling { Aim, Strand, ceiling }
+import ./samples { Percent, Sketch, Spacing, dot, each_example, honeycomb }
 import ./stretch
 
 fn gathered_size(text: Str) -> (Int, Int) {
@@ -108,4 +109,105 @@ test "more fullness than the estimate never stretches the cloth" (sketch: Sketch
 test "a repeat that opens to a whole number of spacings is exactly that size" {
   expect gathered_size("repeat 4 x 4\nspacing 1/2in\ntie 0,0 1,1 2,0\ntie 2,2 3,3 4,2")
     == (25_400, 25_400)
+}
+
+// The cloth that the solver linked, with more tension where it left less slack.
+fn Cloth.strands(self, found: Spread) -> List<Strand> {
+  firsts = @numbers.keys().map(family => @pattern.repeat.dot_at(family))
+  @links().map(link => {
+    (from, to) = (firsts[link.from], @pattern.repeat.moved(firsts[link.to], link.across, link.down))
+    span = @gathered(found, to) - @gathered(found, from)
+    Strand { from, to, tension: 1.0 / (link.length * link.length - span.length_squared()) }
+  })
+}
+
+// Whether nothing beats the solver's answer by 0.001%. A ceiling that's below the answer would be
+// a fault in the ceiling or a strain in the layout, so that doesn't count.
+fn Cloth.is_best(self, found: Spread, aim: Aim, answer: F64) -> Bool {
+  goal = answer * 1.00001
+  answer * 0.999 <= ceiling(@pattern, @strands(found), aim, goal) <= goal
+}
+
+// Rounding may take off a micrometer, and may go 0.01% either way to a whole number of spacings.
+fn is_rounded_from(extent: Int, exact: F64) -> Bool {
+  exact / 1.0001 - 1.0 <= F64(extent) <= exact * 1.0001
+}
+
+fn expect_the_most_area(given: Pattern) {
+  var cloth = Cloth(given)
+  found = cloth.settle(none)
+  expect cloth.is_best(found, :area, found.width * found.height)
+
+  estimate = relax(given) catch GatheredToNothing(_) {
+    expect min(found.width, found.height) < 1.0
+    return
+  }
+
+  expect is_rounded_from(estimate.width, found.width)
+  expect is_rounded_from(estimate.height, found.height)
+  expect stretch.find_stretch(estimate, stretch.Grid { columns: 99, rows: 99 }) is none
+}
+
+test "no layout has more area than the estimate" (sketch: Sketch) {
+  expect_the_most_area(sketch.sewable())
+}
+
+test "each example has the most area" { expect_the_most_area(each_example().layout.pattern) }
+
+test "larger repeats have the most area" (seed: u64) {
+  set_time_limit(120s)
+  expect_the_most_area(samples.scattered(seed, side: 6, reach: 2, spacing_digits: 1))
+}
+
+test "a large repeat of loose dots has the most area" {
+  set_time_limit(120s)
+  expect_the_most_area(pattern.parse("repeat 9 x 9\nspacing 10mm\ntie 0,0 2,1"))
+}
+
+test "far ties and very unequal spacings have the most area" (seed: u64) {
+  reach = [2, 30, 9000][Int(seed % 3)]
+  expect_the_most_area(samples.scattered(seed, side: 3, reach, spacing_digits: 6))
+}
+
+test "a fullness gets the most height, unless the cloth can't open that far" (
+  sketch: Sketch,
+  opening: Percent,
+) {
+  given = sketch.sewable()
+  usual = relax(given)
+  estimate = relax(given, samples.fullness_for(usual, opening))
+  var cloth = Cloth(given)
+  held = cloth.settle(estimate.width)
+  if held.width * 1.0001 >= F64(estimate.width) {
+    expect cloth.is_best(held, :height_at(held.width), held.height)
+    expect is_rounded_from(estimate.height, held.height)
+  } else {
+    // The solver gives up the last 0.1% of width, where that would cost nearly all the height.
+    goal = F64(estimate.width) * 1.001
+    expect ceiling(given, cloth.strands(held), :width, goal) <= goal
+    expect estimate.height == usual.height
+  }
+}
+
+// Its cells are diamonds, whose sides are a row apart. They open until they're square, or until
+// the cloth along a row is taut.
+test "a honeycomb of any spacing has the size that geometry gives" (
+  across: Spacing,
+  down: Spacing,
+) {
+  width = min(F64(across), F64(2).sqrt() * F64(down))
+  height = (F64(4 * down * down) - width * width).sqrt()
+  found = relax(Pattern { ..pattern.parse(honeycomb), column_spacing: across, row_spacing: down })
+  expect is_rounded_from(found.width, width) and is_rounded_from(found.height, height)
+}
+
+// The area is nearly level in these, so a solver that's a hair short of it is well off in width.
+test "a size is exact where width only just stops trading for height" {
+  square = "repeat 2 x 3\nspacing 1in\ntie 0,0 0,1 1,0\ntie 1,1 2,2\ntie 1,2 0,3"
+  expect gathered_size(square) == (25_400, 25_400)
+  expect gathered_size(honeycomb.replace("10mm", "25.327mm x 17.914mm")) == (25_327, 25_341)
+}
+
+test "columns that are 14,000 times as far apart as the rows have the most area" {
+  expect_the_most_area(pattern.parse("repeat 2 x 3\nspacing 12000cm x 8.34mm\ntie 1,0 3,1"))
 }

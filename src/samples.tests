@@ -1,4 +1,5 @@
 // Patterns and helpers that several modules' tests share.
+import random
 import ./layout { Layout }
 import ./length { Micrometers }
 import ./model
@@ -35,8 +36,9 @@ pub fn Sketch.pattern(self) -> Pattern {
 }
 
 // The pattern without each tie that would make an endless chain, so that it can always be planned.
-pub fn Sketch.sewable(self) -> Pattern {
-  drawn = @pattern()
+pub fn Sketch.sewable(self) -> Pattern { without_endless_chains(@pattern()) }
+
+fn without_endless_chains(drawn: Pattern) -> Pattern {
   var kept = Pattern { ..drawn, ties: [] }
   for tie in drawn.ties {
     kept.ties.push(tie)
@@ -44,6 +46,22 @@ pub fn Sketch.sewable(self) -> Pattern {
   }
 
   kept
+}
+
+// A pattern that a Sketch is too tame for. It has up to `side` dots each way, ties that go up to
+// `reach` dots, and spacings of up to this many digits of millimeters.
+pub fn scattered(seed: u64, side: Int, reach: Int, spacing_digits: Int) -> Pattern {
+  var rng = random.new(seed), ties = List<Tie>()
+  repeat = Repeat { columns: 1 + rng.below(side), rows: 1 + rng.below(side) }
+  for _ in 0..rng.below(repeat.dot_count() + 1) {
+    from = dot(rng.below(repeat.columns), rng.below(repeat.rows))
+    to = from.step(rng.below(2 * reach + 1) - reach, rng.below(2 * reach + 1) - reach)
+    if from != to { ties.push(Tie { from, to }) }
+  }
+
+  column_spacing = (1000 + rng.below(9000)) * Int(10).pow(rng.below(spacing_digits))
+  row_spacing = (1000 + rng.below(9000)) * Int(10).pow(rng.below(spacing_digits))
+  without_endless_chains(Pattern { repeat, column_spacing, row_spacing, ties })
 }
 
 // A generated pattern and panel. The panel is a percentage of a gathered repeat each way.
@@ -55,11 +73,14 @@ pub fn Job.plan(self) -> Plan {
   plan_of_repeats(relax.relax(@sketch.sewable()), @width, @height)
 }
 
-// The plan with a fullness that opens it to a percentage of its usual width, but at most to flat.
+// The fullness that opens a layout to a percentage of its width, but at most to flat.
+pub fn fullness_for(usual: Layout, opening: Percent) -> relax.Fullness {
+  max(F64(100 * usual.pattern.flat_width()) / F64(opening * usual.width), 1.0)
+}
+
 pub fn Job.plan_opened_to(self, opening: Percent) -> Plan {
-  usual = relax.relax(@sketch.sewable())
-  fullness = F64(100 * usual.pattern.flat_width()) / F64(opening * usual.width)
-  plan_of_repeats(relax.relax(usual.pattern, max(fullness, 1.0)), @width, @height)
+  given = @sketch.sewable()
+  plan_of_repeats(relax.relax(given, fullness_for(relax.relax(given), opening)), @width, @height)
 }
 
 fn plan_of_repeats(laid: Layout, width: Percent, height: Percent) -> Plan {
