@@ -1,5 +1,10 @@
 // Merges tied dots into points. The pattern is taken to go on forever in every direction, so a
 // chain of ties is followed through as many repeats as it enters.
+part proofs/gather
+
+import ./chain {
+  Chain, Site, are_counterparts, has_endless_chain, is_copy, is_linked, is_tied, site_of,
+}
 import ./pattern { Dot, Pattern, Repeat, Tie }
 
 // A point of the gathered cloth. Every repeat has one point of each family, and this is the one in
@@ -21,13 +26,27 @@ pub fn gather(pattern: Pattern) -> Gathering {
     result.repeat == pattern.repeat and every tie in pattern.ties { result.joins(tie) }
   }
 
+  claim if succeeds { result.follows(pattern) }
+  claim fails == has_endless_chain(pattern)
+
   repeat = pattern.repeat
   var gathering = Gathering {
     repeat,
     points: List.filled_by(repeat.dot_count(), family => Point { family, across: 0, down: 0 }),
   }
 
-  for tie in pattern.ties { gathering.sew(tie) }
+  proof separate_at_first(pattern, gathering)
+  for at, tie in pattern.ties {
+    invariant gathering.repeat == repeat and gathering.merges_only_linked(pattern)
+    invariant every done in pattern.ties[..at] { gathering.joins(done) }
+
+    spec before = gathering
+    proof if before.loops(tie) { a_loop_is_endless(pattern, before, tie) }
+    gathering.sew(tie)
+    proof sewing_merges_only_linked(pattern, before, gathering, tie)
+  }
+
+  proof all_ties_are_followed(pattern, gathering)
 
   gathering
 }
@@ -51,6 +70,9 @@ fn Gathering.sew(edit self, tie: Tie) {
   claim every other: Tie {
     if (old self).joins(other) { @joins(other) }
   }
+
+  claim fails == (old self).loops(tie)
+  claim if succeeds { @adds_only(old self, tie) }
 
   from = @point_of(tie.from)
   to = @point_of(tie.to)
@@ -114,66 +136,32 @@ pub spec fn Gathering.joins(self, tie: Tie) -> Bool {
     and @down_of(tie.from) == @down_of(tie.to)
 }
 
-// Whether the second tie is the first, as it's sewn in the repeat that's this far away.
-spec fn is_copy(repeat: Repeat, tie: Tie, other: Tie, across: Int, down: Int) -> Bool {
-  other.from.column == tie.from.column + across * repeat.columns
-    and other.to.column == tie.to.column + across * repeat.columns
-    and other.from.row == tie.from.row + down * repeat.rows
-    and other.to.row == tie.to.row + down * repeat.rows
-}
+spec data ExactPoint { family: Int, across: Int, down: Int }
 
-// Whether some repeat has a tie between these two dots, in either direction.
-spec fn is_tied(given: Pattern, a: Dot, b: Dot) -> Bool {
-  any tie in given.ties {
-    any across: Int {
-      any down: Int {
-        is_copy(given.repeat, tie, Tie { from: a, to: b }, across, down)
-          or is_copy(given.repeat, tie, Tie { from: b, to: a }, across, down)
-      }
-    }
+spec fn Gathering.point_at(self, site: Site) -> ExactPoint {
+  (columns, rows) = (@repeat.columns, @repeat.rows)
+  first = @points[site.row.floor_mod(rows) * columns + site.column.floor_mod(columns)]
+  ExactPoint {
+    family: first.family,
+    across: first.across + site.column.floor_div(columns),
+    down: first.down + site.row.floor_div(rows),
   }
 }
 
-proof fn copies_are_joined(gathering: Gathering, tie: Tie, other: Tie, across: Int, down: Int) {
-  require gathering.joins(tie), is_copy(gathering.repeat, tie, other, across, down)
-  claim gathering.joins(other)
+pub spec fn Gathering.merges(self, a: Site, b: Site) -> Bool { @point_at(a) == @point_at(b) }
 
-  pattern.whole_repeats(tie.from.column, across, gathering.repeat.columns)
-  pattern.whole_repeats(tie.to.column, across, gathering.repeat.columns)
-  pattern.whole_repeats(tie.from.row, down, gathering.repeat.rows)
-  pattern.whole_repeats(tie.to.row, down, gathering.repeat.rows)
-}
-
-proof fn tied_dots_are_joined(given: Pattern, gathering: Gathering, a: Dot, b: Dot) {
-  require gathering.repeat == given.repeat, every tie in given.ties { gathering.joins(tie) }
-  require is_tied(given, a, b)
-  claim gathering.joins(Tie { from: a, to: b })
-
-  prove every tie in given.ties {
-    every across: Int {
-      every down: Int {
-        every other: Tie {
-          if is_copy(given.repeat, tie, other, across, down) { gathering.joins(other) }
-        }
-      }
-    }
-  } by {
-    if is_copy(given.repeat, tie, other, across, down) {
-      copies_are_joined(gathering, tie, other, across, down)
-    }
+// Whether two dots are one point exactly when a chain of the pattern's ties links them.
+pub spec fn Gathering.follows(self, given: Pattern) -> Bool {
+  @repeat == given.repeat and every a: Site {
+    every b: Site { @merges(a, b) == is_linked(given, a, b) }
   }
 }
 
-// The two ends of any chain of ties are one point, whichever repeats it passes through.
-// `gather` claims what this requires of the gathering.
-pub proof fn a_chain_is_one_point(given: Pattern, gathering: Gathering, chain: [Dot]) {
-  require gathering.repeat == given.repeat, every tie in given.ties { gathering.joins(tie) }
-  require chain.size > 0, every at in 1..chain.size { is_tied(given, chain[at - 1], chain[at]) }
-  claim gathering.joins(Tie { from: chain[0], to: chain[chain.size - 1] })
-  claim gathering.point_of(chain[0]) == gathering.point_of(chain[chain.size - 1])
+// The same, of what `point_of` returns. `gather` claims what this requires of the gathering.
+pub proof fn one_point_exactly_if_linked(given: Pattern, gathering: Gathering, a: Dot, b: Dot) {
+  require gathering.follows(given)
+  claim gathering.joins(Tie { from: a, to: b }) == is_linked(given, site_of(a), site_of(b))
+  claim (gathering.point_of(a) == gathering.point_of(b)) == is_linked(given, site_of(a), site_of(b))
 
-  if chain.size > 1 {
-    a_chain_is_one_point(given, gathering, chain[..chain.size - 1])
-    tied_dots_are_joined(given, gathering, chain[chain.size - 2], chain[chain.size - 1])
-  }
+  prove gathering.joins(Tie { from: a, to: b }) == gathering.merges(site_of(a), site_of(b))
 }

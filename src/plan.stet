@@ -20,6 +20,7 @@ pub type Plan {
   // Two marked dots between which the layout would stretch the cloth, if there are any.
   pub readonly stretch: Stretch?,
 }
+  claim @layout.gathering.follows(@layout.pattern)
   claim stretch.is_verdict(@stretch, @layout, @grid)
   claim is_fewest(@across, @layout.width, @panel.width)
   claim is_fewest(@down, @layout.height, @panel.height)
@@ -35,6 +36,7 @@ spec fn is_fewest(repeats: Int, each_repeat: Int, needed: Int) -> Bool {
 }
 
 pub fn Plan.new(take layout: Layout, panel: Panel) -> Plan {
+  proved require layout.gathering.follows(layout.pattern)
   claim if succeeds {
     identical(result.layout, old layout) and result.panel == panel
   }

@@ -4,6 +4,7 @@
 // That's a limit for every pair of dots, but few of them matter. So this begins with each dot's
 // neighbors, looks for pairs that the result would stretch, links those too, and goes again.
 import vectors { Vec2 }
+import ./chain
 import ./gather { Gathering }
 import ./layout { Extent, Layout, Spot }
 import ./pattern { Dot, Pattern }
@@ -53,6 +54,9 @@ pub fn relax(pattern: Pattern, fullness: Fullness? = none) -> Layout {
       and result.gathering.repeat == pattern.repeat
       and every tie in pattern.ties { result.gathering.joins(tie) }
   }
+
+  claim if succeeds { result.gathering.follows(pattern) }
+  claim (fails gather.EndlessChain) == chain.has_endless_chain(pattern)
 
   var cloth = Cloth(pattern)
   if fullness is some(ratio) {
