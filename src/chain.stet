@@ -9,6 +9,15 @@ pub spec data Chain { sites: List<Site> }
 
 pub spec fn site_of(dot: Dot) -> Site { Site { column: dot.column, row: dot.row } }
 
+// The same dot of the repeat that's this many to the right and down.
+pub spec fn Site.moved(self, repeat: Repeat, across: Int, down: Int) -> Site {
+  Site { column: @column + across * repeat.columns, row: @row + down * repeat.rows }
+}
+
+pub spec fn is_among(dots: [Dot], site: Site) -> Bool {
+  any dot in dots { site_of(dot) == site }
+}
+
 // Whether these are the same dot of two repeats, or of one.
 pub spec fn are_counterparts(repeat: Repeat, a: Site, b: Site) -> Bool {
   a.column.floor_mod(repeat.columns) == b.column.floor_mod(repeat.columns)

@@ -3,7 +3,7 @@
 part proofs/gather
 
 import ./chain {
-  Chain, Site, are_counterparts, has_endless_chain, is_copy, is_linked, is_tied, site_of,
+  Chain, Site, are_counterparts, has_endless_chain, is_among, is_copy, is_linked, is_tied, site_of,
 }
 import ./pattern { Dot, Pattern, Repeat, Tie }
 
@@ -94,18 +94,61 @@ fn Gathering.sew(edit self, tie: Tie) {
 // Returns one point of each family, as the dots that it's made of. Each is the one whose leftmost
 // and topmost dots are in the first repeat's columns and rows.
 pub fn Gathering.clusters(self) -> List<List<Dot>> {
+  claim every dots in result {
+    @is_whole_point(dots) and starts_in_first_repeat(@repeat, dots)
+  }
+
+  claim every dot: Dot {
+    any dots in result { @family_of(dots[0]) == @family_of(dot) }
+  }
+
   var by_family = Map<Int, List<Dot>>()
   for index, point in @points {
+    invariant every family, dots in by_family {
+      dots.size > 0 and every dot in dots { @point_at(site_of(dot)) == first_point(family) }
+    }
+
+    invariant every done in @points[..index] { by_family.has(done.family) }
+    invariant every site: Site {
+      if @index_at(site) < index and @point_at(site) == first_point(@point_at(site).family) {
+        by_family.get(@point_at(site).family) is some(dots) and is_among(dots, site)
+      }
+    }
+
     dot = @repeat.moved(@repeat.dot_at(index), -point.across, -point.down)
+    proof one_copy_is_first(self, index, dot)
     by_family.get_or_insert(point.family, []).push(dot)
   }
 
-  by_family.map((_, dots) => {
-    left = dots.map(dot => dot.column).min() else panic("a family has a dot")
-    top = dots.map(dot => dot.row).min() else panic("a family has a dot")
-    (across, down) = (left.floor_div(@repeat.columns), top.floor_div(@repeat.rows))
-    dots.map(dot => @repeat.moved(dot, -across, -down))
-  })
+  prove every _, dots in by_family { @is_whole_point(dots) }
+  prove every family, dots in by_family { @family_of(dots[0]) == family }
+  prove every dot: Dot { by_family.has(@family_of(dot)) }
+  by_family.map((_, dots) => @moved_to_first_repeat(dots))
+}
+
+fn Gathering.moved_to_first_repeat(self, dots: [Dot]) -> List<Dot> {
+  proved require @is_whole_point(dots)
+  claim @is_whole_point(result) and starts_in_first_repeat(@repeat, result)
+  claim @family_of(result[0]) == @family_of(dots[0])
+
+  left = dots.map(dot => dot.column).min() else panic("a family has a dot")
+  top = dots.map(dot => dot.row).min() else panic("a family has a dot")
+  (across, down) = (left.floor_div(@repeat.columns), top.floor_div(@repeat.rows))
+  moved = dots.map(dot => @repeat.moved(dot, -across, -down))
+  proof moved_dots_are_a_point(self, dots, moved, -across, -down)
+  moved
+}
+
+// Whether these are all the dots of one point, and no others.
+pub spec fn Gathering.is_whole_point(self, dots: [Dot]) -> Bool {
+  dots.size > 0 and every site: Site { @merges(site_of(dots[0]), site) == is_among(dots, site) }
+}
+
+// Whether the leftmost and topmost of these dots are in the first repeat's columns and rows.
+pub spec fn starts_in_first_repeat(repeat: Repeat, dots: [Dot]) -> Bool {
+  (every dot in dots { dot.column >= 0 and dot.row >= 0 })
+    and (any dot in dots { dot.column < repeat.columns })
+    and (any dot in dots { dot.row < repeat.rows })
 }
 
 // The parts of a dot's point, in exact arithmetic.
@@ -136,15 +179,20 @@ pub spec fn Gathering.joins(self, tie: Tie) -> Bool {
     and @down_of(tie.from) == @down_of(tie.to)
 }
 
-spec data ExactPoint { family: Int, across: Int, down: Int }
+pub spec data ExactPoint { family: Int, across: Int, down: Int }
 
-spec fn Gathering.point_at(self, site: Site) -> ExactPoint {
-  (columns, rows) = (@repeat.columns, @repeat.rows)
-  first = @points[site.row.floor_mod(rows) * columns + site.column.floor_mod(columns)]
+spec fn Gathering.index_at(self, site: Site) -> Int {
+  claim 0 <= result < @points.size
+
+  site.row.floor_mod(@repeat.rows) * @repeat.columns + site.column.floor_mod(@repeat.columns)
+}
+
+pub spec fn Gathering.point_at(self, site: Site) -> ExactPoint {
+  first = @points[@index_at(site)]
   ExactPoint {
     family: first.family,
-    across: first.across + site.column.floor_div(columns),
-    down: first.down + site.row.floor_div(rows),
+    across: first.across + site.column.floor_div(@repeat.columns),
+    down: first.down + site.row.floor_div(@repeat.rows),
   }
 }
 

@@ -37,18 +37,14 @@ spec fn Gathering.adds_only(self, before: Gathering, tie: Tie) -> Bool {
   }
 }
 
-spec fn moved(repeat: Repeat, dot: Dot, across: Int, down: Int) -> Site {
-  Site { column: dot.column + across * repeat.columns, row: dot.row + down * repeat.rows }
-}
-
-proof fn point_moves(gathering: Gathering, dot: Dot, across: Int, down: Int) {
-  spec first = gathering.point_at(site_of(dot))
-  claim gathering.point_at(moved(gathering.repeat, dot, across, down))
+pub proof fn point_moves(gathering: Gathering, site: Site, across: Int, down: Int) {
+  spec first = gathering.point_at(site)
+  claim gathering.point_at(site.moved(gathering.repeat, across, down))
     == ExactPoint { family: first.family, across: first.across + across, down: first.down + down }
-  claim are_counterparts(gathering.repeat, site_of(dot), moved(gathering.repeat, dot, across, down))
+  claim are_counterparts(gathering.repeat, site, site.moved(gathering.repeat, across, down))
 
-  pattern.whole_repeats(dot.column, across, gathering.repeat.columns)
-  pattern.whole_repeats(dot.row, down, gathering.repeat.rows)
+  pattern.whole_repeats(site.column, across, gathering.repeat.columns)
+  pattern.whole_repeats(site.row, down, gathering.repeat.rows)
 }
 
 proof fn separate_at_first(given: Pattern, gathering: Gathering) {
@@ -78,10 +74,12 @@ proof fn bridged_dots_are_linked(given: Pattern, gathering: Gathering, tie: Tie,
 
   across = gathering.point_at(a).across - gathering.point_at(site_of(tie.from)).across
   down = gathering.point_at(a).down - gathering.point_at(site_of(tie.from)).down
-  (near, far) =
-    (moved(given.repeat, tie.from, across, down), moved(given.repeat, tie.to, across, down))
-  point_moves(gathering, tie.from, across, down)
-  point_moves(gathering, tie.to, across, down)
+  (near, far) = (
+    site_of(tie.from).moved(given.repeat, across, down),
+    site_of(tie.to).moved(given.repeat, across, down),
+  )
+  point_moves(gathering, site_of(tie.from), across, down)
+  point_moves(gathering, site_of(tie.to), across, down)
   prove is_copy(given.repeat, tie, near, far)
   prove gathering.merges(a, near) and gathering.merges(near, a)
   prove gathering.merges(b, far) and gathering.merges(far, b)
@@ -110,8 +108,8 @@ proof fn a_loop_is_endless(given: Pattern, gathering: Gathering, tie: Tie) {
 
   // The tie's second end is merged with the first end of another repeat's copy.
   (from, to) = (gathering.point_at(site_of(tie.from)), gathering.point_at(site_of(tie.to)))
-  next = moved(given.repeat, tie.from, to.across - from.across, to.down - from.down)
-  point_moves(gathering, tie.from, to.across - from.across, to.down - from.down)
+  next = site_of(tie.from).moved(given.repeat, to.across - from.across, to.down - from.down)
+  point_moves(gathering, site_of(tie.from), to.across - from.across, to.down - from.down)
   prove gathering.bridges(tie, site_of(tie.from), next)
   bridged_dots_are_linked(given, gathering, tie, site_of(tie.from), next)
   prove site_of(tie.from) != next
@@ -124,10 +122,10 @@ proof fn copies_are_merged(gathering: Gathering, tie: Tie, a: Site, b: Site) {
   repeat = gathering.repeat
   across = a.column.floor_div(repeat.columns) - tie.from.column.floor_div(repeat.columns)
   down = a.row.floor_div(repeat.rows) - tie.from.row.floor_div(repeat.rows)
-  prove a == moved(repeat, tie.from, across, down)
-  prove b == moved(repeat, tie.to, across, down)
-  point_moves(gathering, tie.from, across, down)
-  point_moves(gathering, tie.to, across, down)
+  prove a == site_of(tie.from).moved(repeat, across, down)
+  prove b == site_of(tie.to).moved(repeat, across, down)
+  point_moves(gathering, site_of(tie.from), across, down)
+  point_moves(gathering, site_of(tie.to), across, down)
 }
 
 // The two ends of any chain of ties are one point, whichever repeats it passes through.
@@ -181,3 +179,55 @@ proof fn all_ties_are_followed(given: Pattern, gathering: Gathering) {
     }
   }
 }
+
+// Moving all of a point's dots by whole repeats gives all the dots of another point.
+proof fn moved_dots_are_a_point(
+  gathering: Gathering,
+  dots: [Dot],
+  moved: [Dot],
+  across: Int,
+  down: Int,
+) {
+  require gathering.is_whole_point(dots), moved.size == dots.size
+  require every at, dot in dots {
+    site_of(moved[at]) == site_of(dot).moved(gathering.repeat, across, down)
+  }
+
+  claim gathering.is_whole_point(moved)
+  claim gathering.family_of(moved[0]) == gathering.family_of(dots[0])
+
+  point_moves(gathering, site_of(dots[0]), across, down)
+  prove every site: Site {
+    gathering.merges(site_of(moved[0]), site) == is_among(moved, site)
+  } by {
+    back = site.moved(gathering.repeat, -across, -down)
+    point_moves(gathering, site, -across, -down)
+    prove is_among(moved, site) == is_among(dots, back)
+    prove gathering.merges(site_of(moved[0]), site) == gathering.merges(site_of(dots[0]), back)
+  }
+}
+
+// Of all the repeats' copies of a dot, just one is at its family's point of the first repeat.
+proof fn one_copy_is_first(gathering: Gathering, index: Size, dot: Dot) {
+  require index < gathering.points.size
+  require dot.column
+    == index % gathering.repeat.columns - gathering.points[index].across * gathering.repeat.columns
+  require dot.row
+    == index / gathering.repeat.columns - gathering.points[index].down * gathering.repeat.rows
+  claim gathering.point_at(site_of(dot)) == first_point(gathering.points[index].family)
+  claim every site: Site {
+    if gathering.index_at(site) == index
+        and gathering.point_at(site) == first_point(gathering.points[index].family) {
+      site == site_of(dot)
+    }
+  }
+
+  first = Site { column: index % gathering.repeat.columns, row: index / gathering.repeat.columns }
+  prove gathering.index_at(first) == index
+  point_moves(gathering, first, -gathering.points[index].across, -gathering.points[index].down)
+  prove every site: Site {
+    if gathering.index_at(site) == index { are_counterparts(gathering.repeat, first, site) }
+  }
+}
+
+spec fn first_point(family: Int) -> ExactPoint { ExactPoint { family, across: 0, down: 0 } }
