@@ -1,7 +1,11 @@
 // Chooses how many repeats to mark for a panel, and which dots and ties that puts on the cloth.
+part proofs/plan
+
+import ./chain { Site, is_among, is_copy, is_linked, is_tied, site_of }
+import ./gather
 import ./layout { Layout }
 import ./length { Micrometers }
-import ./pattern { Dot, Tie }
+import ./pattern { Dot, Pattern, Repeat, Tie }
 import ./stretch { Grid, Stretch }
 
 // This is a 10 m square at 5 mm. It's here so that a slip in a size can't fill the memory.
@@ -73,49 +77,206 @@ pub fn Plan.flat_size(self) -> (Int, Int) {
 
 // Every knot that lies wholly on the marked grid. One that would run off the edge is left unsewn.
 pub fn Plan.knots(self) -> List<Knot> {
+  claim every a: Site {
+    every b: Site {
+      is_sewn(result, a, b)
+        == (is_tied(@layout.pattern, a, b) and knot_fits(@layout.pattern, @grid, a))
+    }
+  }
+
   repeat = @layout.pattern.repeat
+  firsts = first_knots(@layout)
   var knots = List<Knot>()
-  for knot in first_knots(@layout) {
-    corner = far_corner(knot.dots)
-    for down in 0..(@grid.rows - corner.row).ceil_div(repeat.rows) {
-      for across in 0..(@grid.columns - corner.column).ceil_div(repeat.columns) {
-        knots.push(Knot {
-          dots: knot.dots.map(dot => repeat.moved(dot, across, down)),
-          ties: knot.ties.map(tie => repeat.moved_tie(tie, across, down)),
-        })
+  for at, knot in firsts {
+    invariant every a: Site {
+      every b: Site {
+        is_sewn(knots, a, b) == any done in firsts[..at] { done.sews_on(repeat, @grid, a, b) }
       }
     }
+
+    spec before = knots
+    copies = knot.copies_on(repeat, @grid)
+    spec added = copies
+    knots.append(copies)
+    prove every a: Site {
+      every b: Site {
+        is_sewn(knots, a, b) == (is_sewn(before, a, b) or is_sewn(added, a, b))
+      }
+    }
+  }
+
+  prove every a: Site {
+    every b: Site {
+      is_sewn(knots, a, b)
+        == (is_tied(@layout.pattern, a, b) and knot_fits(@layout.pattern, @grid, a))
+    }
+  } by {
+    copies_sew_what_fits(@layout, @grid, firsts, a, b)
   }
 
   knots
 }
 
+// Whether one of the knots has a tie between these two dots, in either direction.
+spec fn is_sewn(knots: [Knot], a: Site, b: Site) -> Bool {
+  any knot in knots { knot.sews(a, b) }
+}
+
+spec fn Knot.sews(self, a: Site, b: Site) -> Bool {
+  any tie in @ties {
+    (site_of(tie.from) == a and site_of(tie.to) == b)
+      or (site_of(tie.from) == b and site_of(tie.to) == a)
+  }
+}
+
+// Whether every dot that's linked to this one is on the grid.
+spec fn knot_fits(given: Pattern, grid: Grid, site: Site) -> Bool {
+  every other: Site {
+    if is_linked(given, site, other) { is_on(grid, other) }
+  }
+}
+
+spec fn is_on(grid: Grid, site: Site) -> Bool {
+  0 <= site.column < grid.columns and 0 <= site.row < grid.rows
+}
+
+// The copies of one of the first repeat's knots that lie wholly on the grid.
+fn Knot.copies_on(self, repeat: Repeat, grid: Grid) -> List<Knot> {
+  proved require gather.starts_in_first_repeat(repeat, @dots)
+  claim every a: Site {
+    every b: Site { is_sewn(result, a, b) == @sews_on(repeat, grid, a, b) }
+  }
+
+  corner = far_corner(@dots)
+  across_count = (grid.columns - corner.column).ceil_div(repeat.columns)
+  down_count = (grid.rows - corner.row).ceil_div(repeat.rows)
+  var copies = List<Knot>()
+  for down in 0..down_count {
+    invariant every a: Site {
+      every b: Site {
+        is_sewn(copies, a, b) == any shift: Shift {
+          0 <= shift.across < across_count
+            and 0 <= shift.down < down
+            and @sews_moved(repeat, shift.across, shift.down, a, b)
+        }
+      }
+    }
+
+    for across in 0..across_count {
+      invariant every a: Site {
+        every b: Site {
+          is_sewn(copies, a, b) == any shift: Shift {
+            0 <= shift.across < across_count
+              and 0 <= shift.down
+              and (shift.down < down or (shift.down == down and shift.across < across))
+              and @sews_moved(repeat, shift.across, shift.down, a, b)
+          }
+        }
+      }
+
+      spec before = copies
+      spec here = Shift { across, down }
+      copies.push(@moved(repeat, across, down))
+      prove every a: Site {
+        every b: Site {
+          is_sewn(copies, a, b)
+            == (is_sewn(before, a, b) or @sews_moved(repeat, here.across, here.down, a, b))
+        }
+      }
+    }
+  }
+
+  prove every shift: Shift {
+    @fits_moved(repeat, grid, shift.across, shift.down)
+      == (0 <= shift.across < across_count and 0 <= shift.down < down_count)
+  } by {
+    fits_by_its_corner(self, repeat, grid, corner, shift.across, shift.down)
+  }
+
+  copies
+}
+
+fn Knot.moved(self, repeat: Repeat, across: Int, down: Int) -> Knot {
+  claim every a: Site {
+    every b: Site { result.sews(a, b) == @sews_moved(repeat, across, down, a, b) }
+  }
+
+  Knot {
+    dots: @dots.map(dot => repeat.moved(dot, across, down)),
+    ties: @ties.map(tie => repeat.moved_tie(tie, across, down)),
+  }
+}
+
 // The knots of the first repeat, with each of the pattern's ties moved to its knot.
 fn first_knots(layout: Layout) -> List<Knot> {
+  proved require layout.gathering.follows(layout.pattern)
+  claim every knot in result { is_first_knot(layout, knot) }
+  claim every tie in layout.pattern.ties {
+    any knot in result { knot.has_copy(layout.pattern.repeat, tie) }
+  }
+
   var by_family = Map<Int, Knot>()
   for dots in layout.gathering.clusters() {
+    invariant every family, knot in by_family {
+      is_first_knot(layout, knot) and layout.gathering.family_of(knot.dots[0]) == family
+    }
+
     if dots.size > 1 {
       by_family[layout.gathering.point_of(dots[0]).family] = Knot { dots, ties: [] }
     }
   }
 
-  for tie in layout.pattern.ties {
-    point = layout.gathering.point_of(tie.from)
-    edit knot = by_family.get(point.family) else panic("a tie joins two dots")
-    home = layout.gathering.point_of(knot.dots[0])
-    moved = layout.pattern.repeat.moved_tie(tie, home.across - point.across, home.down - point.down)
-    if not knot.ties.has(Tie { from: moved.to, to: moved.from }) {
-      _ = knot.ties.push_unique(moved)
+  for at, tie in layout.pattern.ties {
+    invariant every family, knot in by_family {
+      is_first_knot(layout, knot) and layout.gathering.family_of(knot.dots[0]) == family
     }
+
+    invariant every done in layout.pattern.ties[..at] {
+      by_family.get(layout.gathering.family_of(done.from)) is some(knot)
+        and knot.has_copy(layout.pattern.repeat, done)
+    }
+
+    edit knot =
+      by_family.get(layout.gathering.point_of(tie.from).family) else panic("a tie joins two dots")
+    knot.add_copy(layout, tie)
   }
 
   by_family.values()
 }
 
+// Adds the copy of the tie that belongs to this knot, unless the knot has it already.
+fn Knot.add_copy(edit self, layout: Layout, tie: Tie) {
+  proved require layout.gathering.follows(layout.pattern), layout.pattern.ties.has(tie)
+  proved require is_first_knot(layout, self)
+  proved require layout.gathering.family_of(@dots[0]) == layout.gathering.family_of(tie.from)
+  claim is_first_knot(layout, self) and @dots == old @dots
+  claim @has_copy(layout.pattern.repeat, tie)
+  claim every other: Tie {
+    if (old self).has_copy(layout.pattern.repeat, other) { @has_copy(layout.pattern.repeat, other) }
+  }
+
+  (point, home) = (layout.gathering.point_of(tie.from), layout.gathering.point_of(@dots[0]))
+  moved = layout.pattern.repeat.moved_tie(tie, home.across - point.across, home.down - point.down)
+  proof gather.point_moves(
+    layout.gathering,
+    site_of(tie.from),
+    home.across - point.across,
+    home.down - point.down,
+  )
+  prove is_copy(layout.pattern.repeat, tie, site_of(moved.from), site_of(moved.to))
+  prove is_tied(layout.pattern, site_of(moved.from), site_of(moved.to))
+  prove layout.gathering.merges(site_of(@dots[0]), site_of(moved.from))
+  if not @ties.has(Tie { from: moved.to, to: moved.from }) { _ = @ties.push_unique(moved) }
+}
+
 // The bottom right corner of the grid from 0,0 that holds these dots.
 fn far_corner(dots: [Dot]) -> Dot {
+  claim is_far_corner(result, dots)
+
   var corner = Dot { column: 0, row: 0 }
-  for dot in dots {
+  for at, dot in dots {
+    invariant is_far_corner(corner, dots[..at])
+
     corner = Dot { column: max(corner.column, dot.column), row: max(corner.row, dot.row) }
   }
 

@@ -1,0 +1,203 @@
+// Why exactly the ties of the knots that fit are sewn. Each of the pattern's ties is in one of the
+// first repeat's knots, and a copy of such a knot fits just if its far corner is on the grid.
+part of plan
+
+spec data Shift { across: Int, down: Int }
+
+// Whether this is a whole point that starts in the first repeat, with only ties that belong to it.
+spec fn is_first_knot(layout: Layout, knot: Knot) -> Bool {
+  layout.gathering.is_whole_point(knot.dots)
+    and gather.starts_in_first_repeat(layout.gathering.repeat, knot.dots)
+    and every tie in knot.ties {
+      is_tied(layout.pattern, site_of(tie.from), site_of(tie.to))
+        and layout.gathering.merges(site_of(knot.dots[0]), site_of(tie.from))
+    }
+}
+
+// Whether the knot has some repeat's copy of this tie.
+spec fn Knot.has_copy(self, repeat: Repeat, tie: Tie) -> Bool {
+  any own in @ties {
+    is_copy(repeat, tie, site_of(own.from), site_of(own.to))
+      or is_copy(repeat, tie, site_of(own.to), site_of(own.from))
+  }
+}
+
+// Whether the knot, moved by this many repeats, has a tie between the two dots.
+spec fn Knot.sews_moved(self, repeat: Repeat, across: Int, down: Int, a: Site, b: Site) -> Bool {
+  @sews(a.moved(repeat, -across, -down), b.moved(repeat, -across, -down))
+}
+
+spec fn is_far_corner(corner: Dot, dots: [Dot]) -> Bool {
+  (every dot in dots { dot.column <= corner.column and dot.row <= corner.row })
+    and (corner.column == 0 or any dot in dots { dot.column == corner.column })
+    and (corner.row == 0 or any dot in dots { dot.row == corner.row })
+    and corner.column >= 0
+    and corner.row >= 0
+}
+
+// Whether the knot's dots are all on the grid, once they're moved by this many repeats.
+spec fn Knot.fits_moved(self, repeat: Repeat, grid: Grid, across: Int, down: Int) -> Bool {
+  every dot in @dots { is_on(grid, site_of(dot).moved(repeat, across, down)) }
+}
+
+// Whether some copy of the knot that's on the grid has a tie between the two dots.
+spec fn Knot.sews_on(self, repeat: Repeat, grid: Grid, a: Site, b: Site) -> Bool {
+  any shift: Shift {
+    @fits_moved(repeat, grid, shift.across, shift.down)
+      and @sews_moved(repeat, shift.across, shift.down, a, b)
+  }
+}
+
+proof fn fits_by_its_corner(
+  knot: Knot,
+  repeat: Repeat,
+  grid: Grid,
+  corner: Dot,
+  across: Int,
+  down: Int,
+) {
+  require gather.starts_in_first_repeat(repeat, knot.dots), is_far_corner(corner, knot.dots)
+  claim knot.fits_moved(repeat, grid, across, down)
+    == (0 <= across < (grid.columns - corner.column).ceil_div(repeat.columns)
+      and 0 <= down < (grid.rows - corner.row).ceil_div(repeat.rows))
+
+  prove (across < (grid.columns - corner.column).ceil_div(repeat.columns))
+    == (corner.column + across * repeat.columns < grid.columns)
+  prove (down < (grid.rows - corner.row).ceil_div(repeat.rows))
+    == (corner.row + down * repeat.rows < grid.rows)
+  prove if across < 0 {
+    across * repeat.columns <= -repeat.columns
+  } else {
+    across * repeat.columns >= 0
+  }
+
+  prove if down < 0 { down * repeat.rows <= -repeat.rows } else { down * repeat.rows >= 0 }
+}
+
+proof fn ties_repeat(given: Pattern, a: Site, b: Site, across: Int, down: Int) {
+  require is_tied(given, a, b)
+  claim is_tied(given, a.moved(given.repeat, across, down), b.moved(given.repeat, across, down))
+
+  pattern.whole_repeats(a.column, across, given.repeat.columns)
+  pattern.whole_repeats(b.column, across, given.repeat.columns)
+  pattern.whole_repeats(a.row, down, given.repeat.rows)
+  pattern.whole_repeats(b.row, down, given.repeat.rows)
+}
+
+// A tie of a moved knot was asked for, and it fits just if that moved knot does.
+proof fn a_moved_tie(
+  layout: Layout,
+  grid: Grid,
+  knot: Knot,
+  across: Int,
+  down: Int,
+  a: Site,
+  b: Site,
+) {
+  spec repeat = layout.pattern.repeat
+
+  require layout.gathering.follows(layout.pattern), is_first_knot(layout, knot)
+  require knot.sews_moved(repeat, across, down, a, b)
+
+  claim is_tied(layout.pattern, a, b)
+  claim knot_fits(layout.pattern, grid, a) == knot.fits_moved(repeat, grid, across, down)
+
+  gathering = layout.gathering
+  (first, second) = (a.moved(repeat, -across, -down), b.moved(repeat, -across, -down))
+  prove is_tied(layout.pattern, first, second)
+  ties_repeat(layout.pattern, first, second, across, down)
+  chain.linked_to_itself(layout.pattern, first)
+  chain.linked_to_itself(layout.pattern, second)
+  chain.linked_through(layout.pattern, first, first, second, second)
+  prove gathering.merges(first, second)
+  prove gathering.merges(site_of(knot.dots[0]), first)
+  gather.point_moves(gathering, a, -across, -down)
+  prove every other: Site {
+    is_linked(layout.pattern, a, other) == is_among(knot.dots, other.moved(repeat, -across, -down))
+  } by {
+    gather.point_moves(gathering, other, -across, -down)
+    prove gathering.merges(a, other)
+      == gathering.merges(site_of(knot.dots[0]), other.moved(repeat, -across, -down))
+  }
+
+  prove every dot in knot.dots {
+    is_linked(layout.pattern, a, site_of(dot).moved(repeat, across, down))
+  }
+}
+
+// A knot that has one copy of a tie has any other, once it's moved.
+proof fn a_copy_is_sewn(layout: Layout, grid: Grid, knot: Knot, tie: Tie, a: Site, b: Site) {
+  spec repeat = layout.pattern.repeat
+
+  require layout.gathering.follows(layout.pattern), is_first_knot(layout, knot)
+  require knot.has_copy(repeat, tie), is_copy(repeat, tie, a, b) or is_copy(repeat, tie, b, a)
+  require knot_fits(layout.pattern, grid, a)
+
+  claim knot.sews_on(repeat, grid, a, b)
+
+  prove every from: Site {
+    every to: Site {
+      if is_copy(repeat, tie, from, to) and knot.sews(from, to) { knot.sews_on(repeat, grid, a, b) }
+    }
+  } by {
+    if is_copy(repeat, tie, from, to) and knot.sews(from, to) {
+      start = if is_copy(repeat, tie, a, b) { a } else { b }
+      shift = Shift {
+        across: start.column.floor_div(repeat.columns) - from.column.floor_div(repeat.columns),
+        down: start.row.floor_div(repeat.rows) - from.row.floor_div(repeat.rows),
+      }
+
+      prove start.moved(repeat, -shift.across, -shift.down) == from
+      prove knot.sews_moved(repeat, shift.across, shift.down, a, b)
+      a_moved_tie(layout, grid, knot, shift.across, shift.down, a, b)
+      a_shift_sews(knot, repeat, grid, shift, a, b)
+    }
+  }
+}
+
+proof fn a_shift_sews(knot: Knot, repeat: Repeat, grid: Grid, shift: Shift, a: Site, b: Site) {
+  require knot.fits_moved(repeat, grid, shift.across, shift.down)
+  require knot.sews_moved(repeat, shift.across, shift.down, a, b)
+  claim knot.sews_on(repeat, grid, a, b)
+}
+
+proof fn copies_sew_what_fits(layout: Layout, grid: Grid, firsts: [Knot], a: Site, b: Site) {
+  spec repeat = layout.pattern.repeat
+
+  require layout.gathering.follows(layout.pattern),
+    every knot in firsts { is_first_knot(layout, knot) }
+  require every tie in layout.pattern.ties {
+    any knot in firsts { knot.has_copy(repeat, tie) }
+  }
+
+  claim (any knot in firsts { knot.sews_on(repeat, grid, a, b) })
+    == (is_tied(layout.pattern, a, b) and knot_fits(layout.pattern, grid, a))
+
+  prove every knot in firsts {
+    every shift: Shift {
+      if knot.fits_moved(repeat, grid, shift.across, shift.down)
+          and knot.sews_moved(repeat, shift.across, shift.down, a, b) {
+        is_tied(layout.pattern, a, b) and knot_fits(layout.pattern, grid, a)
+      }
+    }
+  } by {
+    if knot.sews_moved(repeat, shift.across, shift.down, a, b) {
+      a_moved_tie(layout, grid, knot, shift.across, shift.down, a, b)
+    }
+  }
+
+  if knot_fits(layout.pattern, grid, a) {
+    prove every tie in layout.pattern.ties {
+      every knot in firsts {
+        if knot.has_copy(repeat, tie)
+            and (is_copy(repeat, tie, a, b) or is_copy(repeat, tie, b, a)) {
+          knot.sews_on(repeat, grid, a, b)
+        }
+      }
+    } by {
+      if knot.has_copy(repeat, tie) and (is_copy(repeat, tie, a, b) or is_copy(repeat, tie, b, a)) {
+        a_copy_is_sewn(layout, grid, knot, tie, a, b)
+      }
+    }
+  }
+}
