@@ -1,7 +1,7 @@
 // Chooses how many repeats to mark for a panel, and which dots and ties that puts on the cloth.
 part proofs/plan
 
-import ./chain { Site, is_among, is_copy, is_linked, is_tied, site_of }
+import ./chain { Site, are_counterparts, is_among, is_copy, is_linked, is_tied, site_of }
 import ./gather
 import ./layout { Layout }
 import ./length { Micrometers }
@@ -28,6 +28,7 @@ pub type Plan {
   claim stretch.is_verdict(@stretch, @layout, @grid)
   claim is_fewest(@across, @layout.width, @panel.width)
   claim is_fewest(@down, @layout.height, @panel.height)
+  claim has_room(@layout.pattern, @grid, @across, @down)
 
 // Two or more dots that are drawn into one point, and the ties that do it.
 pub data Knot { dots: List<Dot>, ties: List<Tie> }
@@ -37,6 +38,26 @@ pub data TooManyDots { columns: Int, rows: Int }
 // This many repeats cover the length that's needed, and no smaller number does.
 spec fn is_fewest(repeats: Int, each_repeat: Int, needed: Int) -> Bool {
   repeats >= 1 and repeats * each_repeat >= needed and (repeats - 1) * each_repeat < needed
+}
+
+// Whether the grid closes the last of this many repeats, and each dot's knot fits in all of them.
+spec fn has_room(given: Pattern, grid: Grid, across: Int, down: Int) -> Bool {
+  grid.columns > across * given.repeat.columns
+    and grid.rows > down * given.repeat.rows
+    and every dot: Dot {
+      any first: Site {
+        are_counterparts(given.repeat, site_of(dot), first)
+          and fits_in_each(given, grid, first, across, down)
+      }
+    }
+}
+
+spec fn fits_in_each(given: Pattern, grid: Grid, first: Site, across: Int, down: Int) -> Bool {
+  every right in 0..across {
+    every below in 0..down {
+      knot_fits(given, grid, first.moved(given.repeat, right, below))
+    }
+  }
 }
 
 pub fn Plan.new(take layout: Layout, panel: Panel) -> Plan {
@@ -51,12 +72,20 @@ pub fn Plan.new(take layout: Layout, panel: Panel) -> Plan {
   // The grid has a line of dots to close the last repeat, and more if that repeat's knots need it.
   repeat = layout.pattern.repeat
   closing = Dot { column: repeat.columns, row: repeat.rows }
-  corner = far_corner([closing] + layout.gathering.clusters().flat_map(dots => dots))
+  clusters = layout.gathering.clusters()
+  reached = [closing] + clusters.flat_map(dots => dots)
+  corner = far_corner(reached)
+  prove reached[0] == closing
+  prove every dots in clusters {
+    every dot in dots { reached.has(dot) }
+  }
+
   last = repeat.moved(corner, across - 1, down - 1)
   (columns, rows) = (last.column + 1, last.row + 1)
   if columns > max_dots / rows { fail TooManyDots { columns, rows } }
 
   grid = Grid { columns, rows }
+  proof clusters_have_room(layout, clusters, corner, grid, across, down)
   found = stretch.find_stretch(layout, grid)
   Plan { layout, panel, across, down, grid, stretch: found }
 }

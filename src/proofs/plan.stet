@@ -201,3 +201,101 @@ proof fn copies_sew_what_fits(layout: Layout, grid: Grid, firsts: [Knot], a: Sit
     }
   }
 }
+
+// A grid that reaches the last repeat's copy of a corner has room for all that's within the corner.
+proof fn clusters_have_room(
+  layout: Layout,
+  clusters: [List<Dot>],
+  corner: Dot,
+  grid: Grid,
+  across: Int,
+  down: Int,
+) {
+  spec repeat = layout.pattern.repeat
+
+  require layout.gathering.follows(layout.pattern)
+  require every dots in clusters {
+    layout.gathering.is_whole_point(dots) and is_within(dots, corner)
+  }
+
+  require every dot: Dot {
+    any dots in clusters {
+      layout.gathering.family_of(dots[0]) == layout.gathering.family_of(dot)
+    }
+  }
+
+  require corner.column >= repeat.columns, corner.row >= repeat.rows
+  require grid.columns == corner.column + (across - 1) * repeat.columns + 1
+  require grid.rows == corner.row + (down - 1) * repeat.rows + 1
+
+  claim has_room(layout.pattern, grid, across, down)
+
+  prove every dot: Dot {
+    every dots in clusters {
+      if layout.gathering.family_of(dots[0]) == layout.gathering.family_of(dot) {
+        any first: Site {
+          are_counterparts(repeat, site_of(dot), first)
+            and fits_in_each(layout.pattern, grid, first, across, down)
+        }
+      }
+    }
+  } by {
+    if layout.gathering.family_of(dots[0]) == layout.gathering.family_of(dot) {
+      a_cluster_has_room(layout, dots, dot, corner, grid, across, down)
+    }
+  }
+}
+
+spec fn is_within(dots: [Dot], corner: Dot) -> Bool {
+  every dot in dots {
+    0 <= dot.column <= corner.column and 0 <= dot.row <= corner.row
+  }
+}
+
+proof fn a_cluster_has_room(
+  layout: Layout,
+  dots: [Dot],
+  dot: Dot,
+  corner: Dot,
+  grid: Grid,
+  across: Int,
+  down: Int,
+) {
+  spec repeat = layout.pattern.repeat
+  spec gathering = layout.gathering
+
+  require gathering.follows(layout.pattern), gathering.is_whole_point(dots), is_within(dots, corner)
+  require gathering.family_of(dots[0]) == gathering.family_of(dot)
+  require grid.columns == corner.column + (across - 1) * repeat.columns + 1
+  require grid.rows == corner.row + (down - 1) * repeat.rows + 1
+
+  claim any first: Site {
+    are_counterparts(repeat, site_of(dot), first)
+      and fits_in_each(layout.pattern, grid, first, across, down)
+  }
+
+  (home, point) = (gathering.point_at(site_of(dots[0])), gathering.point_at(site_of(dot)))
+  first = site_of(dot).moved(repeat, home.across - point.across, home.down - point.down)
+  gather.point_moves(gathering, site_of(dot), home.across - point.across, home.down - point.down)
+  prove gathering.merges(site_of(dots[0]), first)
+  prove every right in 0..across {
+    every below in 0..down {
+      every other: Site {
+        if is_linked(layout.pattern, first.moved(repeat, right, below), other) {
+          is_on(grid, other)
+        }
+      }
+    }
+  } by {
+    gather.point_moves(gathering, first, right, below)
+    gather.point_moves(gathering, other, -right, -below)
+    prove 0 <= right * repeat.columns <= (across - 1) * repeat.columns
+    prove 0 <= below * repeat.rows <= (down - 1) * repeat.rows
+    if is_linked(layout.pattern, first.moved(repeat, right, below), other) {
+      prove gathering.merges(site_of(dots[0]), other.moved(repeat, -right, -below))
+      prove is_among(dots, other.moved(repeat, -right, -below))
+    }
+  }
+
+  prove fits_in_each(layout.pattern, grid, first, across, down)
+}
