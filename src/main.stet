@@ -41,6 +41,12 @@ table Exit    | code: u8 {
 type Failure { exit: Exit, message: Text }
 
 fn make_plan(text: Str, options: Options) -> Plan {
+  claim if succeeds {
+    result.layout.pattern == pattern.parse(text)
+      and result.panel.width == options.width.micrometers
+      and result.panel.height == options.height.micrometers
+  }
+
   panel = Panel { width: options.width.micrometers, height: options.height.micrometers }
   Plan(relax.relax(pattern.parse(text), options.fullness), panel) catch problem {
     message = match problem {
@@ -76,6 +82,13 @@ fn deliver(planned: Plan, options: Options) {
 }
 
 fn run(options: Options) -> Exit {
+  // A plan that's delivered is called good only if it stretches nothing.
+  claim if succeeds {
+    any deliver(delivered, _) returned _ {
+      result == if delivered.stretch is none { Exit.planned } else { Exit.stretched }
+    }
+  }
+
   text = io.read_text(options.pattern.path()) catch e {
     fail Failure { exit: :bad_call, message: "{e}" }
   }

@@ -1,6 +1,6 @@
 // These tests run the real main on a simulated machine.
 import server/scenarios { CommandResult, read_file, run_command, write_file }
-import ./samples { honeycomb }
+import ./samples { Job, Percent, honeycomb }
 
 fn with_tool(scene: fn()) {
   scenarios.run(main, autostart: false, files: [("honeycomb", honeycomb)], scene)
@@ -81,9 +81,52 @@ test "a pattern that can't be planned is refused with the reason" with scenarios
 
 test "a picture never replaces the pattern" with scenarios {
   with_tool(() => {
-    write_file("dots.svg", honeycomb)
-    expect run_command("dots.svg --width 1cm --height 1cm --out .").exit_code == 2
-    expect read_file("dots.svg") == honeycomb
+    name = each("dots.svg", "gathered.svg")
+    write_file(name, honeycomb)
+    expect run_command("{name} --width 1cm --height 1cm --out .").exit_code == 2
+    expect read_file(name) == honeycomb
+  })
+}
+
+test "a run replaces both pictures of an earlier one, and so its warning" with scenarios {
+  with_tool(() => {
+    for (fullness, is_flagged) in [("2", false), ("1.6", true), ("3", false)] {
+      _ = run_command("honeycomb --width 3cm --height 2cm --fullness {fullness}")
+      for name in ["smocking/dots.svg", "smocking/gathered.svg"] {
+        expect read_file(name)?.contains("WOULD STRETCH") == is_flagged
+      }
+    }
+  })
+}
+
+fn in_mm(micrometers: Int) -> Text { "{micrometers / 1000}.{(micrometers % 1000).zero_pad(3)}mm" }
+
+fn pattern_file(given: pattern.Pattern) -> Text {
+  "repeat {given.repeat.columns} x {given.repeat.rows}\n"
+    + "spacing {in_mm(given.column_spacing)} x {in_mm(given.row_spacing)}\n"
+    + given.ties.map(tie => "tie {tie.from} {tie.to}\n").join("")
+}
+
+// The report and the pictures are checked against the model in their own modules' tests.
+test "the command prints and saves the plan for the pattern and panel that it's given" (
+  job: Job,
+  opening: Percent?,
+) with scenarios {
+  given = job.sketch.sewable()
+  fullness = opening.map(percent => samples.fullness_for(relax.relax(given), percent))
+  planned = if opening is some(percent) { job.plan_opened_to(percent) } else { job.plan() }
+  var options =
+    "--width {in_mm(planned.panel.width)} --height {in_mm(planned.panel.height)} --out here"
+  if fullness is some(ratio) { options.add(" --fullness {ratio}") }
+
+  with_tool(() => {
+    ran = run_pattern(pattern_file(given), options)
+    expect ran.stdout
+      == report.report(planned, :mm) + "Saved      here/dots.svg and here/gathered.svg\n"
+    expect read_file("here/dots.svg") == chart.chart(planned, :mm)
+    expect read_file("here/gathered.svg") == preview.preview(planned, :mm)
+    expect ran.exit_code == if planned.stretch is none { 0 } else { 4 }
+    expect (ran.stderr == "") == (planned.stretch is none)
   })
 }
 
