@@ -37,6 +37,7 @@ pub fn gather(pattern: Pattern) -> Gathering {
 
   proof separate_at_first(pattern, gathering)
   for at, tie in pattern.ties {
+    // These are the rule's two halves: nothing is merged wrongly, and no tie so far is left open.
     invariant gathering.repeat == repeat and gathering.merges_only_linked(pattern)
     invariant every done in pattern.ties[..at] { gathering.joins(done) }
 
@@ -210,6 +211,4 @@ pub proof fn one_point_exactly_if_linked(given: Pattern, gathering: Gathering, a
   require gathering.follows(given)
   claim gathering.joins(Tie { from: a, to: b }) == is_linked(given, site_of(a), site_of(b))
   claim (gathering.point_of(a) == gathering.point_of(b)) == is_linked(given, site_of(a), site_of(b))
-
-  prove gathering.joins(Tie { from: a, to: b }) == gathering.merges(site_of(a), site_of(b))
 }

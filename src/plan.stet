@@ -75,7 +75,6 @@ pub fn Plan.new(take layout: Layout, panel: Panel) -> Plan {
   clusters = layout.gathering.clusters()
   reached = [closing] + clusters.flat_map(dots => dots)
   corner = far_corner(reached)
-  prove reached[0] == closing
   prove every dots in clusters {
     every dot in dots { reached.has(dot) }
   }
@@ -123,15 +122,7 @@ pub fn Plan.knots(self) -> List<Knot> {
       }
     }
 
-    spec before = knots
-    copies = knot.copies_on(repeat, @grid)
-    spec added = copies
-    knots.append(copies)
-    prove every a: Site {
-      every b: Site {
-        is_sewn(knots, a, b) == (is_sewn(before, a, b) or is_sewn(added, a, b))
-      }
-    }
+    knots.append(knot.copies_on(repeat, @grid))
   }
 
   prove every a: Site {
@@ -181,16 +172,6 @@ fn Knot.copies_on(self, repeat: Repeat, grid: Grid) -> List<Knot> {
   down_count = (grid.rows - corner.row).ceil_div(repeat.rows)
   var copies = List<Knot>()
   for down in 0..down_count {
-    invariant every a: Site {
-      every b: Site {
-        is_sewn(copies, a, b) == any shift: Shift {
-          0 <= shift.across < across_count
-            and 0 <= shift.down < down
-            and @sews_moved(repeat, shift.across, shift.down, a, b)
-        }
-      }
-    }
-
     for across in 0..across_count {
       invariant every a: Site {
         every b: Site {
@@ -203,15 +184,7 @@ fn Knot.copies_on(self, repeat: Repeat, grid: Grid) -> List<Knot> {
         }
       }
 
-      spec before = copies
-      spec here = Shift { across, down }
       copies.push(@moved(repeat, across, down))
-      prove every a: Site {
-        every b: Site {
-          is_sewn(copies, a, b)
-            == (is_sewn(before, a, b) or @sews_moved(repeat, here.across, here.down, a, b))
-        }
-      }
     }
   }
 
@@ -293,8 +266,6 @@ fn Knot.add_copy(edit self, layout: Layout, tie: Tie) {
     home.down - point.down,
   )
   prove is_copy(layout.pattern.repeat, tie, site_of(moved.from), site_of(moved.to))
-  prove is_tied(layout.pattern, site_of(moved.from), site_of(moved.to))
-  prove layout.gathering.merges(site_of(@dots[0]), site_of(moved.from))
   if not @ties.has(Tie { from: moved.to, to: moved.from }) { _ = @ties.push_unique(moved) }
 }
 
@@ -303,9 +274,7 @@ fn far_corner(dots: [Dot]) -> Dot {
   claim is_far_corner(result, dots)
 
   var corner = Dot { column: 0, row: 0 }
-  for at, dot in dots {
-    invariant is_far_corner(corner, dots[..at])
-
+  for dot in dots {
     corner = Dot { column: max(corner.column, dot.column), row: max(corner.row, dot.row) }
   }
 

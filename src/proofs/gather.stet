@@ -59,11 +59,7 @@ proof fn separate_at_first(given: Pattern, gathering: Gathering) {
       if gathering.merges(a, b) { is_linked(given, a, b) }
     }
   } by {
-    if gathering.merges(a, b) {
-      prove a.row.floor_mod(gathering.repeat.rows) == b.row.floor_mod(gathering.repeat.rows)
-      prove a == b
-      chain.linked_to_itself(given, a)
-    }
+    if gathering.merges(a, b) { chain.linked_to_itself(given, a) }
   }
 }
 
@@ -80,7 +76,6 @@ proof fn bridged_dots_are_linked(given: Pattern, gathering: Gathering, tie: Tie,
   )
   point_moves(gathering, site_of(tie.from), across, down)
   point_moves(gathering, site_of(tie.to), across, down)
-  prove is_copy(given.repeat, tie, near, far)
   prove gathering.merges(a, near) and gathering.merges(near, a)
   prove gathering.merges(b, far) and gathering.merges(far, b)
   chain.linked_through(given, a, near, far, b)
@@ -110,9 +105,7 @@ proof fn a_loop_is_endless(given: Pattern, gathering: Gathering, tie: Tie) {
   (from, to) = (gathering.point_at(site_of(tie.from)), gathering.point_at(site_of(tie.to)))
   next = site_of(tie.from).moved(given.repeat, to.across - from.across, to.down - from.down)
   point_moves(gathering, site_of(tie.from), to.across - from.across, to.down - from.down)
-  prove gathering.bridges(tie, site_of(tie.from), next)
   bridged_dots_are_linked(given, gathering, tie, site_of(tie.from), next)
-  prove site_of(tie.from) != next
 }
 
 proof fn copies_are_merged(gathering: Gathering, tie: Tie, a: Site, b: Site) {
@@ -122,9 +115,6 @@ proof fn copies_are_merged(gathering: Gathering, tie: Tie, a: Site, b: Site) {
   repeat = gathering.repeat
   across = a.column.floor_div(repeat.columns) - tie.from.column.floor_div(repeat.columns)
   down = a.row.floor_div(repeat.rows) - tie.from.row.floor_div(repeat.rows)
-  prove a == site_of(tie.from).moved(repeat, across, down)
-  prove b == site_of(tie.to).moved(repeat, across, down)
-  point_moves(gathering, site_of(tie.from), across, down)
   point_moves(gathering, site_of(tie.to), across, down)
 }
 
@@ -143,12 +133,12 @@ proof fn a_chain_is_one_point(
   if sites.size > 1 {
     previous = sites[sites.size - 2]
     a_chain_is_one_point(given, gathering, sites[..sites.size - 1], a, previous)
-    prove is_tied(given, previous, b)
     prove every tie in given.ties {
       if is_copy(given.repeat, tie, previous, b) or is_copy(given.repeat, tie, b, previous) {
         gathering.merges(previous, b)
       }
     } by {
+      // The chain may take a tie in either direction.
       if is_copy(given.repeat, tie, previous, b) { copies_are_merged(gathering, tie, previous, b) }
       if is_copy(given.repeat, tie, b, previous) { copies_are_merged(gathering, tie, b, previous) }
     }
@@ -203,7 +193,6 @@ proof fn moved_dots_are_a_point(
     back = site.moved(gathering.repeat, -across, -down)
     point_moves(gathering, site, -across, -down)
     prove is_among(moved, site) == is_among(dots, back)
-    prove gathering.merges(site_of(moved[0]), site) == gathering.merges(site_of(dots[0]), back)
   }
 }
 

@@ -60,27 +60,13 @@ proof fn fits_by_its_corner(
   claim knot.fits_moved(repeat, grid, across, down)
     == (0 <= across < (grid.columns - corner.column).ceil_div(repeat.columns)
       and 0 <= down < (grid.rows - corner.row).ceil_div(repeat.rows))
-
-  prove (across < (grid.columns - corner.column).ceil_div(repeat.columns))
-    == (corner.column + across * repeat.columns < grid.columns)
-  prove (down < (grid.rows - corner.row).ceil_div(repeat.rows))
-    == (corner.row + down * repeat.rows < grid.rows)
-  prove if across < 0 {
-    across * repeat.columns <= -repeat.columns
-  } else {
-    across * repeat.columns >= 0
-  }
-
-  prove if down < 0 { down * repeat.rows <= -repeat.rows } else { down * repeat.rows >= 0 }
 }
 
 proof fn ties_repeat(given: Pattern, a: Site, b: Site, across: Int, down: Int) {
   require is_tied(given, a, b)
   claim is_tied(given, a.moved(given.repeat, across, down), b.moved(given.repeat, across, down))
 
-  pattern.whole_repeats(a.column, across, given.repeat.columns)
   pattern.whole_repeats(b.column, across, given.repeat.columns)
-  pattern.whole_repeats(a.row, down, given.repeat.rows)
   pattern.whole_repeats(b.row, down, given.repeat.rows)
 }
 
@@ -104,20 +90,14 @@ proof fn a_moved_tie(
 
   gathering = layout.gathering
   (first, second) = (a.moved(repeat, -across, -down), b.moved(repeat, -across, -down))
-  prove is_tied(layout.pattern, first, second)
   ties_repeat(layout.pattern, first, second, across, down)
-  chain.linked_to_itself(layout.pattern, first)
-  chain.linked_to_itself(layout.pattern, second)
   chain.linked_through(layout.pattern, first, first, second, second)
-  prove gathering.merges(first, second)
   prove gathering.merges(site_of(knot.dots[0]), first)
   gather.point_moves(gathering, a, -across, -down)
   prove every other: Site {
     is_linked(layout.pattern, a, other) == is_among(knot.dots, other.moved(repeat, -across, -down))
   } by {
     gather.point_moves(gathering, other, -across, -down)
-    prove gathering.merges(a, other)
-      == gathering.merges(site_of(knot.dots[0]), other.moved(repeat, -across, -down))
   }
 
   prove every dot in knot.dots {
@@ -147,18 +127,9 @@ proof fn a_copy_is_sewn(layout: Layout, grid: Grid, knot: Knot, tie: Tie, a: Sit
         down: start.row.floor_div(repeat.rows) - from.row.floor_div(repeat.rows),
       }
 
-      prove start.moved(repeat, -shift.across, -shift.down) == from
-      prove knot.sews_moved(repeat, shift.across, shift.down, a, b)
       a_moved_tie(layout, grid, knot, shift.across, shift.down, a, b)
-      a_shift_sews(knot, repeat, grid, shift, a, b)
     }
   }
-}
-
-proof fn a_shift_sews(knot: Knot, repeat: Repeat, grid: Grid, shift: Shift, a: Site, b: Site) {
-  require knot.fits_moved(repeat, grid, shift.across, shift.down)
-  require knot.sews_moved(repeat, shift.across, shift.down, a, b)
-  claim knot.sews_on(repeat, grid, a, b)
 }
 
 proof fn copies_sew_what_fits(layout: Layout, grid: Grid, firsts: [Knot], a: Site, b: Site) {
@@ -293,9 +264,6 @@ proof fn a_cluster_has_room(
     prove 0 <= below * repeat.rows <= (down - 1) * repeat.rows
     if is_linked(layout.pattern, first.moved(repeat, right, below), other) {
       prove gathering.merges(site_of(dots[0]), other.moved(repeat, -right, -below))
-      prove is_among(dots, other.moved(repeat, -right, -below))
     }
   }
-
-  prove fits_in_each(layout.pattern, grid, first, across, down)
 }
