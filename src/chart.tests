@@ -83,3 +83,8 @@ test "the ruler is as long as it says" {
   expect micrometers(right) - micrometers(left) == length
   expect svg.contains(">{label} when printed at 100%<")
 }
+
+test "the caption says what to mark, and on how much cloth" {
+  expect chart(plan_for(honeycomb, 26_000, 9_000), :cm)
+    .contains(">3 x 1 repeats: 7 x 3 dots, 1 x 1 cm apart, over 6 x 2 cm<")
+}

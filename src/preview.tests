@@ -133,3 +133,9 @@ test "the picture is flagged exactly if the cloth that it shows is stretched" (
   expect not red.is_empty() and too_far.has_all(red)
   expect neighbors_too_far.all(ends => red.has(ends) or red.has(ends.reversed()))
 }
+
+test "the captions give the finished size, the panel and the shrinkage" {
+  svg = preview(plan_for(honeycomb, 26_000, 9_000), :cm)
+  expect svg.contains(">Finished about 3 x 1.732 cm, for a panel of 2.6 x 0.9 cm (dashed)<")
+  expect svg.contains(">3 x 1 repeats, which shrink 50% in width, 13.4% in height<")
+}
