@@ -93,6 +93,13 @@ test "a honeycomb with close rows can trade its height for width" {
   expect (held.width, held.height) == (16_000, 12_000)
 }
 
+test "a width that the cloth can only just reach is reached without stretching" {
+  // Its cells close up entirely at 20 mm. The height is √(20² - 19.96²) mm.
+  held = relax(pattern.parse(honeycomb.replace("10mm", "39.92mm x 10mm")), 4.0)
+  expect (held.width, held.height) == (19_960, 1_264)
+  expect stretch.find_stretch(held, stretch.Grid { columns: 99, rows: 99 }) is none
+}
+
 test "a fullness that the cloth can't reach is still given" {
   pulled = relax(pattern.parse(honeycomb), 1.0)
   expect (pulled.width, pulled.height) == (20_000, 17_321)
