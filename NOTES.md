@@ -25,6 +25,7 @@
 - An untied dot is a point too. Two separate points may lie at one place in the preview, where one
   is folded over the other.
 - With a fullness that the cloth can't reach, the preview is the usual arrangement, pulled out to that width.
+  The last 0.1% of the widest that it could open may count as out of reach.
 - The warning names one badly stretched pair of dots, which needn't be the worst.
 - Lengths are read to the nearest 0.001 mm, up to 1 km. The spacing is at least 1 mm, and the
   fullness at least 1.
