@@ -42,6 +42,13 @@ test "a panel in inches that fits exactly gets no extra repeat" with scenarios {
   })
 }
 
+test "gingham at six checks to the inch takes 72 repeats to the foot" with scenarios {
+  with_tool(() => {
+    planned = run_pattern(honeycomb.replace("10mm", "1/6in"), "--width 12in --height 1/4in")
+    expect planned.stdout.contains("Mark       72 x 1 repeats")
+  })
+}
+
 test "a preview that would stretch the cloth is flagged" with scenarios {
   with_tool(() => {
     expect run_command("honeycomb --width 30cm --height 2cm --fullness 2").exit_code == 0
