@@ -27,6 +27,19 @@ test "thousandths of a millimeter are read exactly" (micrometers: Micrometers) {
   expect micrometers_in("{micrometers / 1000}.{(micrometers % 1000).zero_pad(3)}mm") == micrometers
 }
 
+type Part = Int where 1 <= it <= 1000
+
+test "a length is never read short, nor a whole micrometer long" (
+  numerator: Part,
+  denominator: Part,
+  unit: Unit,
+) {
+  expect micrometers_in("{numerator}/{denominator}{unit.suffix()}")
+    == (numerator * unit.micrometers).ceil_div(denominator)
+  expect micrometers_in("{denominator}.{(numerator - 1).zero_pad(3)}{unit.suffix()}")
+    == ((1000 * denominator + numerator - 1) * unit.micrometers).ceil_div(1000)
+}
+
 test "lengths are shown without needless zeros" {
   expect Unit.mm.show(300_000) == "300 mm"
   expect Unit.cm.show(8_660) == "0.866 cm"

@@ -49,6 +49,24 @@ test "gingham at six checks to the inch takes 72 repeats to the foot" with scena
   })
 }
 
+type Part = Int where 1 <= it <= 25
+
+// Cloth with no ties keeps its size, so the panel here is just that many spacings each way.
+test "a panel that's a whole number of repeats, as written, gets that number" (
+  numerator: Part,
+  denominator: Part,
+  across: Part,
+  down: Part,
+) with scenarios {
+  with_tool(() => {
+    planned = run_pattern(
+      "repeat 1 x 1\nspacing {numerator}/{denominator}in",
+      "--width {across * numerator}/{denominator}in --height {down * numerator}/{denominator}in",
+    )
+    expect planned.stdout.contains("Mark       {across} x {down} repeats")
+  })
+}
+
 test "a preview that would stretch the cloth is flagged" with scenarios {
   with_tool(() => {
     expect run_command("honeycomb --width 30cm --height 2cm --fullness 2").exit_code == 0
