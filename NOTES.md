@@ -27,8 +27,10 @@
 - With a fullness that the cloth can't reach, the preview is the usual arrangement, pulled out to that width.
   The last 0.1% of the widest that it could open may count as out of reach.
 - The warning names one badly stretched pair of dots, which needn't be the worst.
-- Lengths are read to the nearest 0.001 mm, up to 1 km. The spacing is at least 1 mm, and the
-  fullness at least 1.
+- Lengths are rounded up to the next 0.001 mm, and go up to 1 km. The spacing is at least 1 mm, and
+  the fullness at least 1.
+- A gathered repeat's size is in whole micrometers too, and may be up to one short. So where it
+  gathers to a fraction of a spacing, such as a third of 10 mm, an exact panel can get one more repeat.
 - A repeat has at most 100 x 100 dots, a tie's columns and rows are from -10,000 to 10,000, and a
   plan has at most 4 million dots. These keep a slip of the hand from filling the memory.
 - The pictures replace those of an earlier run, but never the pattern file.

@@ -1,5 +1,5 @@
-// Lengths as a dressmaker writes them. They're kept in whole micrometers, so that a panel that is
-// an exact number of repeats is never given one more by a rounding error.
+// Lengths as a dressmaker writes them. They're kept in whole micrometers, and are all rounded up,
+// so that a panel that's an exact number of spacings is never longer than that many of them.
 
 // Up to a kilometer, which keeps the arithmetic on lengths from overflowing.
 pub type Micrometers = Int where 1 <= it <= 1_000_000_000
@@ -38,13 +38,17 @@ pub Length is Shown, FromText {
   fn read(text: Str) -> Length? { parse_length(text) }
 }
 
-// Reads a length such as 12mm, 1.5cm, 3/8in or 1-1/2in, to the nearest micrometer.
+// Reads a length such as 12mm, 1.5cm, 3/8in or 1-1/2in.
 pub fn parse_length(text: Str) -> Length? {
   unit = try Unit.all.first_where(each_unit => text.ends_with(each_unit.suffix()))
   amount = try parse_amount(text.trim_suffix(unit.suffix()).trim())
-  micrometers = try (amount * F64(unit.micrometers)).round().to_int()
-  Length { micrometers: try Micrometers.of(micrometers), unit }
+  exact = amount * F64(unit.micrometers)
+  if exact < 0.5 { return none }
+  Length { micrometers: try Micrometers.of(try rounded_up(exact).to_int()), unit }
 }
+
+// A whole number that the last digit of a product or a quotient has put a hair over stays as it is.
+fn rounded_up(micrometers: F64) -> F64 { (micrometers * (1.0 - 1e-14)).ceil() }
 
 fn parse_amount(text: Str) -> F64? {
   (above, some(below)) = text.cut('/') else return parse_decimal(text)
