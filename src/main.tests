@@ -82,6 +82,16 @@ test "a preview that would stretch the cloth is flagged" with scenarios {
   })
 }
 
+test "a slight stretch is flagged too" with scenarios {
+  with_tool(() => {
+    // These 220 repeats can open to 220 cm, and no further.
+    pulled = run_command("honeycomb --width 221cm --height 1cm --fullness 1.991")
+    expect pulled.stdout.contains("Mark       220 x 1 repeats")
+    expect pulled.exit_code == 4
+    expect pulled.stdout.contains("WOULD STRETCH the 1 cm of cloth")
+  })
+}
+
 test "a fullness is a number from 1 up" with scenarios {
   with_tool(() => {
     fullness = each("0.9", "0", "-2", "nan", "inf", "wide")
