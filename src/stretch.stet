@@ -20,7 +20,8 @@ data Gap { flat: Int, gathered: Int, flat_step: Int, gathered_step: Int }
 
 pub spec fn Grid.has(self, dot: Dot) -> Bool { 0 <= dot.column < @columns and 0 <= dot.row < @rows }
 
-// Whether two dots lie more than 0.5% farther apart than they did on the flat cloth.
+// Whether two dots lie farther apart than they did on the flat cloth, by more than rounding
+// explains.
 pub spec fn is_stretched(layout: Layout, a: Dot, b: Dot) -> Bool {
   (x, y) = (layout.x_of(b) - layout.x_of(a), layout.y_of(b) - layout.y_of(a))
   flat_x = (b.column - a.column) * layout.pattern.column_spacing
@@ -28,8 +29,15 @@ pub spec fn is_stretched(layout: Layout, a: Dot, b: Dot) -> Bool {
   is_too_long(x, y, flat_x, flat_y)
 }
 
+// Rounding a layout may add a micrometer to a gap each way, and 0.01% to its size. This allows that
+// micrometer, and 1 in 2,500 of the length's square, which is 0.02% of the length.
 spec fn is_too_long(x: Int, y: Int, flat_x: Int, flat_y: Int) -> Bool {
-  1000 * 1000 * (x * x + y * y) > 1005 * 1005 * (flat_x * flat_x + flat_y * flat_y)
+  2500 * (least_square(x) + least_square(y)) > 2501 * (flat_x * flat_x + flat_y * flat_y)
+}
+
+// The square of a gap that's a micrometer shorter.
+spec fn least_square(gap: Int) -> Int {
+  if gap > 0 { (gap - 1) * (gap - 1) } else if gap < 0 { (gap + 1) * (gap + 1) } else { 0 }
 }
 
 // Whether this is a stretched pair of the grid's dots, or is none because there's no such pair.

@@ -22,6 +22,27 @@ test "a relaxed layout stretches nothing" (sketch: Sketch) {
   expect find_stretch(relaxed, Grid { columns: 500, rows: 500 }) is none
 }
 
+// In hundredths of a percent.
+type Pull = Int where 0 <= it <= 100
+
+// This is the bound that relax.tests holds the estimate to.
+test "a plan that isn't flagged stretches the cloth no more than an estimate may" (
+  sketch: Sketch,
+  pull: Pull,
+) {
+  given = sketch.sewable()
+  opened = F64(relax.relax(given).width) * (1.0 + F64(pull) / 10_000.0)
+  laid = relax.relax(given, max(F64(given.flat_width()) / opened, 1.0))
+  grid = Grid { columns: 9, rows: 9 }
+  if find_stretch(laid, grid) is not none { return }
+  for from in grid.dots() {
+    for to in grid.dots() {
+      pair = Stretch { from, to }
+      expect pair.apart(laid) <= pair.cloth(laid) * 1.0003 + 1.5
+    }
+  }
+}
+
 type Lines = Size where it <= 9
 
 test "it agrees with measuring every pair of dots" (
