@@ -7,7 +7,6 @@
   the grain. A pattern that would lean if left alone is planned with more cloth than it would then need.
 - **What if a chain of ties never ends?** It would draw a whole line of repeats into one point, so
   no number of them could cover a panel. Such a pattern is refused.
-- **How much counts as stretching?** More than 0.5%, which leaves room for rounding.
 
 ## Rules that must always hold
 1. Dots that I link by any chain of ties become exactly one point, even across repeats.
@@ -26,6 +25,7 @@
   is folded over the other.
 - With a fullness that the cloth can't reach, the preview is the usual arrangement, pulled out to that width.
   The last 0.1% of the widest that it could open may count as out of reach.
+- Stretching of up to 0.02% and a micrometer each way is put down to rounding, and isn't flagged.
 - The warning names one badly stretched pair of dots, which needn't be the worst.
 - Lengths are rounded up to the next 0.001 mm, and go up to 1 km. The spacing is at least 1 mm, and
   the fullness at least 1.

@@ -7,7 +7,7 @@ import ./pattern { Dot, Tie }
 import ./plan { Knot, Plan }
 import ./report
 import ./sheet { Sheet, alarm, ink, mm }
-import ./stretch { Stretch }
+import ./stretch
 
 const hollow = "#2b6672"
 
@@ -151,9 +151,9 @@ fn stretches(plan: Plan, scale: F64) -> Html {
   var lines: Html = "<path d='{line_through(plan, [found.from, found.to])}'/>\n"
   for from in plan.grid.dots() {
     for (right, down) in steps {
-      other = Stretch { from, to: from.step(right, down) }
-      if plan.grid.holds(other.to) and other.strain(plan.layout) > 1.005 {
-        lines.add("<path d='{line_through(plan, [other.from, other.to])}'/>\n")
+      to = from.step(right, down)
+      if plan.grid.holds(to) and stretch.stretches(plan.layout, from, to) {
+        lines.add("<path d='{line_through(plan, [from, to])}'/>\n")
       }
     }
   }

@@ -21,7 +21,7 @@ const rough_accuracy = 0.03
 // and has to stay within `rounding_give`.
 const final_accuracy = 1e-8
 
-// The most that rounding may enlarge a layout by.
+// The most that rounding may enlarge a layout by. The check for stretching allows twice this.
 const rounding_give = 1.0001
 
 // The neighbors that a dot begins linked to. The rest of them link to it.

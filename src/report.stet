@@ -50,7 +50,9 @@ pub fn warning(plan: Plan, unit: Unit) -> Text? {
   found = try plan.stretch
   excess = found.strain(plan.layout) - 1.0
   between = found.cloth(plan.layout).round().to_int() else panic("the grid is finite")
-  "WOULD STRETCH the {unit.show(between)} of cloth between dots {found.from} and {found.to} by {percent(excess)}"
+  "WOULD STRETCH the {unit.show(between)} of cloth between dots {found.from} and {found.to} by {percent(excess, places: 2)}"
 }
 
-fn percent(fraction: F64) -> Text { "{(fraction * 100.0).to_fixed(1).without_trailing_zeros()}%" }
+fn percent(fraction: F64, places: Int = 1) -> Text {
+  "{(fraction * 100.0).to_fixed(places).without_trailing_zeros()}%"
+}

@@ -186,13 +186,28 @@ fn Gap.tightest(self, back: Int, forward: Int) -> Int {
   best
 }
 
-// This is gathered² - (1.005 * flat)², times 200², with this many more repeats in the gap.
+// The excess with this many more repeats in the gap.
 fn Gap.excess(self, repeats: Int) -> i128 {
   claim result == @exact_excess(repeats)
 
-  gathered = i128(200 * (@gathered + repeats * @gathered_step))
-  allowed = i128(201 * (@flat + repeats * @flat_step))
-  gathered * gathered - allowed * allowed
+  axis_excess(@gathered + repeats * @gathered_step, @flat + repeats * @flat_step)
+}
+
+// Two dots are stretched if this adds up to more than 0 over the two axes.
+fn axis_excess(gathered: Int, flat: Int) -> i128 {
+  claim result == 2500 * least_square(gathered) - 2501 * (flat * flat)
+
+  (least, cloth) = (i128(max(gathered.abs() - 1, 0)), i128(flat))
+  2500 * (least * least) - 2501 * (cloth * cloth)
+}
+
+pub fn stretches(layout: Layout, a: Dot, b: Dot) -> Bool {
+  claim result == is_stretched(layout, a, b)
+
+  (from, to) = (layout.position(a), layout.position(b))
+  flat_x = (b.column - a.column) * layout.pattern.column_spacing
+  flat_y = (b.row - a.row) * layout.pattern.row_spacing
+  axis_excess(to.x - from.x, flat_x) + axis_excess(to.y - from.y, flat_y) > 0
 }
 
 // How far apart the two dots are in the layout, and on the flat cloth, in micrometers.
@@ -225,7 +240,7 @@ spec fn copies_fit(layout: Layout, grid: Grid, a: Dot, b: Dot) -> Bool {
 spec fn Gap.exact_excess(self, repeats: Int) -> Int {
   gathered = @gathered + repeats * @gathered_step
   flat = @flat + repeats * @flat_step
-  200 * 200 * (gathered * gathered) - 201 * 201 * (flat * flat)
+  2500 * least_square(gathered) - 2501 * (flat * flat)
 }
 
 proof fn copy_is_in_range(line: Int, side: Int, lines: Int) {

@@ -3,12 +3,12 @@ import ./layout { Spot }
 import ./relax
 import ./samples { Sketch, dot, honeycomb }
 
-test "half a percent is allowed, and no more" {
-  plain = relax.relax(pattern.parse("repeat 1 x 1\nspacing 10mm"))
+test "a micrometer and 0.02% are allowed, and no more" {
+  plain = relax.relax(pattern.parse("repeat 1 x 1\nspacing 12mm"))
   grid = Grid { columns: 2, rows: 2 }
-  expect find_stretch(Layout { ..plain, width: 10_050, height: 10_050 }, grid) is none
-  expect find_stretch(Layout { ..plain, width: 10_051 }, grid) is not none
-  expect find_stretch(Layout { ..plain, height: 10_051 }, grid) is not none
+  expect find_stretch(Layout { ..plain, width: 12_003, height: 12_003 }, grid) is none
+  expect find_stretch(Layout { ..plain, width: 12_004 }, grid) is not none
+  expect find_stretch(Layout { ..plain, height: 12_004 }, grid) is not none
 }
 
 test "a honeycomb that's pulled too wide is stretched between its knots" {
@@ -58,8 +58,9 @@ test "it agrees with measuring every pair of dots" (
 
   dots = List.filled_by(columns * rows, at => dot(at % columns, at / columns))
   is_too_far = dots.any(from => dots.any(to => {
-    pair = Stretch { from, to }
-    pair.apart(nudged) > 1.005 * pair.cloth(nudged) + 1e-9
+    (a, b) = (nudged.position(from), nudged.position(to))
+    least = F64(max((a.x - b.x).abs() - 1, 0)).hypot(F64(max((a.y - b.y).abs() - 1, 0)))
+    least > F64(1.0004).sqrt() * Stretch { from, to }.cloth(nudged) + 1e-9
   }))
 
   expect (find_stretch(nudged, Grid { columns, rows }) is not none) == is_too_far
