@@ -27,6 +27,27 @@ test "a tie bows around a dot that it skips" {
   expect lines_in_group(svg, "ties") == ["<path d='M0 10Q10 4 20 10'/>"]
 }
 
+// The dots that a tie passes without half its own width of paper in between.
+fn dots_touched_in_passing(svg: Str) -> List<Spot> {
+  radius = micrometers(attribute(lines_in_group(svg, "dots")[0], "r"))
+  reach = F64(radius + micrometers(attribute(element(svg, "ties"), "stroke-width")))
+  marks = picture.centers(svg, "dots")
+  lines_in_group(svg, "ties").flat_map(path => {
+    (line, pieces) = (picture.strokes(path)[0], picture.pieces(path))
+    marks.filter(
+      mark => mark != line[0]
+        and mark != line[line.size - 1]
+        and pieces.any(piece => picture.distance_to(piece, mark) < reach)
+    )
+  })
+}
+
+test "a long tie doesn't look joined to a dot that it passes" {
+  end = each("6,2", "10,0", "9,1")
+  svg = chart(plan_for("repeat 7 x 1\nspacing 10mm\ntie 0,0 {end}", 1, 1), :mm)
+  expect dots_touched_in_passing(svg) == []
+}
+
 // Reads the chart as a dressmaker would: which dots are marked, and which of them a tie joins.
 fn expect_a_true_chart(planned: Plan) {
   (given, grid) = (planned.layout.pattern, planned.grid)

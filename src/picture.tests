@@ -1,4 +1,5 @@
 // Reads places back out of the SVG that the program writes, in micrometers.
+import vectors { Vec2 }
 import ./layout { Spot }
 
 pub fn micrometers(millimeters: Str) -> Int {
@@ -40,6 +41,26 @@ fn pairs(text: Str) -> List<Spot> {
 // Each unbroken line of a path, as the places that it names, including a curve's control points.
 pub fn strokes(path: Str) -> List<List<Spot>> {
   attribute(path, "d").split('M').list()[1..].map(stroke => pairs(stroke))
+}
+
+// The straight pieces that a path of one line is drawn with. A curve is cut into short ones.
+pub fn pieces(path: Str) -> List<(Vec2<F64>, Vec2<F64>)> {
+  [stroke] = strokes(path) else panic("it isn't one line")
+  var corners = stroke.map(spot => Vec2 { x: F64(spot.x), y: F64(spot.y) })
+  if attribute(path, "d").contains("Q") {
+    [start, bend, end] = copy corners else panic("it isn't one curve")
+    corners = List.filled_by(65, at => {
+      part = F64(at) / 64.0
+      start * (1.0 - part).powi(2) + bend * (2.0 * part * (1.0 - part)) + end * part.powi(2)
+    })
+  }
+
+  List.filled_by(corners.size - 1, at => (corners[at], corners[at + 1]))
+}
+
+pub fn distance_to(piece: (Vec2<F64>, Vec2<F64>), spot: Spot) -> F64 {
+  (along, offset) = (piece.1 - piece.0, Vec2 { x: F64(spot.x), y: F64(spot.y) } - piece.0)
+  (offset - along * (offset.dot(along) / along.length_squared()).clamp(0.0, 1.0)).length()
 }
 
 // Whether a millimeter of the drawing is a millimeter of paper.
