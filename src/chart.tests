@@ -1,6 +1,7 @@
 import ./layout { Spot }
 import ./model
 import ./picture { attribute, element, lines_in_group, micrometers }
+import ./relax
 import ./samples { Job, each_example, honeycomb, plan_for }
 
 test "the chart has each dot and tie at its place, in millimeters" {
@@ -66,6 +67,7 @@ fn expect_a_true_chart(planned: Plan) {
   })
 
   expect model.sorted_ties(drawn) == model.ties_on(given, grid.columns, grid.rows)
+  expect dots_touched_in_passing(svg) == []
   expect picture.is_true_size(svg) and picture.shows(svg, marks + lines.flat_map(line => line))
 }
 
@@ -74,6 +76,28 @@ test "the chart has every dot, and exactly the ties of the knots that fit" (job:
 }
 
 test "each example's chart is true" { expect_a_true_chart(each_example()) }
+
+type Reach = Int where -14 <= it <= 14
+
+// A tie that went a whole number of repeats both ways would be endless.
+fn side_for(reach: Reach) -> Int { [2, 3, 5].first_where(side => reach % side != 0) else 1 }
+
+test "a tie of any length and slope is drawn between its dots, and touches no others" (
+  right: Reach,
+  down: Reach,
+  spacings: (samples.Spacing, samples.Spacing),
+) {
+  if right == 0 and down == 0 { return }
+
+  given = pattern.Pattern {
+    repeat: pattern.Repeat { columns: side_for(right), rows: side_for(down) },
+    column_spacing: spacings.0,
+    row_spacing: spacings.1,
+    ties: [Tie { from: Dot { column: 0, row: 0 }, to: Dot { column: right, row: down } }],
+  }
+
+  expect_a_true_chart(Plan(relax.relax(given), plan.Panel { width: 1, height: 1 }))
+}
 
 test "all three ties of a flower are drawn" {
   svg = chart(plan_for("repeat 3 x 3\nspacing 15mm\ntie 1,1 2,1 2,2 1,2", 1, 1), :mm)
