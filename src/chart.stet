@@ -1,12 +1,16 @@
 // Draws the dots to mark on the flat cloth, and the ties to sew between them.
 import markup
+import vectors { Vec2 }
 import ./length { Unit }
 import ./pattern { Dot, Tie }
 import ./plan { Plan }
 import ./report
-import ./sheet { Sheet, mm }
+import ./sheet { Sheet, mm, pair }
 
 const thread = "#b0306a"
+
+// Up to this many columns and rows, a straight line or a plain bow clears the dots that it passes.
+const max_short_tie = 4
 
 pub fn chart(plan: Plan, unit: Unit) -> Text {
   (width, height) = plan.flat_size()
@@ -26,9 +30,9 @@ pub fn chart(plan: Plan, unit: Unit) -> Text {
   page.svg(Html.join([guides(plan, page), ties(plan), dots(plan)]))
 }
 
-fn at(plan: Plan, dot: Dot) -> (F64, F64) {
+fn at(plan: Plan, dot: Dot) -> Vec2<F64> {
   spot = plan.layout.flat_position(dot)
-  (F64(spot.x), F64(spot.y))
+  Vec2 { x: F64(spot.x), y: F64(spot.y) }
 }
 
 // Shades the first repeat, rules off the rest, and numbers their columns and rows.
@@ -82,24 +86,64 @@ fn ties(plan: Plan) -> Html {
   "<g id='ties' fill='none' stroke='{thread}' stroke-width='{thickness}'>\n{paths}</g>\n"
 }
 
-// A tie that would run through other dots bows around them, so that they don't look tied.
+// A tie keeps clear of the dots that it passes, so that they don't look tied.
 fn tie_path(plan: Plan, tie: Tie) -> Text {
-  ((x, y), (end_x, end_y)) = (at(plan, tie.from), at(plan, tie.to))
-  (start, end) = ("{mm(x)} {mm(y)}", "{mm(end_x)} {mm(end_y)}")
-  steps = (tie.to.column - tie.from.column).abs().gcd((tie.to.row - tie.from.row).abs())
-  if steps == 1 { return "M{start}L{end}" }
+  (start, end) = (at(plan, tie.from), at(plan, tie.to))
+  (columns, rows) = ((tie.to.column - tie.from.column).abs(), (tie.to.row - tie.from.row).abs())
+  (span, steps) = (max(columns, rows), columns.gcd(rows))
+  aside = (start - end).perpendicular().normalize_or_zero() * plan.layout.pattern.closest_spacing()
+  middle = (start + end) / 2.0
+  if span <= max_short_tie {
+    if steps == 1 { return line_through([start, end]) }
+    return "M{pair(start)}Q{pair(middle + aside * 0.6)} {pair(end)}"
+  }
 
-  bow = 0.6 * plan.layout.pattern.closest_spacing() / (end_x - x).hypot(end_y - y)
-  (bend_x, bend_y) = ((x + end_x) / 2.0 + (end_y - y) * bow, (y + end_y) / 2.0 - (end_x - x) * bow)
-  "M{start}Q{mm(bend_x)} {mm(bend_y)} {end}"
+  if steps < span {
+    return line_through(
+      [start] + weave(end - start, columns, rows).map(turn => start + turn) + [end]
+    )
+  }
+
+  // It runs along a row, a column or a diagonal, and has to be clear by the first dot that it
+  // skips.
+  step = (end - start) / F64(steps)
+  line_through([
+    start,
+    start + step + aside * 0.25,
+    middle + aside * 0.45,
+    end - step + aside * 0.25,
+    end,
+  ])
 }
+
+// Where a long, slanted tie turns, from its start. If it's wider than it's tall, it keeps to the
+// lane between two rows of dots, and crosses into the next lane midway between two columns.
+fn weave(whole: Vec2<F64>, columns: Int, rows: Int) -> List<Vec2<F64>> {
+  (span, lanes) = (max(columns, rows), min(columns, rows))
+  var turns = List<(Int, F64)>()
+  for lane in 0..lanes {
+    (first, last) = (lane * span / lanes + 1, min((lane + 1) * span / lanes, span - 1))
+    if first == last {
+      turns.push((first, F64(lane) + 0.5))
+    } else {
+      turns.append([(first, F64(lane) + 0.3), (last, F64(lane) + 0.7)])
+    }
+  }
+
+  turns.map(((line, lane)) => {
+    (along, across) = (F64(line) / F64(span), lane / F64(lanes))
+    whole * if columns > rows { Vec2 { x: along, y: across } } else { Vec2 { x: across, y: along } }
+  })
+}
+
+fn line_through(places: [Vec2<F64>]) -> Text { "M" + places.map(place => pair(place)).join("L") }
 
 fn dots(plan: Plan) -> Html {
   radius = mm(plan.layout.pattern.closest_spacing() / 11.0)
   var circles: Html = ""
   for dot in plan.grid.dots() {
-    (x, y) = at(plan, dot)
-    circles.add("<circle cx='{mm(x)}' cy='{mm(y)}' r='{radius}'/>\n")
+    place = at(plan, dot)
+    circles.add("<circle cx='{mm(place.x)}' cy='{mm(place.y)}' r='{radius}'/>\n")
   }
 
   "<g id='dots'>\n{circles}</g>\n"

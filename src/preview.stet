@@ -6,7 +6,7 @@ import ./length { Unit }
 import ./pattern { Dot, Tie }
 import ./plan { Knot, Plan }
 import ./report
-import ./sheet { Sheet, alarm, ink, mm }
+import ./sheet { Sheet, alarm, ink, mm, pair }
 import ./stretch
 
 const hollow = "#2b6672"
@@ -62,7 +62,6 @@ pub fn preview(plan: Plan, unit: Unit) -> Text {
 
 fn vector(spot: Spot) -> Vec2<F64> { Vec2 { x: F64(spot.x), y: F64(spot.y) } }
 fn at(plan: Plan, dot: Dot) -> Vec2<F64> { vector(plan.layout.position(dot)) }
-fn pair(place: Vec2<F64>) -> Text { "{mm(place.x)} {mm(place.y)}" }
 
 // Sets the size of all that's drawn. It's the dots' spacing, or less if they're gathered by more
 // than half, so that folds don't crowd each other out.

@@ -1,6 +1,7 @@
 // What the two pictures share: a page at true size, with a heading and a ruler. Its SVG units are
 // millimeters, and all that's passed in is in micrometers.
 import markup
+import vectors { Vec2 }
 import ./length { Unit }
 
 pub const ink = "#33302e"
@@ -21,6 +22,7 @@ pub data Sheet {
 }
 
 pub fn mm(micrometers: F64) -> Text { (micrometers / 1000.0).to_fixed(3).without_trailing_zeros() }
+pub fn pair(place: Vec2<F64>) -> Text { "{mm(place.x)} {mm(place.y)}" }
 
 // The type grows with the drawing, so that it can be read when the whole page is in view.
 pub fn Sheet.type_size(self) -> F64 { max(3200.0, max(@width, @height) / 60.0) }
