@@ -12,6 +12,11 @@ test "a pattern is read, with its comments and blank lines" {
   }
 }
 
+test "a comment ends at a bare carriage return, and doesn't swallow the ties after it" {
+  text = "repeat 2 x 2\nspacing 10mm\n# Pasted in\rtie 0,0 1,0\rtie 1,1 2,1\r"
+  expect parse(text).ties == [tie((0, 0), (1, 0)), tie((1, 1), (2, 1))]
+}
+
 test "one spacing serves both ways" {
   pattern = parse("repeat 2 x 3\nspacing 1/2in")
   expect (pattern.flat_width(), pattern.flat_height()) == (25_400, 38_100)
