@@ -17,6 +17,24 @@ test "a comment ends at a bare carriage return, and doesn't swallow the ties aft
   expect parse(text).ties == [tie((0, 0), (1, 0)), tie((1, 1), (2, 1))]
 }
 
+table LineEnd | text: Str {
+  lf          | "\n"
+  cr_lf       | "\r\n"
+  cr          | "\r"
+}
+
+test "every line counts, whatever ends it and whether or not it has a comment" (
+  lines: List<(u8, Bool, LineEnd)>,
+) {
+  var text = "repeat 2 x 2\nspacing 10mm\n"
+  for (row, has_comment, end) in lines {
+    text.add("tie 0,{row} 1,{row}" + (if has_comment { " # tie 5,5 6,6" } else { "" }) + end.text)
+  }
+
+  expect parse(text).ties == lines.map(((row, _, _)) => tie((0, Int(row)), (1, Int(row))))
+  expect parse(text + "knot") fails BadPattern { line: lines.size + 3, mistake: :unknown_line }
+}
+
 test "one spacing serves both ways" {
   pattern = parse("repeat 2 x 3\nspacing 1/2in")
   expect (pattern.flat_width(), pattern.flat_height()) == (25_400, 38_100)
