@@ -27,6 +27,7 @@
   The last 0.1% of the widest that it could open may count as out of reach.
 - Stretching of up to 0.02% and a micrometer each way is put down to rounding, and isn't flagged.
 - The warning names one badly stretched pair of dots, which needn't be the worst.
+- A pattern is UTF-8 text, whose lines end with LF, CR LF or CR.
 - Lengths are rounded up to the next 0.001 mm, and go up to 1 km. The spacing is at least 1 mm, and
   the fullness at least 1.
 - A gathered repeat's size is in whole micrometers too, and may be up to one short. So where it

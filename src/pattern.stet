@@ -90,7 +90,8 @@ pub data BadPattern { line: Int?, mistake: Mistake }
 
 pub fn parse(text: Str) -> Pattern {
   var repeat: Repeat? = none, spacings: (Spacing, Spacing)? = none, ties = List<Tie>()
-  for index, line in text.trim_prefix("\u{feff}").lines() {
+  unix_text = text.trim_prefix("\u{feff}").replace("\r\n", "\n").replace("\r", "\n")
+  for index, line in unix_text.lines() {
     content = line.cut('#').0.trim()
     keyword = content.words().first() else continue
     rest = content.trim_prefix(keyword)
