@@ -123,6 +123,15 @@ test "a picture never replaces the pattern" with scenarios {
   })
 }
 
+test "a run that's refused for the pattern's sake leaves the earlier chart" with scenarios {
+  with_tool(() => {
+    write_file("gathered.svg", honeycomb)
+    write_file("dots.svg", "an earlier chart")
+    expect run_command("gathered.svg --width 1cm --height 1cm --out .").exit_code == 2
+    expect read_file("dots.svg") == "an earlier chart"
+  })
+}
+
 test "a run replaces both pictures of an earlier one, and so its warning" with scenarios {
   with_tool(() => {
     for (fullness, is_flagged) in [("2", false), ("1.6", true), ("3", false)] {
