@@ -75,6 +75,10 @@ fn save_picture(options: Options, name: Str, svg: Str) -> Path {
 }
 
 fn deliver(planned: Plan, options: Options) {
+  // Nothing is saved over the pattern, and nothing at all if the call is refused.
+  claim before io.save(path, _) { io.is_same_file(path, options.pattern.path()) returned false }
+  claim if fails Failure(_) { io.save never called }
+
   unit = options.width.unit
   dots = save_picture(options, "dots.svg", chart.chart(planned, unit))
   gathered = save_picture(options, "gathered.svg", preview.preview(planned, unit))
