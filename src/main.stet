@@ -62,7 +62,8 @@ fn make_plan(text: Str, options: Options) -> Plan {
   }
 }
 
-fn save_picture(options: Options, name: Str, svg: Str) -> Path {
+// Makes the folder, and returns where in it a picture is to go.
+fn place_for(options: Options, name: Str) -> Path {
   folder: Path = if options.out is some(named) { named.path() } else { "smocking" }
   path: Path = "{folder}/{name}"
   io.make_folders(folder)
@@ -70,7 +71,6 @@ fn save_picture(options: Options, name: Str, svg: Str) -> Path {
     fail Failure { exit: :bad_call, message: "{path} is the pattern, so choose another --out" }
   }
 
-  io.save(path, svg)
   path
 }
 
@@ -80,8 +80,9 @@ fn deliver(planned: Plan, options: Options) {
   claim if fails Failure(_) { io.save never called }
 
   unit = options.width.unit
-  dots = save_picture(options, "dots.svg", chart.chart(planned, unit))
-  gathered = save_picture(options, "gathered.svg", preview.preview(planned, unit))
+  (dots, gathered) = (place_for(options, "dots.svg"), place_for(options, "gathered.svg"))
+  io.save(dots, chart.chart(planned, unit))
+  io.save(gathered, preview.preview(planned, unit))
   io.write_stdout(report.report(planned, unit) + "Saved      {dots} and {gathered}\n")
 }
 
