@@ -99,6 +99,13 @@ test "a fullness is a number from 1 up" with scenarios {
   })
 }
 
+test "a huge fullness isn't blamed on the ties" with scenarios {
+  with_tool(() => {
+    expect run_pattern("repeat 1 x 1\nspacing 10mm", "--width 30cm --height 30cm --fullness 1e12")
+      == refusal("the panel needs 300001 x 31 dots, and a plan can have at most 4,000,000")
+  })
+}
+
 test "a pattern that can't be planned is refused with the reason" with scenarios {
   with_tool(() => {
     expect run_pattern("") == refusal("the pattern needs a line such as `repeat 2 x 2`")
