@@ -113,6 +113,13 @@ test "more fullness than the estimate never stretches the cloth" (sketch: Sketch
   expect stretch.find_stretch(held, stretch.Grid { columns: 99, rows: 99 }) is none
 }
 
+type Digits = Int where 0 <= it <= 18
+
+test "any fullness gives its width, rounded up to a micrometer" (sketch: Sketch, digits: Digits) {
+  (given, fullness) = (sketch.sewable(), Int(10).pow(digits))
+  expect relax(given, F64(fullness)).width == given.flat_width().ceil_div(fullness)
+}
+
 test "a repeat that opens to a whole number of spacings is exactly that size" {
   expect gathered_size("repeat 4 x 4\nspacing 1/2in\ntie 0,0 1,1 2,0\ntie 2,2 3,3 4,2")
     == (25_400, 25_400)
