@@ -48,7 +48,7 @@ pub fn parse_length(text: Str) -> Length? {
 }
 
 // A whole number that the last digit of a product or a quotient has put a hair over stays as it is.
-fn rounded_up(micrometers: F64) -> F64 { (micrometers * (1.0 - 1e-14)).ceil() }
+pub fn rounded_up(micrometers: F64) -> F64 { (micrometers * (1.0 - 1e-14)).ceil() }
 
 fn parse_amount(text: Str) -> F64? {
   (above, some(below)) = text.cut('/') else return parse_decimal(text)

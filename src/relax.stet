@@ -7,6 +7,7 @@ import vectors { Vec2 }
 import ./chain
 import ./gather { Gathering }
 import ./layout { Extent, Layout, Spot }
+import ./length { rounded_up }
 import ./pattern { Dot, Pattern }
 import ./spread { Link, Spread }
 
@@ -60,9 +61,8 @@ pub fn relax(pattern: Pattern, fullness: Fullness? = none) -> Layout {
 
   var cloth = Cloth(pattern)
   if fullness is some(ratio) {
-    // Rounding down could cost a repeat that isn't needed. The 1e-6 is for the division's own
-    // error.
-    width = rounded_extent((F64(pattern.flat_width()) / ratio - 1e-6).ceil())
+    // Rounding down could cost a repeat that isn't needed.
+    width: Extent = whole(rounded_up(F64(pattern.flat_width()) / ratio))
     held = cloth.settle(width)
     found = if held.width * rounding_give >= F64(width) { held } else { cloth.settle(none) }
     return cloth.rounded(found, width)
