@@ -78,6 +78,7 @@ fn deliver(planned: Plan, options: Options) {
   // Nothing is saved over the pattern, and nothing at all if the call is refused.
   claim before io.save(path, _) { io.is_same_file(path, options.pattern.path()) returned false }
   claim if fails Failure(_) { io.save never called }
+  claim never uses files except [files.read, io.make_folders, io.save]
 
   unit = options.width.unit
   (dots, gathered) = (place_for(options, "dots.svg"), place_for(options, "gathered.svg"))
