@@ -7,6 +7,15 @@
   the grain. A pattern that would lean if left alone is planned with more cloth than it would then need.
 - **What if a chain of ties never ends?** It would draw a whole line of repeats into one point, so
   no number of them could cover a panel. Such a pattern is refused.
+- **How large a repeat has to be quick?** Up to 100 x 100 dots are accepted, but with one slanted tie,
+  24 x 24 takes 8 seconds, 32 x 32 two or three minutes, and 48 x 48 far longer, with no sign of
+  progress. The alternatives are a lower limit, or a new solver that places the knots first.
+- **Must the two pictures be replaced together?** Each is saved whole, the chart first. A run that's
+  stopped or fails in between leaves its chart beside an earlier run's preview. The alternative is to
+  remove the old preview first, and so be left with none.
+- **What should a fullness that's out of reach show?** It shows the usual arrangement pulled out to
+  that width, so a fullness that only just misses can be flagged with a stretch of 20% or more. The
+  alternative is the least stretched arrangement, which may have almost no height.
 
 ## Rules that must always hold
 1. Dots that I link by any chain of ties become exactly one point, even across repeats.
@@ -21,10 +30,10 @@
 - The grid has one more column and row to close the last repeat, and more if that repeat's knots need them.
 - Every knot that fits on the grid is sewn, and one that would run off its edge is left out whole.
   The preview places its dots as if the pattern went on.
+- On the chart, a tie bends around the dots that it passes, and joins only the two at its ends.
 - An untied dot is a point too. Two separate points may lie at one place in the preview, where one
   is folded over the other.
-- With a fullness that the cloth can't reach, the preview is the usual arrangement, pulled out to that width.
-  The last 0.1% of the widest that it could open may count as out of reach.
+- For a fullness, the last 0.1% of the widest that the cloth could open may count as out of reach.
 - Stretching of up to 0.02% and a micrometer each way is put down to rounding, and isn't flagged.
 - The warning names one badly stretched pair of dots, which needn't be the worst.
 - A pattern is UTF-8 text, whose lines end with LF, CR LF or CR.
@@ -34,4 +43,4 @@
   gathers to a fraction of a spacing, such as a third of 10 mm, an exact panel can get one more repeat.
 - A repeat has at most 100 x 100 dots, a tie's columns and rows are from -10,000 to 10,000, and a
   plan has at most 4 million dots. These keep a slip of the hand from filling the memory.
-- The pictures replace those of an earlier run, but never the pattern file.
+- The pictures replace those of an earlier run, but never the pattern file. A refused run saves neither.
