@@ -1,30 +1,22 @@
 # Notes
 
 ## Open questions
-- **How far is the smocking opened out?** Smocking is elastic, and the spec doesn't say. The plan
-  takes the arrangement with the most area that the cloth allows, unless `--fullness` sets the width.
-- **May the panel lean?** It's taken to be pinned out square, with its rows and columns of repeats on
-  the grain. A pattern that would lean if left alone is planned with more cloth than it would then need.
-- **What if a chain of ties never ends?** It would draw a whole line of repeats into one point, so
-  no number of them could cover a panel. Such a pattern is refused.
-- **How large a repeat has to be quick?** Up to 100 x 100 dots are accepted, but with one slanted tie,
-  24 x 24 takes 8 seconds, 32 x 32 two or three minutes, and 48 x 48 far longer, with no sign of
-  progress. The alternatives are a lower limit, or a new solver that places the knots first.
-- **Must the two pictures be replaced together?** Each is saved whole, the chart first. A run that's
-  stopped or fails in between leaves its chart beside an earlier run's preview. The alternative is to
-  remove the old preview first, and so be left with none.
-- **What should a fullness that's out of reach show?** It shows the usual arrangement pulled out to
-  that width, so a fullness that only just misses can be flagged with a stretch of 20% or more. The
-  alternative is the least stretched arrangement, which may have almost no height.
+None.
 
 ## Rules that must always hold
 1. Dots that I link by any chain of ties become exactly one point, even across repeats.
 2. Dots that I don't link stay separate points.
 3. The repeats that I'm told to mark cover my panel, by the estimate, and one fewer either way wouldn't.
-4. If the preview would stretch the cloth between any two dots, I'm told.
+4. If the preview would stretch the cloth between any two dots, tied or not, I'm told.
 5. The chart has every tie of every repeat, at its true size, and no tie that I didn't ask for.
+6. However large or sparse the repeat, the estimate is the arrangement with the most area that the
+   cloth allows, or with a fullness the most height. A plan with no fullness is never flagged.
+7. If I run again with the fullness that I'm told to try, the plan isn't flagged.
 
 ## Other rules
+- The panel is pinned out square, with its rows and columns of repeats on the grain. A pattern that
+  would lean if left alone is planned with more cloth than it would then need.
+- A chain of ties that never ends is refused, since it draws a whole line of repeats into one point.
 - The estimated size is the number of repeats times a gathered repeat's size. A scalloped edge is
   measured along its middle.
 - The grid has one more column and row to close the last repeat, and more if that repeat's knots need them.
@@ -34,6 +26,10 @@
 - An untied dot is a point too. Two separate points may lie at one place in the preview, where one
   is folded over the other.
 - For a fullness, the last 0.1% of the widest that the cloth could open may count as out of reach.
+- A fullness that's out of reach shows the usual arrangement pulled out to that width, so one that
+  only just misses can be flagged with a stretch of 20% or more.
+- A flagged plan names a fullness to try: the flat repeat's width over the width that it gathers to
+  with no fullness, rounded up to two decimal places, with no trailing zeros.
 - Stretching of up to 0.02% and a micrometer each way is put down to rounding, and isn't flagged.
 - The warning names one badly stretched pair of dots, which needn't be the worst.
 - A pattern is UTF-8 text, whose lines end with LF, CR LF or CR.
@@ -44,3 +40,5 @@
 - A repeat has at most 100 x 100 dots, a tie's columns and rows are from -10,000 to 10,000, and a
   plan has at most 4 million dots. These keep a slip of the hand from filling the memory.
 - The pictures replace those of an earlier run, but never the pattern file. A refused run saves neither.
+- Each picture is saved whole, the chart first. A run that's stopped or fails in between may leave
+  its chart beside an earlier run's preview.
