@@ -1,8 +1,10 @@
 #!/bin/sh
-# Runs the built program, $PROGRAM, on the largest grid and the largest repeat. It takes over a
-# minute, 1.5 GB of memory and 700 MB of disk.
+# Runs the built program, $PROGRAM, on the largest grid and the largest repeats. It takes several
+# minutes, 1.5 GB of memory and 700 MB of disk.
 set -eu
 
+project=$(cd "$(dirname "$0")/.." && pwd)
+PROGRAM=$(realpath "$PROGRAM")
 folder=$(mktemp -d)
 trap 'rm -r "$folder"' EXIT
 
@@ -16,5 +18,10 @@ awk 'BEGIN {
   for (row = 0; row < 100; row++)
     for (column = row % 2; column < 100; column += 2) print "tie " column "," row, column + 1 "," row
 }' > "$folder/large"
+start=$(date +%s)
 "$PROGRAM" "$folder/large" --width 1mm --height 1mm --out "$folder" > "$folder/out"
 grep -F 'gathers to 250 x 433.01 mm' "$folder/out"
+
+# No repeat with at most 20 knots takes longer than that honeycomb just did.
+cd "$folder"
+"$project/test/scattered.py" 100 $(($(date +%s) - start))
