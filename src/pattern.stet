@@ -4,6 +4,7 @@
 //     spacing 10mm x 15mm    # between columns and between rows, or one length for both
 //     tie 0,0 1,0            # two or more dots, each as COLUMN,ROW
 //     tie 1,1 2,1            # column 2 is column 0 of the next repeat
+import vectors { Vec2 }
 import ./length { Micrometers }
 
 pub const max_repeat_side = 100
@@ -69,6 +70,11 @@ pub data Pattern { repeat: Repeat, column_spacing: Spacing, row_spacing: Spacing
 // The size of one repeat before it's gathered, in micrometers.
 pub fn Pattern.flat_width(self) -> Int { @repeat.columns * @column_spacing }
 pub fn Pattern.flat_height(self) -> Int { @repeat.rows * @row_spacing }
+
+// Where a dot is on the flat cloth, in micrometers.
+pub fn Pattern.flat(self, dot: Dot) -> Vec2<F64> {
+  Vec2 { x: F64(dot.column * @column_spacing), y: F64(dot.row * @row_spacing) }
+}
 
 // The pictures scale their dots and lines by this.
 pub fn Pattern.closest_spacing(self) -> F64 { F64(min(@column_spacing, @row_spacing)) }

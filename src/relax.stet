@@ -9,6 +9,7 @@ import ./gather { Gathering }
 import ./layout { Extent, Layout, Spot }
 import ./length { rounded_up }
 import ./pattern { Dot, Pattern }
+import ./pins { Pin, Pins }
 import ./spread { Link, Spread }
 
 // A pair of dots is linked once it's this many times too far apart. Where width trades evenly for
@@ -111,10 +112,6 @@ fn Cloth.number(self, family: Int) -> Size {
   @numbers.get(family) else panic("every family is numbered")
 }
 
-fn Cloth.flat(self, dot: Dot) -> Vec2<F64> {
-  Vec2 { x: F64(dot.column * @pattern.column_spacing), y: F64(dot.row * @pattern.row_spacing) }
-}
-
 fn Cloth.gathered(self, found: Spread, dot: Dot) -> Vec2<F64> {
   point = @gathering.point_of(dot)
   found.places[@number(point.family)]
@@ -129,7 +126,7 @@ fn Cloth.link(edit self, a: Dot, b: Dot) {
   (across, down) = (to.across - from.across, to.down - from.down)
   forward = (first, second, across, down)
   backward = (second, first, -across, -down)
-  length = (@flat(a) - @flat(b)).length()
+  length = (@pattern.flat(a) - @pattern.flat(b)).length()
   edit shortest =
     @lengths.get_or_insert(if forward < backward { forward } else { backward }, length)
   shortest = min(shortest, length)
@@ -139,45 +136,28 @@ fn Cloth.links(self) -> List<Link> {
   @lengths.map(((from, to, across, down), length) => Link { from, to, across, down, length })
 }
 
+fn Cloth.pins(self, found: Spread) -> Pins {
+  Pins {
+    flat_size: Vec2 { x: F64(@pattern.flat_width()), y: F64(@pattern.flat_height()) },
+    gathered_size: Vec2 { x: found.width, y: found.height },
+    pinned: @pattern.repeat.dots()
+      .map(dot => Pin { flat: @pattern.flat(dot), gathered: @gathered(found, dot) }),
+    give,
+  }
+}
+
 // Pairs each dot of the repeat with the dot, in any repeat, that strains it most, if one does.
 fn Cloth.strained_pairs(self, found: Spread) -> List<(Dot, Dot)> {
   dots = @pattern.repeat.dots()
-  positions = dots.map(dot => (@flat(dot), @gathered(found, dot)))
-  flat_size = Vec2 { x: F64(@pattern.flat_width()), y: F64(@pattern.flat_height()) }
-  gathered_size = Vec2 { x: found.width, y: found.height }
-
+  placed = @pins(found)
   var pairs = List<(Dot, Dot)>()
-  for at, (flat_from, gathered_from) in positions {
-    var worst: Dot? = none, worst_strain = give * give
-    for other, (flat_to, gathered_to) in positions {
-      (flat, gathered) = (flat_to - flat_from, gathered_to - gathered_from)
-      shift = tightest_shift(flat, flat_size, gathered, gathered_size)
-      cloth = (flat + shift * flat_size).length_squared()
-      apart = (gathered + shift * gathered_size).length_squared()
-      if apart > worst_strain * cloth {
-        worst = @pattern.repeat.moved(dots[other], whole(shift.x), whole(shift.y))
-        worst_strain = apart / cloth
-      }
-    }
-
-    if worst is some(dot) { pairs.push((dots[at], dot)) }
+  for at, pin in placed.pinned {
+    worst = placed.worst_tether(pin) else continue
+    other = @pattern.repeat.moved(dots[worst.pin], whole(worst.shift.x), whole(worst.shift.y))
+    pairs.push((dots[at], other))
   }
 
   pairs
-}
-
-// Returns how many repeats to move the second of two dots by, to strain the cloth between them
-// most. On each axis, gathered² - (give * flat)² is a parabola in that number, and this is its
-// peak.
-fn tightest_shift(
-  flat: Vec2<F64>,
-  flat_size: Vec2<F64>,
-  gathered: Vec2<F64>,
-  gathered_size: Vec2<F64>,
-) -> Vec2<F64> {
-  slope = gathered * gathered_size - flat * flat_size * (give * give)
-  bend = flat_size * flat_size * (give * give) - gathered_size * gathered_size
-  (slope / bend).map(peak => peak.round())
 }
 
 // Rounds to micrometers, and centers the points on where an even shrinking would have put them.
@@ -188,7 +168,10 @@ fn Cloth.rounded(self, found: Spread, width: Extent) -> Layout {
   shrink = size / Vec2 { x: F64(@pattern.flat_width()), y: F64(@pattern.flat_height()) }
 
   var drift = Vec2 { x: 0.0, y: 0.0 }
-  for dot in @pattern.repeat.dots() { drift += @gathered(found, dot) * scale - @flat(dot) * shrink }
+  for dot in @pattern.repeat.dots() {
+    drift += @gathered(found, dot) * scale - @pattern.flat(dot) * shrink
+  }
+
   drift /= F64(@pattern.repeat.dot_count())
 
   var places = Map<Int, Spot>()
