@@ -3,7 +3,7 @@
 // The unknowns are each point's x and y, and then the repeat's width and height. Making the most of
 // log(width) + log(height), with no link too long, is a convex problem, so it has one best size,
 // and a primal-dual barrier method finds it. A point that's left slack ends up where its links'
-// pushes balance.
+// pushes and their springs balance.
 import vectors { Vec2 }
 import ./matrix { Matrix }
 
@@ -12,7 +12,11 @@ const max_newton_steps = 200
 const max_step_halvings = 40
 
 // A strip of cloth from a point to one in the repeat that's `across` to the right and `down` below.
-pub data Link { from: Size, to: Size, across: Int, down: Int, length: F64 }
+pub data Link { from: Size, to: Size, across: Int, down: Int, length: F64, spring: Spring? = none }
+
+// Draws a link toward a span, which is `rest` times the repeat's size. It decides where slack
+// points lie, and is too weak to change that size.
+pub data Spring { rest: Vec2<F64>, stiffness: Vec2<F64> }
 
 pub data Spread { places: List<Vec2<F64>>, width: F64, height: F64 }
 
@@ -74,6 +78,13 @@ fn Link.span(self, unknowns: [F64]) -> Vec2<F64> {
 // This is positive while the link is shorter than its cloth.
 fn Link.slack(self, unknowns: [F64]) -> F64 { @length * @length - @span(unknowns).length_squared() }
 
+fn Link.spring_energy(self, unknowns: [F64]) -> F64 {
+  spring = @spring else return 0.0
+  size = Vec2 { x: unknowns[unknowns.size - 2], y: unknowns[unknowns.size - 1] }
+  extension = @span(unknowns) - spring.rest * size
+  spring.stiffness.dot(extension * extension) / 2.0
+}
+
 // The pulls on the width and the height, each with its unknown.
 fn Problem.pulls(self, unknown_count: Size) -> [(Size, F64); 2] {
   [(unknown_count - 2, @pull * @width_weight), (unknown_count - 1, @pull)]
@@ -128,6 +139,7 @@ fn Problem.gain(self, before: [F64], after: [F64]) -> F64? {
     slack = link.slack(after)
     if slack <= 0.0 { return none }
     total += (slack / link.slack(before)).ln()
+    total += link.spring_energy(before) - link.spring_energy(after)
   }
 
   total
@@ -164,7 +176,34 @@ fn Problem.derivatives(self, unknowns: [F64]) -> (Matrix, List<F64>) {
     }
   }
 
+  for link in @links {
+    link.add_spring_derivatives(unknowns, edit curvature, edit downhill)
+  }
+
   (curvature, downhill)
+}
+
+fn Link.add_spring_derivatives(
+  self,
+  unknowns: [F64],
+  edit curvature: Matrix,
+  edit downhill: [F64],
+) {
+  spring = @spring else return
+  for axis in 0..2 {
+    var terms = @terms(axis, unknowns.size)
+    terms[2].1 -= spring.rest.component(axis)
+    stiffness = spring.stiffness.component(axis)
+    extension = terms.sum(((at, factor)) => unknowns[at] * factor)
+    for (row, factor) in terms {
+      downhill[row] -= factor * stiffness * extension
+      for (column, other_factor) in terms {
+        if column <= row {
+          curvature.add(row, column, factor * other_factor * stiffness)
+        }
+      }
+    }
+  }
 }
 
 fn Problem.empty_matrix(self, count: Size) -> Matrix {
