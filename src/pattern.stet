@@ -71,6 +71,10 @@ pub data Pattern { repeat: Repeat, column_spacing: Spacing, row_spacing: Spacing
 pub fn Pattern.flat_width(self) -> Int { @repeat.columns * @column_spacing }
 pub fn Pattern.flat_height(self) -> Int { @repeat.rows * @row_spacing }
 
+pub fn Pattern.flat_size(self) -> Vec2<F64> {
+  Vec2 { x: F64(@flat_width()), y: F64(@flat_height()) }
+}
+
 // Where a dot is on the flat cloth, in micrometers.
 pub fn Pattern.flat(self, dot: Dot) -> Vec2<F64> {
   Vec2 { x: F64(dot.column * @column_spacing), y: F64(dot.row * @row_spacing) }

@@ -1,16 +1,20 @@
 // Relaxes the gathered points into a flat arrangement, in which no two dots are farther apart than
 // they were on the flat cloth.
 //
-// That's a limit for every pair of dots, but few of them matter. So this begins with each dot's
-// neighbors, looks for pairs that the result would stretch, links those too, and goes again.
+// That's a limit for every pair of dots, but few of them matter. An untied dot can always be fitted
+// in (see pins), so the solver needs only the tied ones as its anchors, and the rest are draped
+// between them. It begins with each anchor's neighbors, looks for pairs that the result would
+// stretch, links those too, and goes again.
 import vectors { Vec2 }
+import ./anchors { Anchors }
 import ./chain
+import ./drape
 import ./gather { Gathering }
 import ./layout { Extent, Layout, Spot }
 import ./length { rounded_up }
 import ./pattern { Dot, Pattern }
 import ./pins { Pin, Pins }
-import ./spread { Link, Spread }
+import ./spread { Link, Spread, Spring }
 
 // A pair of dots is linked once it's this many times too far apart. Where width trades evenly for
 // height, the size can be off by the square root of the excess, so that has to be tiny.
@@ -29,6 +33,14 @@ const rounding_give = 1.0001
 // The neighbors that a dot begins linked to. The rest of them link to it.
 const neighbors = [(1, 0), (0, 1), (1, 1), (-1, 1), (2, 1), (-2, 1), (1, 2), (-1, 2)]
 
+// In a repeat of up to this many dots, they're all anchors. That's quick enough, and lets each
+// untied dot have its say in where the slack knots beside it lie.
+const small_repeat = 64
+
+// How firmly loose cloth holds two anchors evenly apart, in units of the spacing. It's about what
+// the links between its dots would add up to.
+const loose_stiffness = 4.0
+
 // To reach a given width, the solver gives up this much height for each part of width.
 const width_first = 1000.0
 
@@ -41,10 +53,11 @@ pub data GatheredToNothing {}
 type Cloth {
   pattern: Pattern,
   gathering: Gathering,
-  // Each family's position in a Spread's places.
+  anchors: Anchors,
+  // Each anchored family's position in a Spread's places.
   numbers: Map<Int, Size>,
   // The shortest cloth that's known between two points, by a Link's from, to, across and down.
-  lengths: Map<(Size, Size, Int, Int), F64> = Map(),
+  shortest: Map<(Size, Size, Int, Int), Link> = Map(),
 }
 
 // With no fullness, the layout has the most area that the cloth allows. With one, it has that
@@ -76,14 +89,17 @@ pub fn relax(pattern: Pattern, fullness: Fullness? = none) -> Layout {
 // Spreads the points until no pair of dots is strained, and as near to any given width as it can.
 fn Cloth.settle(edit self, width: Extent?) -> Spread {
   _ = @settle_to(rough_accuracy, width)
-  @settle_to(final_accuracy, width)
+
+  // The solver pulls less hard where it has fewer links, so this makes up for the loose dots'.
+  anchored = F64(@anchors.dots.size) / F64(@pattern.repeat.dot_count())
+  @settle_to(final_accuracy * anchored, width)
 }
 
 fn Cloth.settle_to(edit self, accuracy: F64, width: Extent?) -> Spread {
   loop {
     found = if width is some(limit) {
-      pins = Link { from: 0, to: 0, across: 1, down: 0, length: F64(limit) }
-      spread.spread(@numbers.size, @links() + [pins], accuracy, width_first)
+      held = Link { from: 0, to: 0, across: 1, down: 0, length: F64(limit) }
+      spread.spread(@numbers.size, @links() + [held], accuracy, width_first)
     } else {
       spread.spread(@numbers.size, @links(), accuracy)
     }
@@ -95,21 +111,44 @@ fn Cloth.settle_to(edit self, accuracy: F64, width: Extent?) -> Spread {
 }
 
 fn Cloth.new(pattern: Pattern) -> Cloth {
-  var cloth = Cloth { pattern, gathering: gather.gather(pattern), numbers: Map() }
-  for dot in pattern.repeat.dots() {
+  repeat = pattern.repeat
+  anchors = Anchors(repeat, dots_to_anchor(pattern))
+  var cloth = Cloth { pattern, gathering: gather.gather(pattern), anchors, numbers: Map() }
+  for dot in anchors.dots {
     next_number = cloth.numbers.size
     _ = cloth.numbers.get_or_insert(cloth.gathering.point_of(dot).family, next_number)
   }
 
-  for dot in pattern.repeat.dots() {
-    for (right, down) in neighbors { cloth.link(dot, dot.step(right, down)) }
+  // Each loose dot's nearest anchor stands in for it.
+  for dot in repeat.dots() {
+    for (right, down) in neighbors {
+      next = dot.step(right, down)
+      (a, b) = (anchors.nearest(dot), anchors.nearest(next))
+      cloth.link(a, b, is_over_loose_cloth: (a, b) != (dot, next))
+    }
+  }
+
+  // Those links may zigzag, which would let a repeat open wider or taller than it is when flat.
+  if not anchors.loose.is_empty() {
+    first = anchors.dots[0]
+    cloth.link(first, repeat.moved(first, 1, 0))
+    cloth.link(first, repeat.moved(first, 0, 1))
   }
 
   cloth
 }
 
+fn dots_to_anchor(pattern: Pattern) -> List<Dot> {
+  repeat = pattern.repeat
+  if repeat.dot_count() <= small_repeat { return repeat.dots() }
+  if pattern.ties.is_empty() { return [repeat.dot_at(0)] }
+
+  tied = Set.of(pattern.ties.flat_map(tie => [repeat.index_of(tie.from), repeat.index_of(tie.to)]))
+  repeat.dots().filter(dot => tied.has(repeat.index_of(dot)))
+}
+
 fn Cloth.number(self, family: Int) -> Size {
-  @numbers.get(family) else panic("every family is numbered")
+  @numbers.get(family) else panic("every anchor's family is numbered")
 }
 
 fn Cloth.gathered(self, found: Spread, dot: Dot) -> Vec2<F64> {
@@ -118,37 +157,49 @@ fn Cloth.gathered(self, found: Spread, dot: Dot) -> Vec2<F64> {
     + Vec2 { x: F64(point.across) * found.width, y: F64(point.down) * found.height }
 }
 
-fn Cloth.link(edit self, a: Dot, b: Dot) {
+fn Cloth.link(edit self, a: Dot, b: Dot, is_over_loose_cloth: Bool = false) {
   (from, to) = (@gathering.point_of(a), @gathering.point_of(b))
   if from == to { return }
 
   (first, second) = (@number(from.family), @number(to.family))
   (across, down) = (to.across - from.across, to.down - from.down)
-  forward = (first, second, across, down)
-  backward = (second, first, -across, -down)
+  key = (first, second, across, down)
+  if (second, first, -across, -down) < key { return @link(b, a, is_over_loose_cloth) }
+
   length = (@pattern.flat(a) - @pattern.flat(b)).length()
-  edit shortest =
-    @lengths.get_or_insert(if forward < backward { forward } else { backward }, length)
-  shortest = min(shortest, length)
+  edit known = @shortest.get_or_insert(key, Link { from: first, to: second, across, down, length })
+  if length > known.length { return }
+  known.length = length
+  if is_over_loose_cloth { known.spring = even_spring(@pattern, a, b) }
 }
 
-fn Cloth.links(self) -> List<Link> {
-  @lengths.map(((from, to, across, down), length) => Link { from, to, across, down, length })
+// Draws two dots toward where an even shrinking would put them, so that neither folds the cloth
+// between them for no reason.
+fn even_spring(pattern: Pattern, a: Dot, b: Dot) -> Spring {
+  spacings = pattern.flat(Dot { column: 1, row: 1 })
+  Spring {
+    rest: (pattern.flat(b) - pattern.flat(a)) / pattern.flat_size(),
+    stiffness: spacings.map(spacing => loose_stiffness / (spacing * spacing)),
+  }
 }
+
+fn Cloth.links(self) -> List<Link> { @shortest.values() }
 
 fn Cloth.pins(self, found: Spread) -> Pins {
   Pins {
-    flat_size: Vec2 { x: F64(@pattern.flat_width()), y: F64(@pattern.flat_height()) },
+    flat_size: @pattern.flat_size(),
     gathered_size: Vec2 { x: found.width, y: found.height },
-    pinned: @pattern.repeat.dots()
-      .map(dot => Pin { flat: @pattern.flat(dot), gathered: @gathered(found, dot) }),
+    pinned: @anchors.dots.map(dot => Pin {
+      flat: @pattern.flat(dot),
+      gathered: @gathered(found, dot),
+    }),
     give,
   }
 }
 
-// Pairs each dot of the repeat with the dot, in any repeat, that strains it most, if one does.
+// Pairs each anchor with the one, in any repeat, that strains it most, if one does.
 fn Cloth.strained_pairs(self, found: Spread) -> List<(Dot, Dot)> {
-  dots = @pattern.repeat.dots()
+  dots = @anchors.dots
   placed = @pins(found)
   var pairs = List<(Dot, Dot)>()
   for at, pin in placed.pinned {
@@ -165,19 +216,20 @@ fn Cloth.rounded(self, found: Spread, width: Extent) -> Layout {
   height = estimated_extent(found.height, @pattern.row_spacing)
   size = Vec2 { x: F64(width), y: F64(height) }
   scale = size / Vec2 { x: found.width, y: found.height }
-  shrink = size / Vec2 { x: F64(@pattern.flat_width()), y: F64(@pattern.flat_height()) }
+  shrink = size / @pattern.flat_size()
 
+  dots = @pattern.repeat.dots()
+  draped = drape.drape(@pattern, @anchors, @pins(found))
   var drift = Vec2 { x: 0.0, y: 0.0 }
-  for dot in @pattern.repeat.dots() {
-    drift += @gathered(found, dot) * scale - @pattern.flat(dot) * shrink
-  }
-
-  drift /= F64(@pattern.repeat.dot_count())
+  for at, dot in dots { drift += draped[at] * scale - @pattern.flat(dot) * shrink }
+  drift /= F64(dots.size)
 
   var places = Map<Int, Spot>()
-  for family, number in @numbers {
-    place = found.places[number] * scale - drift
-    places[family] = Spot { x: whole(place.x), y: whole(place.y) }
+  for at, dot in dots {
+    // A family's point of the first repeat is where its first dot is.
+    if @gathering.point_of(dot) != gather.Point { family: at, across: 0, down: 0 } { continue }
+    place = draped[at] * scale - drift
+    places[at] = Spot { x: whole(place.x), y: whole(place.y) }
   }
 
   Layout { pattern: @pattern, gathering: @gathering, width, height, places }

@@ -1,3 +1,4 @@
+import random
 import ./ceiling { Aim, Strand, ceiling }
 import ./samples { Percent, Sketch, Spacing, dot, each_example, honeycomb }
 import ./stretch
@@ -183,11 +184,7 @@ test "far ties and very unequal spacings have the most area" (seed: u64) {
   expect_the_most_area(samples.scattered(seed, side: 3, reach, spacing_digits: 6))
 }
 
-test "a fullness gets the most height, unless the cloth can't open that far" (
-  sketch: Sketch,
-  opening: Percent,
-) {
-  given = sketch.sewable()
+fn expect_the_most_height(given: Pattern, opening: Percent) {
   usual = relax(given)
   estimate = relax(given, samples.fullness_for(usual, opening))
   var cloth = Cloth(given)
@@ -195,12 +192,20 @@ test "a fullness gets the most height, unless the cloth can't open that far" (
   if held.width * 1.0001 >= F64(estimate.width) {
     expect cloth.is_best(held, :height_at(held.width), held.height)
     expect is_rounded_from(estimate.height, held.height)
+    expect stretch.find_stretch(estimate, stretch.Grid { columns: 99, rows: 99 }) is none
   } else {
     // The solver gives up the last 0.1% of width, where that would cost nearly all the height.
     goal = F64(estimate.width) * 1.001
     expect ceiling(given, cloth.strands(held), :width, goal) <= goal
     expect estimate.height == usual.height
   }
+}
+
+test "a fullness gets the most height, unless the cloth can't open that far" (
+  sketch: Sketch,
+  opening: Percent,
+) {
+  expect_the_most_height(sketch.sewable(), opening)
 }
 
 // Its cells are diamonds, whose sides are a row apart. They open until they're square, or until
@@ -224,4 +229,89 @@ test "a size is exact where width only just stops trading for height" {
 
 test "columns that are 14,000 times as far apart as the rows have the most area" {
   expect_the_most_area(pattern.parse("repeat 2 x 3\nspacing 12000cm x 8.34mm\ntie 1,0 3,1"))
+}
+
+test "a sparse repeat has the most area, and its loose dots stretch nothing" (seed: u64) {
+  set_time_limit(120s)
+  (reach, spacing_digits) = [(1, 1), (3, 1), (2, 6), (30, 2), (9000, 6)][Int(seed % 5)]
+  expect_the_most_area(samples.sparse(seed, reach, spacing_digits))
+}
+
+test "the springs across far ties don't hold a sparse repeat back" {
+  expect_the_most_area(samples.sparse(each(24, 29), reach: 9000, spacing_digits: 6))
+}
+
+test "a sparse repeat gets the most height at a fullness" (seed: u64, opening: Percent) {
+  set_time_limit(120s)
+  expect_the_most_height(samples.sparse(seed, reach: 2, spacing_digits: 1), opening)
+}
+
+// The small one is solved with every dot, and the large one with only the tied ones.
+test "a small repeat has the same size when many of it are written out as one" (sketch: Sketch) {
+  set_time_limit(120s)
+  small = sketch.sewable()
+  (across, down) = (Int(9).ceil_div(sketch.columns), Int(9).ceil_div(sketch.rows))
+  repeat = pattern.Repeat { columns: across * sketch.columns, rows: down * sketch.rows }
+  ties = small.ties.flat_map(tie => {
+    List.filled_by(across * down, at => small.repeat.moved_tie(tie, at % across, at / across))
+  })
+
+  var whole_cloth = Cloth(small), knots_only = Cloth(Pattern { ..small, repeat, ties })
+  (one, many) = (whole_cloth.settle(none), knots_only.settle(none))
+  expect (many.width / (F64(across) * one.width) - 1.0).abs() < 0.0001
+  expect (many.height / (F64(down) * one.height) - 1.0).abs() < 0.0001
+}
+
+// Up to four small motifs in 24 x 24 dots, each somewhere in its own quarter.
+fn motifs(seed: u64, count: samples.Side) -> Pattern {
+  shapes: [List<(Int, Int)>; 5] = [
+    [(1, 0)],
+    [(0, 1)],
+    [(2, 1)],
+    [(1, 1), (2, 0)],
+    [(1, 0), (1, 1), (0, 1)],
+  ]
+  var rng = random.new(seed), drawn = pattern.parse("repeat 24 x 24\nspacing 10mm")
+  for quarter in 0..count {
+    from = dot(quarter % 2 * 12 + rng.below(8), quarter / 2 * 12 + rng.below(8))
+    for (right, down) in shapes[rng.below(shapes.size)] {
+      drawn.ties.push(pattern.Tie { from, to: from.step(right, down) })
+    }
+  }
+
+  drawn
+}
+
+// From one dot of a layout to another, in spacings.
+fn span(laid: Layout, from: Dot, to: Dot) -> Vec2<F64> {
+  (a, b) = (laid.position(from), laid.position(to))
+  Vec2 { x: F64(b.x - a.x), y: F64(b.y - a.y) } / laid.pattern.flat(dot(1, 1))
+}
+
+test "the plain cloth around small motifs is neither folded nor crumpled" (
+  seed: u64,
+  count: samples.Side,
+  is_held: Bool,
+) {
+  set_time_limit(120s)
+  laid = relax(motifs(seed, count), if is_held { 1.5 } else { none })
+  dots = laid.pattern.repeat.dots()
+
+  // Of the 576 cells, less than half of one lies face down.
+  areas = dots.map(one => {
+    span(laid, one, one.step(1, 1)).cross(span(laid, one.step(1, 0), one.step(0, 1))) / 2.0
+  })
+
+  expect areas.sum(area => max(-area, 0.0)) < 0.5
+
+  // A kink is how far a dot is from midway between its neighbors. A motif may close a pleat right
+  // across the repeat, whose kinks add up to 24 spacings, and there's little more than that.
+  for (right, down) in [(1, 0), (0, 1)] {
+    kinks = dots.map(one => {
+      (span(laid, one, one.step(right, down)) + span(laid, one, one.step(-right, -down))).length()
+        / 2.0
+    })
+
+    expect kinks.sum() < 30.0 * F64(count)
+  }
 }

@@ -64,6 +64,15 @@ pub fn scattered(seed: u64, side: Int, reach: Int, spacing_digits: Int) -> Patte
   without_endless_chains(Pattern { repeat, column_spacing, row_spacing, ties })
 }
 
+// A few ties on a plain ground of 9 to 14 dots each way, which is too large for every dot to be an
+// anchor. The reach and the spacings are as for `scattered`.
+pub fn sparse(seed: u64, reach: Int, spacing_digits: Int) -> Pattern {
+  var rng = random.new(~seed), drawn = scattered(seed, side: 14, reach, spacing_digits)
+  drawn.repeat = Repeat { columns: 9 + rng.below(6), rows: 9 + rng.below(6) }
+  drawn.ties.truncate(rng.below(1 + rng.below(24)))
+  without_endless_chains(drawn)
+}
+
 // A generated pattern and panel. The panel is a percentage of a gathered repeat each way.
 pub data Job { sketch: Sketch, width: Percent, height: Percent }
 

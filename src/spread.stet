@@ -25,6 +25,7 @@ type Problem {
   width_weight: F64,
   // The weight of the area, against the barrier that keeps each link within its length.
   pull: F64,
+  last_pull: F64,
   // An estimate of each link's tension, which is 1 / slack once it's settled. Using that in its
   // place would take hundreds of steps to slide a point around the end of a taut link.
   tensions: List<F64>,
@@ -36,10 +37,14 @@ type Problem {
 pub fn spread(point_count: Size, links: [Link], accuracy: F64, width_weight: F64 = 1.0) -> Spread {
   var unknowns = huddled(point_count, links)
   tensions = links.map(link => 1.0 / link.slack(unknowns))
-  var problem = Problem { links, width_weight, pull: 1.0 / width_weight, tensions }
+  pull = 1.0 / width_weight
+  var last_pull = pull
+  while F64(links.size) / last_pull > accuracy { last_pull *= pull_growth }
+
+  var problem = Problem { links, width_weight, pull, last_pull, tensions }
   loop {
     problem.settle(edit unknowns)
-    if F64(links.size) / problem.pull <= accuracy { break }
+    if problem.pull >= last_pull { break }
     problem.pull *= pull_growth
     for edit tension in problem.tensions { tension *= pull_growth }
   }
@@ -78,10 +83,17 @@ fn Link.span(self, unknowns: [F64]) -> Vec2<F64> {
 // This is positive while the link is shorter than its cloth.
 fn Link.slack(self, unknowns: [F64]) -> F64 { @length * @length - @span(unknowns).length_squared() }
 
-fn Link.spring_energy(self, unknowns: [F64]) -> F64 {
-  spring = @spring else return 0.0
+// A spring stiffens with the pull. One that held the points back until the pull was strong would
+// then let them snap against their links, which Newton steps don't recover from.
+fn Problem.spring_of(self, link: Link) -> Spring? {
+  spring = try link.spring
+  Spring { ..spring, stiffness: spring.stiffness * (@pull / @last_pull) }
+}
+
+fn Problem.spring_energy(self, link: Link, unknowns: [F64]) -> F64 {
+  spring = @spring_of(link) else return 0.0
   size = Vec2 { x: unknowns[unknowns.size - 2], y: unknowns[unknowns.size - 1] }
-  extension = @span(unknowns) - spring.rest * size
+  extension = link.span(unknowns) - spring.rest * size
   spring.stiffness.dot(extension * extension) / 2.0
 }
 
@@ -139,7 +151,7 @@ fn Problem.gain(self, before: [F64], after: [F64]) -> F64? {
     slack = link.slack(after)
     if slack <= 0.0 { return none }
     total += (slack / link.slack(before)).ln()
-    total += link.spring_energy(before) - link.spring_energy(after)
+    total += @spring_energy(link, before) - @spring_energy(link, after)
   }
 
   total
@@ -177,21 +189,22 @@ fn Problem.derivatives(self, unknowns: [F64]) -> (Matrix, List<F64>) {
   }
 
   for link in @links {
-    link.add_spring_derivatives(unknowns, edit curvature, edit downhill)
+    @add_spring_derivatives(link, unknowns, edit curvature, edit downhill)
   }
 
   (curvature, downhill)
 }
 
-fn Link.add_spring_derivatives(
+fn Problem.add_spring_derivatives(
   self,
+  link: Link,
   unknowns: [F64],
   edit curvature: Matrix,
   edit downhill: [F64],
 ) {
-  spring = @spring else return
+  spring = @spring_of(link) else return
   for axis in 0..2 {
-    var terms = @terms(axis, unknowns.size)
+    var terms = link.terms(axis, unknowns.size)
     terms[2].1 -= spring.rest.component(axis)
     stiffness = spring.stiffness.component(axis)
     extension = terms.sum(((at, factor)) => unknowns[at] * factor)

@@ -26,8 +26,8 @@ test "$code" = 4
 for file in out a/b/dots.svg a/b/gathered.svg; do expect_text "$file" 'WOULD STRETCH'; done
 expect_well_formed a/b/dots.svg a/b/gathered.svg
 
-# A large repeat that's nearly all loose dots is the solver's hardest case. From one knot to the
-# next along the row, the cloth is 14 columns and 1 row, or 14.036 cm.
+# In this repeat of mostly loose dots, the cloth from one knot to the next along the row is
+# 14 columns and 1 row, or 14.036 cm.
 printf 'repeat 16 x 16\nspacing 10mm\ntie 0,0 2,1\n' > sparse
 "$PROGRAM" sparse --width 50cm --height 50cm > out
 expect_text out 'gathers to 14.036 x 14.967 cm'
