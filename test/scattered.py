@@ -36,8 +36,11 @@ def plan(pattern, *options):
         sys.exit(f"{pattern}\ntook over {seconds} seconds, with the options {options}")
 
 
-for seed in range(8):
-    pattern = scattered(random.Random(seed))
+# The last one's knot needs a grid that's hundreds of repeats long, however small the panel.
+patterns = [scattered(random.Random(seed)) for seed in range(8)]
+patterns.append(f"repeat {side} x {side}\nspacing 100000cm\ntie -10000,0 9975,0")
+
+for pattern in patterns:
     usual = plan(pattern)
     assert usual.returncode == 0, pattern
 
