@@ -172,18 +172,58 @@ fn Gap.tightest(self, back: Int, forward: Int) -> Int {
   claim -back <= result <= forward
   claim every repeats in -back..=forward { @exact_excess(repeats) <= @exact_excess(result) }
 
+  (first, last) = @near_peak(-back, forward)
   var best = forward, most = @excess(forward)
-  for repeats in -back..forward {
+  for repeats in first..min(last + 1, forward) {
     invariant -back <= best <= forward
       and most == @exact_excess(best)
       and @exact_excess(forward) <= most
-    invariant every done in -back..repeats { @exact_excess(done) <= most }
+    invariant every done in first..repeats { @exact_excess(done) <= most }
 
     excess = @excess(repeats)
     if excess > most { (best, most) = (repeats, excess) }
   }
 
   best
+}
+
+// Narrows a range of repeats to a part that has the most excess. Unless the layout is larger than
+// the flat cloth, the excess rises to one peak and then falls, so halving finds that.
+fn Gap.near_peak(self, low: Int, high: Int) -> (Int, Int) {
+  require low <= high
+  claim low <= result.0 <= result.1 <= high
+  claim every repeats in low..result.0 { @exact_excess(repeats) <= @exact_excess(result.0) }
+  claim every repeats in result.1..=high { @exact_excess(repeats) <= @exact_excess(result.1) }
+
+  var first = low, last = high
+  while last - first > 4 and 0 <= @gathered_step <= @flat_step {
+    invariant low <= first <= last <= high
+    invariant every repeats in low..first { @exact_excess(repeats) <= @exact_excess(first) }
+    invariant every repeats in last..=high { @exact_excess(repeats) <= @exact_excess(last) }
+
+    // The peak is nearly always from -1 to 1, so the first cuts are on each side of that.
+    middle = if first <= -2 < last {
+      -2
+    } else if first <= 1 < last {
+      1
+    } else {
+      first + (last - first) / 2
+    }
+
+    if @excess(middle) < @excess(middle + 1) {
+      first = middle + 1
+      prove every repeats in low..first { @exact_excess(repeats) <= @exact_excess(first) } by {
+        has_been_rising(self, repeats, first)
+      }
+    } else {
+      last = middle
+      prove every repeats in last..=high { @exact_excess(repeats) <= @exact_excess(last) } by {
+        keeps_falling(self, last, repeats)
+      }
+    }
+  }
+
+  (first, last)
 }
 
 // The excess with this many more repeats in the gap.
@@ -241,6 +281,44 @@ spec fn Gap.exact_excess(self, repeats: Int) -> Int {
   gathered = @gathered + repeats * @gathered_step
   flat = @flat + repeats * @flat_step
   2500 * least_square(gathered) - 2501 * (flat * flat)
+}
+
+proof fn excess_bends_down(gap: Gap, at: Int) {
+  require 0 <= gap.gathered_step <= gap.flat_step
+  claim gap.exact_excess(at - 1) + gap.exact_excess(at + 1) <= 2 * gap.exact_excess(at)
+
+  least_square_bends(gap.gathered + at * gap.gathered_step, gap.gathered_step)
+  prove gap.gathered_step * gap.gathered_step <= gap.flat_step * gap.flat_step
+}
+
+proof fn least_square_bends(gap: Int, step: Int) {
+  require step >= 0
+  claim least_square(gap - step) + least_square(gap + step)
+    <= 2 * least_square(gap) + 2 * step * step
+}
+
+proof fn has_been_rising(gap: Gap, earlier: Int, at: Int) {
+  require 0 <= gap.gathered_step <= gap.flat_step
+  require earlier <= at, gap.exact_excess(at - 1) <= gap.exact_excess(at)
+  claim gap.exact_excess(earlier) <= gap.exact_excess(at)
+  decreases at - earlier
+
+  if earlier < at {
+    excess_bends_down(gap, at - 1)
+    has_been_rising(gap, earlier, at - 1)
+  }
+}
+
+proof fn keeps_falling(gap: Gap, at: Int, later: Int) {
+  require 0 <= gap.gathered_step <= gap.flat_step
+  require at <= later, gap.exact_excess(at + 1) <= gap.exact_excess(at)
+  claim gap.exact_excess(later) <= gap.exact_excess(at)
+  decreases later - at
+
+  if at < later {
+    excess_bends_down(gap, at + 1)
+    keeps_falling(gap, at + 1, later)
+  }
 }
 
 proof fn copy_is_in_range(line: Int, side: Int, lines: Int) {

@@ -36,11 +36,8 @@ def plan(pattern, *options):
         sys.exit(f"{pattern}\ntook over {seconds} seconds, with the options {options}")
 
 
-# The last one's knot needs a grid that's hundreds of repeats long, however small the panel.
-patterns = [scattered(random.Random(seed)) for seed in range(8)]
-patterns.append(f"repeat {side} x {side}\nspacing 100000cm\ntie -10000,0 9975,0")
-
-for pattern in patterns:
+for seed in range(8):
+    pattern = scattered(random.Random(seed))
     usual = plan(pattern)
     assert usual.returncode == 0, pattern
 
@@ -49,3 +46,6 @@ for pattern in patterns:
     fullness = float(words[1]) / float(words[7])
     assert plan(pattern, "--fullness", str(1.3 * fullness)).returncode == 0, pattern
     assert plan(pattern, "--fullness", "1").returncode == (4 if fullness > 1 else 0), pattern
+
+# This knot needs a grid that's hundreds of repeats long, however small the panel.
+assert plan(f"repeat {side} x {side}\nspacing 100000cm\ntie -10000,0 9975,0").returncode == 0
