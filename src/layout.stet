@@ -15,6 +15,9 @@ pub data Layout {
   height: Extent,
   // Where each family's point of the first repeat lies.
   places: Map<Int, Spot>,
+  // If a fullness has pulled it wider than the cloth can open, its width with no fullness. That's
+  // none too if the ties gather it to nothing.
+  usual_width: Extent? = none,
 }
 
 // A dot's position depends only on its point, so tied dots can't come apart.
@@ -48,6 +51,17 @@ pub fn Layout.flat_position(self, dot: Dot) -> Spot {
 // The fractions of the flat cloth's width and height that the gathering takes up.
 pub fn Layout.shrinkage(self) -> (F64, F64) {
   (1.0 - F64(@width) / F64(@pattern.flat_width()), 1.0 - F64(@height) / F64(@pattern.flat_height()))
+}
+
+// For a layout that's pulled too wide, the least fullness that's no wider than usual, in
+// hundredths.
+pub fn Layout.fullness_to_try(self) -> Int? {
+  claim (result is none) == (@usual_width is none)
+  claim if result is some(hundredths) and @usual_width is some(usual) {
+    (hundredths - 1) * usual < 100 * @pattern.flat_width() <= hundredths * usual
+  }
+
+  (100 * @pattern.flat_width()).ceil_div(try @usual_width)
 }
 
 pub fn distance(a: Spot, b: Spot) -> F64 { F64(a.x - b.x).hypot(F64(a.y - b.y)) }

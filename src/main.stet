@@ -105,7 +105,7 @@ fn run(options: Options) -> Exit {
   }
 
   if planned.stretch is none { return :planned }
-  io.print_error("smock: this preview would stretch the cloth, so try a higher --fullness")
+  io.print_error("smock: {report.advice(planned)}")
   :stretched
 }
 

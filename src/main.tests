@@ -1,6 +1,6 @@
 // These tests run the real main on a simulated machine.
 import server/scenarios { CommandResult, read_file, run_command, write_file }
-import ./samples { Job, Percent, honeycomb }
+import ./samples { Job, Percent, Sketch, honeycomb }
 
 fn with_tool(scene: fn()) {
   scenarios.run(main, autostart: false, files: [("honeycomb", honeycomb)], scene)
@@ -78,7 +78,94 @@ test "a preview that would stretch the cloth is flagged" with scenarios {
       "Stretch    WOULD STRETCH the 1 cm of cloth between dots 2,0 and 1,0 by 25%\n"
     )
     expect pulled.stderr
-      == "smock: this preview would stretch the cloth, so try a higher --fullness\n"
+      == "smock: this preview would stretch the cloth, so try --fullness 2, or leave it out\n"
+  })
+}
+
+fn advice_to_try(fullness: Str) -> Text {
+  "smock: this preview would stretch the cloth, so try --fullness {fullness}, or leave it out\n"
+}
+
+test "a flagged plan names a fullness that works" with scenarios {
+  with_tool(() => {
+    text = honeycomb.replace("10mm", "16mm x 10mm")
+    expect run_pattern(text, "--width 30cm --height 10cm --fullness 1.6") == CommandResult {
+      exit_code: 4,
+      stderr: advice_to_try("2.27"),
+      stdout: """
+        Repeat     3.2 x 2 cm gathers to 2 x 1.414 cm
+        Shrinkage  37.5% in width, 29.3% in height
+        Mark       15 x 8 repeats: 31 x 17 dots, 1.6 x 1 cm apart
+        Cloth      48 x 16 cm from the first dot to the last, before seam allowances
+        Sew        255 knots of 510 dots, which gathers 527 dots into 272 points
+        Finished   about 30 x 11.314 cm, for a panel of 30 x 10 cm
+        Stretch    WOULD STRETCH the 1.6 cm of cloth between dots 2,0 and 1,0 by 25%
+        Saved      smocking/dots.svg and smocking/gathered.svg
+
+        """,
+    }
+
+    expect run_pattern(text, "--width 30cm --height 10cm --fullness 2.27") == CommandResult {
+      stdout: """
+        Repeat     3.2 x 2 cm gathers to 1.41 x 1.419 cm
+        Shrinkage  55.9% in width, 29.1% in height
+        Mark       22 x 8 repeats: 45 x 17 dots, 1.6 x 1 cm apart
+        Cloth      70.4 x 16 cm from the first dot to the last, before seam allowances
+        Sew        374 knots of 748 dots, which gathers 765 dots into 391 points
+        Finished   about 31.013 x 11.35 cm, for a panel of 30 x 10 cm
+        Stretch    none
+        Saved      smocking/dots.svg and smocking/gathered.svg
+
+        """,
+    }
+  })
+}
+
+test "an exact fullness isn't rounded up" with scenarios {
+  with_tool(() => {
+    text = honeycomb.replace("10mm", "10mm x 15mm")
+    expect run_pattern(text, "--width 12in --height 4in --fullness 1.6") == CommandResult {
+      exit_code: 4,
+      stderr: advice_to_try("2"),
+      stdout: """
+        Repeat     0.787 x 1.181 in gathers to 0.492 x 1.114 in
+        Shrinkage  37.5% in width, 5.7% in height
+        Mark       25 x 4 repeats: 51 x 9 dots, 0.394 x 0.591 in apart
+        Cloth      19.685 x 4.724 in from the first dot to the last, before seam allowances
+        Sew        225 knots of 450 dots, which gathers 459 dots into 234 points
+        Finished   about 12.303 x 4.454 in, for a panel of 12 x 4 in
+        Stretch    WOULD STRETCH the 0.394 in of cloth between dots 2,0 and 1,0 by 25%
+        Saved      smocking/dots.svg and smocking/gathered.svg
+
+        """,
+    }
+  })
+}
+
+test "the fullness to try has up to two places, and no trailing zeros" with scenarios {
+  (text, fullness) = each(
+    ("repeat 4 x 2\nspacing 1/2in\ntie 0,0 1,1 2,0\ntie 2,1 3,2 4,1", "2.83"),
+    ("repeat 11 x 1\nspacing 10mm\ntie 0,0 1,0", "1.1"),
+    ("repeat 21 x 21\nspacing 3/8in\ntie 1,1 2,1 2,2 1,2", "1.05"),
+    ("repeat 4 x 1\nspacing 10mm\ntie 0,0 1,0", "1.34"),
+    ("repeat 10 x 1\nspacing 10mm\ntie 0,0 9,0", "10"),
+  )
+  with_tool(() => {
+    size = "--width 30cm --height 2cm"
+    expect run_pattern(text, "{size} --fullness 1").stderr == advice_to_try(fullness)
+    expect run_pattern(text, "{size} --fullness {fullness}").exit_code == 0
+  })
+}
+
+test "no fullness is named if the ties leave no width to go by" with scenarios {
+  with_tool(() => {
+    pulled = run_pattern(
+      "repeat 2x1\nspacing 1mm\ntie 0,0 2999,0",
+      "--width 1mm --height 1mm --fullness 2",
+    )
+    expect pulled.exit_code == 4
+    expect pulled.stderr
+      == "smock: this preview would stretch the cloth, since the ties gather a repeat to nothing\n"
   })
 }
 
@@ -178,6 +265,28 @@ test "the command prints and saves the plan for the pattern and panel that it's 
     expect read_file("here/gathered.svg") == preview.preview(planned, :mm)
     expect ran.exit_code == if planned.stretch is none { 0 } else { 4 }
     expect (ran.stderr == "") == (planned.stretch is none)
+  })
+}
+
+test "running again with the fullness that's named is never flagged" (sketch: Sketch, seed: u64?)
+    with scenarios {
+  set_time_limit(120s)
+  given = if seed is some(drawn) {
+    samples.sparse(drawn, reach: 2, spacing_digits: 2)
+  } else {
+    sketch.sewable()
+  }
+
+  usual = relax.relax(given)
+  size = "--width {in_mm(2 * given.flat_width())} --height {in_mm(2 * usual.height)}"
+  with_tool(() => {
+    pulled = run_pattern(pattern_file(given), "{size} --fullness 1")
+    if pulled.exit_code == 0 { return }
+
+    hundredths = (100 * given.flat_width()).ceil_div(usual.width)
+    fullness = "{F64(hundredths) / 100.0}"
+    expect pulled.stderr == advice_to_try(fullness)
+    expect run_pattern(pattern_file(given), "{size} --fullness {fullness}").exit_code == 0
   })
 }
 

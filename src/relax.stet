@@ -78,8 +78,18 @@ pub fn relax(pattern: Pattern, fullness: Fullness? = none) -> Layout {
     // Rounding down could cost a repeat that isn't needed.
     width: Extent = whole(rounded_up(F64(pattern.flat_width()) / ratio))
     held = cloth.settle(width)
-    found = if held.width * rounding_give >= F64(width) { held } else { cloth.settle(none) }
-    return cloth.rounded(found, width)
+    if held.width * rounding_give >= F64(width) { return cloth.rounded(held, width) }
+
+    // This starts afresh, so that it finds exactly what a run with no fullness would.
+    cloth = Cloth(pattern)
+    usual = cloth.settle(none)
+    usual_width: Extent? = estimated_extent(
+      usual.width, pattern.column_spacing,
+    ) catch GatheredToNothing(_) {
+      none
+    }
+
+    return Layout { ..cloth.rounded(usual, width), usual_width }
   }
 
   found = cloth.settle(none)

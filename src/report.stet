@@ -53,6 +53,15 @@ pub fn warning(plan: Plan, unit: Unit) -> Text? {
   "WOULD STRETCH the {unit.show(between)} of cloth between dots {found.from} and {found.to} by {percent(excess, places: 2)}"
 }
 
+// What to do about a plan that's flagged.
+pub fn advice(plan: Plan) -> Text {
+  problem = "this preview would stretch the cloth"
+  hundredths =
+    plan.layout.fullness_to_try() else return "{problem}, since the ties gather a repeat to nothing"
+  fullness = "{hundredths / 100}.{(hundredths % 100).zero_pad(2)}".without_trailing_zeros()
+  "{problem}, so try --fullness {fullness}, or leave it out"
+}
+
 fn percent(fraction: F64, places: Int = 1) -> Text {
   "{(fraction * 100.0).to_fixed(places).without_trailing_zeros()}%"
 }
