@@ -100,9 +100,11 @@ pub fn relax(pattern: Pattern, fullness: Fullness? = none) -> Layout {
 fn Cloth.settle(edit self, width: Extent?) -> Spread {
   _ = @settle_to(rough_accuracy, width)
 
-  // The solver pulls less hard where it has fewer links, so this makes up for the loose dots'.
-  anchored = F64(@anchors.dots.size) / F64(@pattern.repeat.dot_count())
-  @settle_to(final_accuracy * anchored, width)
+  // The solver pulls less hard where it has fewer links, so this makes up for the loose dots'
+  // links.
+  links = @shortest.size
+  share = F64(links) / F64(links + neighbors.size * @anchors.loose.size)
+  @settle_to(final_accuracy * share, width)
 }
 
 fn Cloth.settle_to(edit self, accuracy: F64, width: Extent?) -> Spread {
@@ -129,12 +131,17 @@ fn Cloth.new(pattern: Pattern) -> Cloth {
     _ = cloth.numbers.get_or_insert(cloth.gathering.point_of(dot).family, next_number)
   }
 
-  // Each loose dot's nearest anchor stands in for it.
+  // Each loose dot's nearest anchor stands in for it, but only toward the four dots beside it.
+  // Longer links would slow the solver.
   for dot in repeat.dots() {
     for (right, down) in neighbors {
       next = dot.step(right, down)
       (a, b) = (anchors.nearest(dot), anchors.nearest(next))
-      cloth.link(a, b, is_over_loose_cloth: (a, b) != (dot, next))
+      if (a, b) == (dot, next) {
+        cloth.link(a, b)
+      } else if right.abs() + down == 1 {
+        cloth.link(a, b, is_over_loose_cloth: true)
+      }
     }
   }
 
