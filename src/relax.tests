@@ -246,6 +246,26 @@ test "a sparse repeat gets the most height at a fullness" (seed: u64, opening: P
   expect_the_most_height(samples.sparse(seed, reach: 2, spacing_digits: 1), opening)
 }
 
+// This leaves out the draping, which test/scattered.py tries at these sizes.
+test "the largest sparse repeats have the most area, or the most height" (seed: u64) {
+  set_time_limit(120s)
+  var rng = random.new(seed), given = samples.sparse(seed, reach: 3, spacing_digits: 2)
+  given.repeat = pattern.Repeat { columns: 40 + rng.below(61), rows: 40 + rng.below(61) }
+  for edit tie in given.ties {
+    (right, down) = (rng.below(100), rng.below(100))
+    tie = pattern.Tie { from: tie.from.step(right, down), to: tie.to.step(right, down) }
+  }
+
+  var cloth = Cloth(given), held_cloth = Cloth(given)
+  found = cloth.settle(none)
+  expect cloth.is_best(found, :area, found.width * found.height)
+
+  width = whole(found.width * (1.0 - 0.5 * rng.float()))
+  held = held_cloth.settle(width)
+  expect held.width * 1.0001 >= F64(width)
+  expect held_cloth.is_best(held, :height_at(held.width), held.height)
+}
+
 // The small one is solved with every dot, and the large one with only the tied ones.
 test "a small repeat has the same size when many of it are written out as one" (sketch: Sketch) {
   set_time_limit(120s)
