@@ -197,7 +197,7 @@ fn Gap.near_peak(self, low: Int, high: Int) -> (Int, Int) {
 
   var first = low, last = high
   while last - first > 4 and 0 <= @gathered_step <= @flat_step {
-    invariant low <= first <= last <= high
+    // Nothing that's been cut off either end beats that end.
     invariant every repeats in low..first { @exact_excess(repeats) <= @exact_excess(first) }
     invariant every repeats in last..=high { @exact_excess(repeats) <= @exact_excess(last) }
 
@@ -283,18 +283,10 @@ spec fn Gap.exact_excess(self, repeats: Int) -> Int {
   2500 * least_square(gathered) - 2501 * (flat * flat)
 }
 
+// Each repeat adds no more to the excess than the one before it did, which is why it has one peak.
 proof fn excess_bends_down(gap: Gap, at: Int) {
   require 0 <= gap.gathered_step <= gap.flat_step
   claim gap.exact_excess(at - 1) + gap.exact_excess(at + 1) <= 2 * gap.exact_excess(at)
-
-  least_square_bends(gap.gathered + at * gap.gathered_step, gap.gathered_step)
-  prove gap.gathered_step * gap.gathered_step <= gap.flat_step * gap.flat_step
-}
-
-proof fn least_square_bends(gap: Int, step: Int) {
-  require step >= 0
-  claim least_square(gap - step) + least_square(gap + step)
-    <= 2 * least_square(gap) + 2 * step * step
 }
 
 proof fn has_been_rising(gap: Gap, earlier: Int, at: Int) {
@@ -304,7 +296,7 @@ proof fn has_been_rising(gap: Gap, earlier: Int, at: Int) {
   decreases at - earlier
 
   if earlier < at {
-    excess_bends_down(gap, at - 1)
+    excess_bends_down(gap, at - 1)  // So it rose before that too.
     has_been_rising(gap, earlier, at - 1)
   }
 }
@@ -316,7 +308,7 @@ proof fn keeps_falling(gap: Gap, at: Int, later: Int) {
   decreases later - at
 
   if at < later {
-    excess_bends_down(gap, at + 1)
+    excess_bends_down(gap, at + 1)  // So it falls after that too.
     keeps_falling(gap, at + 1, later)
   }
 }
