@@ -22,9 +22,7 @@ pub fn Anchors.new(repeat: Repeat, dots: [Dot]) -> Anchors {
     if steps.has(index) { continue }
     steps[index] = (anchor.column - dot.column, anchor.row - dot.row)
     if dot != anchor { loose.push(repeat.dot_at(index)) }
-    for (right, down) in [(1, 0), (0, 1), (-1, 0), (0, -1)] {
-      queue.push_back((dot.step(right, down), anchor))
-    }
+    for next in dot.beside() { queue.push_back((next, anchor)) }
   }
 
   Anchors { repeat, dots, loose, steps }

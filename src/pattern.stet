@@ -27,6 +27,8 @@ pub fn Dot.step(self, right: Int, down: Int) -> Dot {
   Dot { column: @column + right, row: @row + down }
 }
 
+pub fn Dot.beside(self) -> [Dot; 4] { [@step(1, 0), @step(0, 1), @step(-1, 0), @step(0, -1)] }
+
 pub data Tie { from: Dot, to: Dot }
 
 // The dots that one repeat has. They're indexed in reading order.

@@ -124,8 +124,9 @@ fn Cloth.settle_to(edit self, accuracy: F64, width: Extent?) -> Spread {
 
 fn Cloth.new(pattern: Pattern) -> Cloth {
   repeat = pattern.repeat
-  anchors = Anchors(repeat, dots_to_anchor(pattern))
-  var cloth = Cloth { pattern, gathering: gather.gather(pattern), anchors, numbers: Map() }
+  gathering = gather.gather(pattern)
+  anchors = Anchors(repeat, dots_to_anchor(pattern, gathering))
+  var cloth = Cloth { pattern, gathering, anchors, numbers: Map() }
   for dot in anchors.dots {
     next_number = cloth.numbers.size
     _ = cloth.numbers.get_or_insert(cloth.gathering.point_of(dot).family, next_number)
@@ -155,13 +156,22 @@ fn Cloth.new(pattern: Pattern) -> Cloth {
   cloth
 }
 
-fn dots_to_anchor(pattern: Pattern) -> List<Dot> {
+fn dots_to_anchor(pattern: Pattern, gathering: Gathering) -> List<Dot> {
   repeat = pattern.repeat
   if repeat.dot_count() <= small_repeat { return repeat.dots() }
   if pattern.ties.is_empty() { return [repeat.dot_at(0)] }
 
   tied = Set.of(pattern.ties.flat_map(tie => [repeat.index_of(tie.from), repeat.index_of(tie.to)]))
-  repeat.dots().filter(dot => tied.has(repeat.index_of(dot)))
+  knotted = repeat.dots().filter(dot => tied.has(repeat.index_of(dot)))
+  knot_count = Set.of(knotted.map(dot => gathering.point_of(dot).family)).size
+
+  // Among many knots, it's quicker to solve for a few hemmed-in dots than to link across them.
+  with_hemmed = repeat.dots().filter(dot => {
+    tied.has(repeat.index_of(dot))
+      or dot.beside().count(next => tied.has(repeat.index_of(next))) >= 3
+  })
+
+  if with_hemmed.size - knotted.size <= knot_count { with_hemmed } else { knotted }
 }
 
 fn Cloth.number(self, family: Int) -> Size {
