@@ -24,12 +24,16 @@ None.
   The preview places its dots as if the pattern went on.
 - On the chart, a tie bends around the dots that it passes, and joins only the two at its ends.
 - An untied dot is a point too. Two separate points may lie at one place in the preview, where one
-  is folded over the other.
+  is folded over the other. Plain cloth looks smooth, and isn't crumpled or folded where it needn't be.
+- With at most 20 knots and a panel of a few repeats, at any fullness, a repeat of up to 50 x 50 dots
+  takes under ten seconds, and a larger one no longer than a 100 x 100 honeycomb.
 - For a fullness, the last 0.1% of the widest that the cloth could open may count as out of reach.
 - A fullness that's out of reach shows the usual arrangement pulled out to that width, so one that
   only just misses can be flagged with a stretch of 20% or more.
 - A flagged plan names a fullness to try: the flat repeat's width over the width that it gathers to
-  with no fullness, rounded up to two decimal places, with no trailing zeros.
+  with no fullness, rounded up to two decimal places, with no trailing zeros. That width is in whole
+  micrometers, so 20 mm that gathers to a third of 10 mm gives 6.01. If the ties gather a repeat to
+  nothing, the line says so and names no fullness.
 - Stretching of up to 0.02% and a micrometer each way is put down to rounding, and isn't flagged.
 - The warning names one badly stretched pair of dots, which needn't be the worst.
 - A pattern is UTF-8 text, whose lines end with LF, CR LF or CR.
