@@ -12,7 +12,7 @@ import ./drape
 import ./gather { Gathering }
 import ./layout { Extent, Layout, Spot }
 import ./length { rounded_up }
-import ./pattern { Dot, Pattern }
+import ./pattern { Dot, Pattern, max_repeat_side }
 import ./pins { Pin, Pins }
 import ./spread { Link, Spread, Spring }
 
@@ -203,10 +203,15 @@ fn Cloth.link(edit self, a: Dot, b: Dot, is_over_loose_cloth: Bool = false) {
 // Draws two dots toward where an even shrinking would put them, so that neither folds the cloth
 // between them for no reason.
 fn even_spring(pattern: Pattern, a: Dot, b: Dot) -> Spring {
-  spacings = pattern.flat(Dot { column: 1, row: 1 })
+  gap = pattern.flat(b) - pattern.flat(a)
+
+  // Where one spacing is tiny beside the other, a spring in that unit would be stiff enough to
+  // change the size.
+  units = pattern.flat(Dot { column: 1, row: 1 })
+    .map(spacing => max(spacing, gap.length() / F64(max_repeat_side)))
   Spring {
-    rest: (pattern.flat(b) - pattern.flat(a)) / pattern.flat_size(),
-    stiffness: spacings.map(spacing => loose_stiffness / (spacing * spacing)),
+    rest: gap / pattern.flat_size(),
+    stiffness: units.map(unit => loose_stiffness / (unit * unit)),
   }
 }
 

@@ -238,7 +238,8 @@ test "a sparse repeat has the most area, and its loose dots stretch nothing" (se
 }
 
 test "the springs across far ties don't hold a sparse repeat back" {
-  expect_the_most_area(samples.sparse(each(24, 29), reach: 9000, spacing_digits: 6))
+  seed: u64 = each(24, 29, 13006240848278169994)
+  expect_the_most_area(samples.sparse(seed, reach: 9000, spacing_digits: 6))
 }
 
 test "a sparse repeat gets the most height at a fullness" (seed: u64, opening: Percent) {
