@@ -163,9 +163,10 @@ fn dots_to_anchor(pattern: Pattern, gathering: Gathering) -> List<Dot> {
 
   tied = Set.of(pattern.ties.flat_map(tie => [repeat.index_of(tie.from), repeat.index_of(tie.to)]))
   knotted = repeat.dots().filter(dot => tied.has(repeat.index_of(dot)))
-  knot_count = Set.of(knotted.map(dot => gathering.point_of(dot).family)).size
+  if 2 * knotted.size <= repeat.dot_count() { return knotted }
 
   // Among many knots, it's quicker to solve for a few hemmed-in dots than to link across them.
+  knot_count = Set.of(knotted.map(dot => gathering.point_of(dot).family)).size
   with_hemmed = repeat.dots().filter(dot => {
     tied.has(repeat.index_of(dot))
       or dot.beside().count(next => tied.has(repeat.index_of(next))) >= 3

@@ -309,6 +309,18 @@ fn span(laid: Layout, from: Dot, to: Dot) -> Vec2<F64> {
   Vec2 { x: F64(b.x - a.x), y: F64(b.y - a.y) } / laid.pattern.flat(dot(1, 1))
 }
 
+fn cells_face_down(laid: Layout) -> F64 {
+  laid.pattern.repeat.dots().sum(one => {
+    area = span(laid, one, one.step(1, 1)).cross(span(laid, one.step(1, 0), one.step(0, 1))) / 2.0
+    max(-area, 0.0)
+  })
+}
+
+test "the untied dot inside a lone arrowhead folds nothing" {
+  laid = relax(pattern.parse("repeat 24 x 24\nspacing 10mm\ntie 0,0 1,1 2,0"))
+  expect cells_face_down(laid) < 0.01
+}
+
 test "the plain cloth around small motifs is neither folded nor crumpled" (
   seed: u64,
   count: samples.Side,
@@ -319,11 +331,7 @@ test "the plain cloth around small motifs is neither folded nor crumpled" (
   dots = laid.pattern.repeat.dots()
 
   // Of the 576 cells, less than half of one lies face down.
-  areas = dots.map(one => {
-    span(laid, one, one.step(1, 1)).cross(span(laid, one.step(1, 0), one.step(0, 1))) / 2.0
-  })
-
-  expect areas.sum(area => max(-area, 0.0)) < 0.5
+  expect cells_face_down(laid) < 0.5
 
   // A kink is how far a dot is from midway between its neighbors. A motif may close a pleat right
   // across the repeat, whose kinks add up to 24 spacings, and there's little more than that.
