@@ -12,6 +12,9 @@ None.
 6. However large or sparse the repeat, the estimate is the arrangement with the most area that the
    cloth allows, or with a fullness the most height. A plan with no fullness is never flagged.
 7. If I run again with the fullness that I'm told to try, the plan isn't flagged.
+8. Lined up on their shared dots, the pages are the whole chart at true size: every dot and tie in
+   its place, and no others.
+9. After a run that prints a plan, any pages in its folder are that plan's.
 
 ## Other rules
 - The panel is pinned out square, with its rows and columns of repeats on the grain. A pattern that
@@ -43,6 +46,20 @@ None.
   gathers to a fraction of a spacing, such as a third of 10 mm, an exact panel can get one more repeat.
 - A repeat has at most 100 x 100 dots, a tie's columns and rows are from -10,000 to 10,000, and a
   plan has at most 4 million dots. These keep a slip of the hand from filling the memory.
-- The pictures replace those of an earlier run, but never the pattern file. A refused run saves neither.
-- Each picture is saved whole, the chart first. A run that's stopped or fails in between may leave
-  its chart beside an earlier run's preview.
+- The pictures and the pages replace those of an earlier run, but never the pattern file. A refused
+  run saves and removes nothing.
+- Each file is saved whole: the chart, the preview and then the pages. A run that's stopped or fails
+  in between may leave its chart beside an earlier run's preview, but not beside its pages, which
+  are removed first.
+- Without `--paper`, a `dots-pages.html` that's the pattern file or a folder is left alone.
+- A page's dots span at most its width less 40 mm and its height less 60 mm, as it lies. From dot
+  0,0, each page takes as many whole spacings as fit, and an exact fit counts, with the spacing
+  rounded as above. Neighbors share one line of dots, and no page holds only a shared line.
+- All pages lie whichever way takes fewer, or upright if that's equal. A way that can't hold two
+  columns and two rows isn't used. If neither can, or it takes over 200 pages, the run is refused.
+- A page has the chart's shading and rules, and every tie that touches its part of the chart. A tie
+  runs on a little past a shared line, so that it doesn't seem to end there.
+- A page numbers its first and last column and row, and the rules between them that there's room for.
+- Nothing is drawn within 10 mm of the paper's edge. So where the dots are over 10 mm apart, a page
+  draws dots and ties as thick, and bends ties as far, as the chart would at 10 mm.
+- A page's text is at least 2.5 mm in size, and covers no dot or other text.
