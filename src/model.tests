@@ -78,6 +78,33 @@ pub fn sorted_ties(ties: [Tie]) -> List<Tie> {
     .sorted_by(tie => (tie.from.row, tie.from.column, tie.to.row, tie.to.column))
 }
 
+// The first and last line of each page along one side, found by adding a line at a time. Returns
+// none if two lines don't fit.
+pub fn page_lines(lines: Int, spacing: Int, room: Int) -> List<(Int, Int)>? {
+  if spacing > room { return none }
+
+  var pages = List<(Int, Int)>(), first = 0
+  for line in 1..lines {
+    if (line - first) * spacing > room {
+      pages.push((first, line - 1))
+      first = line - 1
+    }
+  }
+
+  pages + [(first, lines - 1)]
+}
+
+// The first and last dot of each page, in reading order, on paper that lies this wide and high.
+pub fn pages_on(given: Pattern, columns: Int, rows: Int, paper: (Int, Int)) -> List<(Dot, Dot)>? {
+  across = try page_lines(columns, given.column_spacing, paper.0 - 40_000)
+  down = try page_lines(rows, given.row_spacing, paper.1 - 60_000)
+  down.flat_map(
+    ((top, bottom)) => across.map(
+      ((left, right)) => (Dot { column: left, row: top }, Dot { column: right, row: bottom })
+    )
+  )
+}
+
 test "the model finds the arrows that fit on a grid, by hand" {
   arrows = pattern.parse("repeat 4 x 2\nspacing 10mm\ntie 0,0 1,1 2,0\ntie 2,1 3,2 4,1")
   expect "{knots_on(arrows, 5, 3)}" == "[[0,0, 2,0, 1,1], [2,1, 4,1, 3,2]]"
