@@ -1,5 +1,6 @@
 import ./layout { Spot }
 import ./model
+import ./pattern { Tie }
 import ./picture { attribute, element, lines_in_group, micrometers }
 import ./relax
 import ./samples { Job, each_example, honeycomb, plan_for }

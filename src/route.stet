@@ -1,0 +1,61 @@
+// The line that a tie is drawn along on the flat cloth, in micrometers.
+import vectors { Vec2 }
+import ./pattern { Pattern, Tie }
+import ./sheet { pair }
+
+// Up to this many columns and rows, a straight line or a plain bow clears the dots that it passes.
+const max_short_tie = 4
+
+// A bow is a quadratic curve, from its start, by a control point, to its end.
+pub type Route = line(List<Vec2<F64>>) | bow(Vec2<F64>, Vec2<F64>, Vec2<F64>)
+
+// A tie keeps clear of the dots that it passes, so that they don't look tied. `scale` is the
+// spacing that the dots and lines are sized for, and a tie bends aside by less than half of it.
+pub fn route_of(pattern: Pattern, tie: Tie, scale: F64) -> Route {
+  (start, end) = (pattern.flat(tie.from), pattern.flat(tie.to))
+  (columns, rows) = ((tie.to.column - tie.from.column).abs(), (tie.to.row - tie.from.row).abs())
+  (span, steps) = (max(columns, rows), columns.gcd(rows))
+  aside = (start - end).perpendicular().normalize_or_zero() * scale
+  middle = (start + end) / 2.0
+  if span <= max_short_tie {
+    if steps == 1 { return :line([start, end]) }
+    return :bow(start, middle + aside * 0.6, end)
+  }
+
+  if steps < span {
+    return :line([start] + weave(end - start, columns, rows).map(turn => start + turn) + [end])
+  }
+
+  // It runs along a row, a column or a diagonal, and has to be clear by the first dot that it
+  // skips.
+  step = (end - start) / F64(steps)
+  :line([start, start + step + aside * 0.25, middle + aside * 0.45, end - step + aside * 0.25, end])
+}
+
+// Where a long, slanted tie turns, from its start. If it's wider than it's tall, it keeps to the
+// lane between two rows of dots, and crosses into the next lane midway between two columns.
+fn weave(whole: Vec2<F64>, columns: Int, rows: Int) -> List<Vec2<F64>> {
+  (span, lanes) = (max(columns, rows), min(columns, rows))
+  var turns = List<(Int, F64)>()
+  for lane in 0..lanes {
+    (first, last) = (lane * span / lanes + 1, min((lane + 1) * span / lanes, span - 1))
+    if first == last {
+      turns.push((first, F64(lane) + 0.5))
+    } else {
+      turns.append([(first, F64(lane) + 0.3), (last, F64(lane) + 0.7)])
+    }
+  }
+
+  turns.map(((line, lane)) => {
+    (along, across) = (F64(line) / F64(span), lane / F64(lanes))
+    whole * if columns > rows { Vec2 { x: along, y: across } } else { Vec2 { x: across, y: along } }
+  })
+}
+
+// The route as SVG path data.
+pub fn Route.path(self) -> Text {
+  match self {
+    :line(places) => "M" + places.map(place => pair(place)).join("L")
+    :bow(start, control, end) => "M{pair(start)}Q{pair(control)} {pair(end)}"
+  }
+}
