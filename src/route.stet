@@ -6,6 +6,10 @@ import ./sheet { pair }
 // Up to this many columns and rows, a straight line or a plain bow clears the dots that it passes.
 const max_short_tie = 4
 
+// A bow that's cut is drawn as straight pieces, which stray from it by about a 1,000th of the
+// scale.
+const bow_pieces = 16
+
 // A bow is a quadratic curve, from its start, by a control point, to its end.
 pub type Route = line(List<Vec2<F64>>) | bow(Vec2<F64>, Vec2<F64>, Vec2<F64>)
 
@@ -58,4 +62,77 @@ pub fn Route.path(self) -> Text {
     :line(places) => "M" + places.map(place => pair(place)).join("L")
     :bow(start, control, end) => "M{pair(start)}Q{pair(control)} {pair(end)}"
   }
+}
+
+// A rectangle, from its top left corner to its bottom right.
+pub data Window { low: Vec2<F64>, high: Vec2<F64> }
+
+fn Window.holds(self, place: Vec2<F64>) -> Bool {
+  @low.x <= place.x <= @high.x and @low.y <= place.y <= @high.y
+}
+
+pub fn Window.meets(self, other: Window) -> Bool {
+  @low.x <= other.high.x
+    and other.low.x <= @high.x
+    and @low.y <= other.high.y
+    and other.low.y <= @high.y
+}
+
+// A window that holds the whole route.
+pub fn Route.bounds(self) -> Window {
+  match self {
+    :line(places) => around(places)
+    :bow(start, control, end) => around([start, control, end])
+  }
+}
+
+fn around(places: [Vec2<F64>]) -> Window {
+  var low = places[0], high = places[0]
+  for place in places { (low, high) = (low.min(place), high.max(place)) }
+  Window { low, high }
+}
+
+// The parts of the route that are inside the window.
+pub fn Route.within(self, window: Window) -> List<Route> {
+  bounds = @bounds()
+  if window.holds(bounds.low) and window.holds(bounds.high) { return [self] }
+
+  match self {
+    :line(places) => window.parts_of(places)
+    :bow(start, control, end) => window.parts_of(List.filled_by(bow_pieces + 1, at => {
+      part = F64(at) / F64(bow_pieces)
+      start.mix(control, part).mix(control.mix(end, part), part)
+    }))
+  }
+}
+
+fn Window.parts_of(self, places: [Vec2<F64>]) -> List<Route> {
+  var parts = List<List<Vec2<F64>>>(), goes_on = false
+  for at in 1..places.size {
+    (start, end) = @cut(places[at - 1], places[at]) else {
+      goes_on = false
+      continue
+    }
+
+    if goes_on { parts[parts.size - 1].push(end) } else { parts.push([start, end]) }
+    goes_on = @holds(places[at])
+  }
+
+  parts.map(part => Route.line(part))
+}
+
+// The ends of the part of a straight line that's inside, if it has any length.
+fn Window.cut(self, from: Vec2<F64>, to: Vec2<F64>) -> (Vec2<F64>, Vec2<F64>)? {
+  var enters = 0.0, leaves = 1.0
+  for (start, end, low, high) in [
+    (from.x, to.x, @low.x, @high.x),
+    (from.y, to.y, @low.y, @high.y),
+  ] {
+    if max(start, end) < low or min(start, end) > high { return none }
+    if start == end { continue }
+    (at_low, at_high) = ((low - start) / (end - start), (high - start) / (end - start))
+    (enters, leaves) = (max(enters, min(at_low, at_high)), min(leaves, max(at_low, at_high)))
+  }
+
+  if enters < leaves { (from.mix(to, enters), from.mix(to, leaves)) } else { none }
 }
