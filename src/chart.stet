@@ -7,7 +7,7 @@ import ./report
 import ./route { Route, route_of }
 import ./sheet { Sheet, mm }
 
-pub const thread = "#b0306a"
+const thread = "#b0306a"
 
 pub fn chart(plan: Plan, unit: Unit) -> Text {
   (width, height) = plan.flat_size()
@@ -25,7 +25,7 @@ pub fn chart(plan: Plan, unit: Unit) -> Text {
     spill: scale / 2.0,
   }
 
-  dots: Html = "<g id='dots'>\n{circles(plan.layout.pattern, plan.grid.dots(), scale)}</g>\n"
+  dots = dot_group("dots", plan.layout.pattern, plan.grid.dots(), scale)
   page.svg(Html.join([guides(plan, page), ties(plan, scale), dots]))
 }
 
@@ -78,19 +78,22 @@ fn ties(plan: Plan, scale: F64) -> Html {
     }
   }
 
-  "<g id='ties' fill='none' stroke='{thread}' stroke-width='{mm(tie_width(scale))}'>\n{paths}</g>\n"
+  tie_group("ties", paths, scale)
 }
 
 pub fn tie_path(route: Route) -> Html { "<path d='{route.path()}'/>\n" }
-pub fn tie_width(scale: F64) -> F64 { scale / 12.0 }
 
-pub fn circles(pattern: Pattern, dots: [Dot], scale: F64) -> Html {
+pub fn tie_group(id: Str, paths: Html, scale: F64) -> Html {
+  "<g id='{id}' fill='none' stroke='{thread}' stroke-width='{mm(scale / 12.0)}'>\n{paths}</g>\n"
+}
+
+pub fn dot_group(id: Str, pattern: Pattern, dots: [Dot], scale: F64) -> Html {
   radius = mm(scale / 11.0)
-  var drawn: Html = ""
+  var circles: Html = ""
   for dot in dots {
     place = pattern.flat(dot)
-    drawn.add("<circle cx='{mm(place.x)}' cy='{mm(place.y)}' r='{radius}'/>\n")
+    circles.add("<circle cx='{mm(place.x)}' cy='{mm(place.y)}' r='{radius}'/>\n")
   }
 
-  drawn
+  "<g id='{id}'>\n{circles}</g>\n"
 }

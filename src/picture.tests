@@ -75,7 +75,7 @@ pub fn is_true_size(svg: Str) -> Bool {
 }
 
 // Where the drawing's 0,0 is on the page. It's none if the drawing is more than just moved.
-fn drawing_origin(svg: Str) -> Spot? {
+pub fn drawing_origin(svg: Str) -> Spot? {
   transform = attribute(svg, "transform")
   (inside, rest) = (try transform.strip_prefix("translate(")).cut(')')
   if rest == "" { pairs(inside).first() } else { none }

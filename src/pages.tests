@@ -1,0 +1,188 @@
+import random
+import ./layout { Spot }
+import ./model
+import ./pattern { Repeat, Tie }
+import ./picture { attribute, element, lines_in_group, micrometers }
+import ./plan { Panel }
+import ./relax
+import ./samples { Sketch, dot, each_example, honeycomb, plan_for }
+
+// One page, and its picture.
+data Printed { page: Page, svg: Text }
+
+fn print(planned: Plan, on: Paper) -> List<Printed> {
+  division = paper.divide(planned.layout.pattern, planned.grid, on)
+  pictures = pages(planned, division).split_text("<svg").list()[1..].map(svg => Text(svg))
+  expect pictures.size == division.page_count()
+  division.pages().map(page => Printed { page, svg: pictures[page.number - 1] })
+}
+
+fn Printed.group(self, name: Str) -> List<Text> { lines_in_group(@svg, "{name}-{@page.number}") }
+
+fn Printed.number(self, id: Str, name: Str) -> Int {
+  micrometers(attribute(element(@svg, "{id}-{@page.number}"), name))
+}
+
+fn Printed.paper_size(self) -> Spot {
+  Spot {
+    x: micrometers(attribute(@svg, "width").trim_suffix("mm")),
+    y: micrometers(attribute(@svg, "height").trim_suffix("mm")),
+  }
+}
+
+// Whether all that's within `reach` of a place on the chart is 10 mm from the paper's edge.
+fn Printed.has_room_at(self, spots: [Spot], reach: Int) -> Bool {
+  origin = picture.drawing_origin(@svg) else return false
+  (size, edge) = (@paper_size(), 10_000 + reach)
+  spots.all(
+    spot => edge <= origin.x + spot.x <= size.x - edge
+      and edge <= origin.y + spot.y <= size.y - edge
+  )
+}
+
+test "each page is the paper's size, and a browser is told so" {
+  // The large spacing only fits along the paper's long side.
+  (on, short, long, large) = each(
+    (Paper.a4, "210", "297", 200),
+    (Paper.a3, "297", "420", 300),
+    (Paper.letter, "215.9", "279.4", 200),
+  )
+  (spacing, width, height) =
+    each(("10mm x {large}mm", short, long), ("{large}mm x 10mm", long, short))
+  planned = plan_for("repeat 1 x 1\nspacing {spacing}", 310_000, 310_000)
+  file = pages(planned, paper.divide(planned.layout.pattern, planned.grid, on))
+  expect file.contains("@page \{ size: {width}mm {height}mm; margin: 0 }")
+  expect print(planned, on)
+    .all(one => one.paper_size() == Spot { x: micrometers(width), y: micrometers(height) })
+}
+
+test "a tie that leaves from a shared dot shows on both pages" {
+  printed = print(plan_for("repeat 2 x 1\nspacing 100mm x 200mm\ntie 1,0 2,1", 1, 1), :a4)
+  expect printed.map(one => one.group("ties"))
+    == [["<path d='M100 0L105 10'/>"], ["<path d='M100 0L200 200'/>"]]
+}
+
+test "a tie is drawn on a page that has neither of its ends" {
+  printed = print(plan_for("repeat 7 x 1\nspacing 100mm x 200mm\ntie 0,0 6,0", 1, 1), :a4)
+  expect printed[2].group("ties")
+    == ["<path d='M195 -3.45L300 -4.5L305 -4.45'/>", "<path d='M195 196.55L300 195.5L305 195.55'/>"]
+}
+
+fn spot_of(given: Pattern, at: Dot) -> Spot {
+  Spot { x: at.column * given.column_spacing, y: at.row * given.row_spacing }
+}
+
+fn vector(spot: Spot) -> Vec2<F64> { Vec2 { x: F64(spot.x), y: F64(spot.y) } }
+
+// Places along a piece of a line: its ends, and some between them.
+fn along(piece: (Vec2<F64>, Vec2<F64>)) -> List<Spot> {
+  List.filled_by(6, at => {
+    place = piece.0.mix(piece.1, F64(at) / 5.0)
+    Spot {
+      x: place.x.round().to_int_clamped(-1_000_000_000, 1_000_000_000),
+      y: place.y.round().to_int_clamped(-1_000_000_000, 1_000_000_000),
+    }
+  })
+}
+
+// A bow that's cut is drawn in straight pieces, which stray by up to 12 micrometers.
+fn lie_on(spots: [Spot], pieces: [(Vec2<F64>, Vec2<F64>)]) -> Bool {
+  spots.all(spot => pieces.any(piece => picture.distance_to(piece, spot) < 15.0))
+}
+
+// The ties that the model expects, each drawn whole. Up to a spacing of 10 mm, they're the chart's.
+fn whole_ties(planned: Plan) -> List<Text> {
+  given = planned.layout.pattern
+  sewn = planned.knots().flat_map(knot => knot.ties)
+  expect model.sorted_ties(sewn) == model.ties_on(given, planned.grid.columns, planned.grid.rows)
+  if given.closest_spacing() <= 10_000.0 {
+    return lines_in_group(chart.chart(planned, :mm), "ties")
+  }
+
+  sewn.map(tie => "<path d='{route_of(given, tie, 10_000.0).path()}'/>")
+}
+
+// Lines the pages up, and compares each with its part of the whole.
+fn expect_true_pages(planned: Plan, on: Paper) {
+  (given, grid) = (planned.layout.pattern, planned.grid)
+  (printed, whole) = (print(planned, on), whole_ties(planned))
+  size = printed[0].paper_size()
+  parts = model.pages_on(given, grid.columns, grid.rows, (size.x, size.y)) else panic("none fit")
+  expect printed.size == parts.size
+
+  ends = Set.of(whole.flat_map(path => ends_of(path)))
+  whole_pieces = whole.flat_map(path => picture.pieces(path))
+  whole_spots = whole_pieces.flat_map(piece => along(piece))
+  for at, one in printed {
+    (first, last) = parts[at]
+    marks = picture.centers(one.svg, "dots-{at + 1}")
+    expect picture.is_true_size(one.svg) and one.paper_size() == size
+    expect marks
+      == model.grid_dots(grid.columns, grid.rows)
+        .filter(it => first.column <= it.column <= last.column and first.row <= it.row <= last.row)
+        .map(it => spot_of(given, it))
+
+    // Past an edge of the whole chart, there's no other page to show a tie's bend.
+    (low, high) = (spot_of(given, first), spot_of(given, last))
+    mine = whole_spots.filter(
+      spot => (first.column == 0 or spot.x >= low.x)
+        and (first.row == 0 or spot.y >= low.y)
+        and (last.column == grid.columns - 1 or spot.x <= high.x)
+        and (last.row == grid.rows - 1 or spot.y <= high.y)
+    )
+    paths = one.group("ties")
+    pieces = paths.flat_map(path => picture.pieces(path))
+    spots = pieces.flat_map(piece => along(piece))
+    expect lie_on(mine, pieces) and lie_on(spots, whole_pieces)
+
+    (radius, thickness) =
+      (micrometers(attribute(one.group("dots")[0], "r")), one.number("ties", "stroke-width"))
+    expect one.has_room_at(marks, radius) and one.has_room_at(spots, thickness / 2)
+
+    // A line touches a dot only where a tie really ends.
+    for path in paths {
+      (drawn, tips) = (picture.pieces(path), ends_of(path))
+      touched = marks.filter(
+        mark => drawn.any(piece => picture.distance_to(piece, mark) < F64(radius + thickness))
+      )
+      expect touched.all(mark => tips.has(mark) and ends.has(mark))
+    }
+  }
+}
+
+fn ends_of(path: Str) -> List<Spot> {
+  line = picture.strokes(path)[0]
+  [line[0], line[line.size - 1]]
+}
+
+test "each example's pages are true" { expect_true_pages(each_example(), :a4) }
+
+// A pattern whose grid takes a few pages. Its ties reach up to 7 dots, and it has a spacing on
+// either side of 10 mm.
+fn spread_over_pages(seed: u64) -> Plan {
+  var rng = random.new(~seed), given = samples.scattered(seed, side: 4, reach: 7, spacing_digits: 1)
+  given.ties.truncate(2)
+  spacings = [1000 + rng.below(40_000), 40_000 + rng.below(110_000)]
+  at = rng.below(2)
+  (given.column_spacing, given.row_spacing) = (spacings[at], spacings[1 - at])
+  laid = relax.relax(given)
+  Plan(laid, Panel {
+    width: laid.width * (1 + rng.below(3)),
+    height: laid.height * (1 + rng.below(3)),
+  })
+}
+
+test "lined up, the pages are the whole chart" (seed: u64, on: Paper) {
+  expect_true_pages(spread_over_pages(seed), on)
+}
+
+test "a full page is true at the least and the most spacing" {
+  expect_true_pages(
+    each(
+      plan_for("repeat 5 x 1\nspacing 1mm x 237mm\ntie 0,0 7,0", 70_000, 1),
+      plan_for("repeat 3 x 3\nspacing 170mm x 237mm\ntie 0,0 2,0 2,2 0,2 0,0", 1, 1),
+      plan_for("repeat 3 x 3\nspacing 257mm x 150mm\ntie 0,0 0,2 2,2 2,0 0,0", 1, 1),
+    ),
+    :a4,
+  )
+}
