@@ -8,6 +8,9 @@ import ./route { Route, route_of }
 import ./sheet { Sheet, mm }
 
 const thread = "#b0306a"
+pub const shade_color = "#fdeec9"
+pub const rule_color = "#c5d3dc"
+pub const number_color = "#66757f"
 
 pub fn chart(plan: Plan, unit: Unit) -> Text {
   (width, height) = plan.flat_size()
@@ -57,9 +60,9 @@ fn guides(plan: Plan, page: Sheet) -> Html {
   }
 
   """
-    <rect id='repeat' width="{mm(width)}" height="{mm(height)}" fill="#fdeec9"/>
-    <path id='rules' d="{lines}" stroke="#c5d3dc" stroke-width="{mm(pattern.closest_spacing() / 50.0)}"/>
-    <g id='numbers' font-size="{mm(size)}" fill="#66757f">
+    <rect id='repeat' width="{mm(width)}" height="{mm(height)}" fill="{shade_color}"/>
+    <path id='rules' d="{lines}" stroke="{rule_color}" stroke-width="{mm(pattern.closest_spacing() / 50.0)}"/>
+    <g id='numbers' font-size="{mm(size)}" fill="{number_color}">
     {numbers}</g>
 
     """

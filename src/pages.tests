@@ -186,3 +186,44 @@ test "a full page is true at the least and the most spacing" {
     :a4,
   )
 }
+
+fn words_of(text: Str) -> Text { (text.cut('>').1 else "").cut('<').0 }
+
+// The numbers above the dots, or beside them.
+fn Printed.numbers(self, anchor: Str) -> List<Text> {
+  @group("numbers")
+    .filter(text => attribute(text, "text-anchor") == anchor)
+    .map(text => words_of(text))
+}
+
+test "a page has its share of the shading and the rules, and the chart's numbers" {
+  printed = print(plan_for("repeat 3 x 2\nspacing 80mm x 200mm", 480_000, 1), :a4)
+  expect printed.size == 6
+  expect element(printed[0].svg, "repeat-1").starts_with(" x='0' y='0' width='160' height='200' ")
+  expect element(printed[4].svg, "repeat-5")
+    .starts_with(" x='160' y='200' width='80' height='200' ")
+  expect not printed[2].svg.contains("repeat-")
+  expect attribute(element(printed[4].svg, "rules-5"), "d") == "M240 200V400M160 400H320"
+  expect printed[4].group("numbers") == [
+    "<text x='160' y='194.4' text-anchor='middle'>2</text>",
+    "<text x='240' y='194.4' text-anchor='middle'>3</text>",
+    "<text x='320' y='194.4' text-anchor='middle'>4</text>",
+    "<text x='154.4' y='200.867' text-anchor='end'>1</text>",
+    "<text x='154.4' y='400.867' text-anchor='end'>2</text>",
+  ]
+}
+
+test "as on the chart, no rule lies past the last repeat" {
+  [one] = print(plan_for("repeat 2 x 1\nspacing 10mm\ntie 0,0 7,0", 1, 1), :a4)
+    else panic("it isn't one page")
+  expect attribute(element(one.svg, "rules-1"), "d") == "M0 0V10M20 0V10M0 0H70M0 10H70"
+  expect one.numbers("middle") == ["0", "2", "7"]
+}
+
+test "every page numbers its first and last column and row" (seed: u64, on: Paper) {
+  for one in print(spread_over_pages(seed), on) {
+    (columns, rows) = (one.numbers("middle"), one.numbers("end"))
+    expect "{columns[0]},{rows[0]}" == "{one.page.first}"
+    expect "{columns[columns.size - 1]},{rows[rows.size - 1]}" == "{one.page.last}"
+  }
+}
