@@ -3,21 +3,26 @@
 import markup
 import vectors { Vec2 }
 import ./chart
+import ./length { Unit }
 import ./paper { Division, Page, Paper, Way }
 import ./pattern { Dot, Pattern, RepeatSide }
 import ./plan { Plan }
+import ./report
 import ./route { Route, Window, route_of }
-import ./sheet { ink, mm, pair }
+import ./sheet { alarm, ink, mm, pair }
 import ./stretch { Grid }
 
-// Where a page's first dot is on the paper.
+// Where a page's first dot is on the paper. A full page then has 16 mm to its right and 24 mm
+// below. All that's around the dots has to fit there, without the outer 10 mm.
 const first_dot = Vec2 { x: 24_000.0, y: 36_000.0 }
 
 // Dots and ties are drawn as on the chart up to this spacing. Larger ones would spill into the
 // text.
 const max_scale = 10_000.0
 
-// The type for numbers, and the room that a digit and a line of it take in a wide font.
+const join_color = "#1f6fb5"
+
+// The type for numbers and joins, and the room that a digit and a line of it take in a wide font.
 const small_type = 2_600.0
 const digit_width = 0.65 * small_type
 const line_height = 1.3 * small_type
@@ -25,7 +30,7 @@ const line_height = 1.3 * small_type
 // How far the numbers are from the dots, which clears the largest spill.
 const number_gap = 5_600.0
 
-pub fn pages(plan: Plan, division: Division) -> Text {
+pub fn pages(plan: Plan, division: Division, unit: Unit) -> Text {
   pattern = plan.layout.pattern
   scale = min(pattern.closest_spacing(), max_scale)
   routes = plan.knots().flat_map(knot => knot.ties.map(tie => route_of(pattern, tie, scale)))
@@ -37,8 +42,9 @@ pub fn pages(plan: Plan, division: Division) -> Text {
     part = Part { pattern, page, scale }
     sheets.add("""
       <svg xmlns="http://www.w3.org/2000/svg" width="{mm(size.x)}mm" height="{mm(size.y)}mm" viewBox="0 0 {pair(size)}" font-family="sans-serif" fill="{ink}">
+      {captions(plan, division, page, unit)}
       <g transform="translate({pair(first_dot - part.area().low)})" stroke-linecap="round" stroke-linejoin="round">
-      {part.guides(plan)}{part.ties(routes, bounds)}{part.dots()}</g>
+      {part.guides(plan)}{part.joins(division)}{part.ties(routes, bounds)}{part.dots()}</g>
       </svg>
 
       """)
@@ -72,6 +78,25 @@ table page_rule(paper: Paper, way: Way) -> Html {
   :a3     | :sideways => "<style>@page \{ size: 420mm 297mm; margin: 0 }</style>"
   :letter | :upright  => "<style>@page \{ size: 215.9mm 279.4mm; margin: 0 }</style>"
   :letter | :sideways => "<style>@page \{ size: 279.4mm 215.9mm; margin: 0 }</style>"
+}
+
+// The heading and any warning at the top of the paper, and the ruler at its foot.
+fn captions(plan: Plan, division: Division, page: Page, unit: Unit) -> Html {
+  (left, type_size) = (11_000.0, 3_000.0)
+  foot = F64(division.paper.size(division.way).1) - 11_200.0
+  warning: Html = if report.warning(plan, unit) is some(words) {
+    "<text x='{mm(left)}' y='22.8' fill='{alarm}'>{words}</text>\n"
+  } else {
+    ""
+  }
+
+  """
+    <g id='captions-{page.number}' font-size="{mm(type_size)}">
+    <text x='{mm(left)}' y='14.8' font-size="4.5" font-weight="bold">Page {page.number} of {division.page_count()}: row {page.row}, column {page.column}</text>
+    <text x='{mm(left)}' y='19'>{report.repeats(plan)}: {report.grid(plan, unit)}</text>
+    {warning}{sheet.ruler("ruler-{page.number}", unit, type_size, left, foot)}
+    </g>
+    """
 }
 
 // A page's part of the chart.
@@ -173,4 +198,50 @@ fn numbered(first: Int, last: Int, rules: [Int], spacing: F64, room: F64) -> Lis
   }
 
   numbers + [(last, end + outward)]
+}
+
+// A dashed line along each shared line of dots, with the number of the page that joins there.
+fn Part.joins(self, division: Division) -> Html {
+  (row, column) = (@page.row, @page.column)
+  (low, high) = (@area().low, @area().high)
+  (above, below) = (low.y - number_gap - line_height, high.y + number_gap + small_type)
+
+  // On a narrow page, the labels for the top and the bottom keep clear of the one for the left, and
+  // their lines run on to reach them.
+  middle = max((low.x + high.x) / 2.0, low.x + 42_000.0)
+  down = "{mm(@view().low.y)}V{mm(below)}"
+  across = "H{mm(max(@view().high.x, middle + 12_000.0))}"
+  start = mm(@view().low.x)
+  var marks = List<Html>()
+  if division.number_at(row, column - 1) is some(left) {
+    marks.push(@join("M{mm(low.x)} {down}", low.x + 1_000.0, below, "start", "← joins page {left}"))
+  }
+
+  if division.number_at(row, column + 1) is some(right) {
+    marks.push(
+      @join("M{mm(high.x)} {down}", high.x - 1_000.0, below, "end", "joins page {right} →")
+    )
+  }
+
+  if division.number_at(row - 1, column) is some(upper) {
+    marks.push(
+      @join("M{start} {mm(low.y)}{across}", middle, above, "middle", "↑ joins page {upper}")
+    )
+  }
+
+  if division.number_at(row + 1, column) is some(lower) {
+    marks.push(
+      @join("M{start} {mm(high.y)}{across}", middle, below, "middle", "↓ joins page {lower}")
+    )
+  }
+
+  "<g id='joins-{@page.number}' font-size='{mm(small_type)}' fill='{join_color}'>\n{marks}</g>\n"
+}
+
+fn Part.join(self, line: Str, x: F64, y: F64, anchor: Str, label: Str) -> Html {
+  """
+    <path d='{line}' stroke='{join_color}' stroke-width='{mm(@scale / 40.0)}' stroke-dasharray='2 1'/>
+    <text x='{mm(x)}' y='{mm(y)}' text-anchor='{anchor}'>{label}</text>
+
+    """
 }

@@ -12,7 +12,7 @@ data Printed { page: Page, svg: Text }
 
 fn print(planned: Plan, on: Paper) -> List<Printed> {
   division = paper.divide(planned.layout.pattern, planned.grid, on)
-  pictures = pages(planned, division).split_text("<svg").list()[1..].map(svg => Text(svg))
+  pictures = pages(planned, division, :mm).split_text("<svg").list()[1..].map(svg => Text(svg))
   expect pictures.size == division.page_count()
   division.pages().map(page => Printed { page, svg: pictures[page.number - 1] })
 }
@@ -50,7 +50,7 @@ test "each page is the paper's size, and a browser is told so" {
   (spacing, width, height) =
     each(("10mm x {large}mm", short, long), ("{large}mm x 10mm", long, short))
   planned = plan_for("repeat 1 x 1\nspacing {spacing}", 310_000, 310_000)
-  file = pages(planned, paper.divide(planned.layout.pattern, planned.grid, on))
+  file = pages(planned, paper.divide(planned.layout.pattern, planned.grid, on), :mm)
   expect file.contains("@page \{ size: {width}mm {height}mm; margin: 0 }")
   expect print(planned, on)
     .all(one => one.paper_size() == Spot { x: micrometers(width), y: micrometers(height) })
@@ -226,4 +226,133 @@ test "every page numbers its first and last column and row" (seed: u64, on: Pape
     expect "{columns[0]},{rows[0]}" == "{one.page.first}"
     expect "{columns[columns.size - 1]},{rows[rows.size - 1]}" == "{one.page.last}"
   }
+}
+
+test "a page has a heading, the plan's repeats and spacing, and a ruler" {
+  printed =
+    print(plan_for("repeat 2 x 1\nspacing 180mm x 10mm\ntie 0,0 1,0", 360_000, 200_000), :a4)
+  expect printed[2].group("captions").map(text => words_of(text)) == [
+    "Page 3 of 8: row 1, column 3",
+    "2 x 20 repeats: 5 x 21 dots, 180 x 10 mm apart",
+    "",
+    "50 mm when printed at 100%",
+  ]
+  expect attribute(element(printed[2].svg, "ruler-3"), "d") == "M11 197.6V198.8H61V197.6"
+  expect printed[4].svg.contains(">Page 5 of 8: row 2, column 1<")
+}
+
+fn pulled_flat(text: Str, width: length.Micrometers, height: length.Micrometers) -> Plan {
+  Plan(relax.relax(pattern.parse(text), 1.0), Panel { width, height })
+}
+
+test "every page of a flagged plan has the warning" {
+  flagged = pulled_flat(honeycomb, 400_000, 10_000)
+  warning = report.warning(flagged, :mm) else panic("it isn't flagged")
+  expect print(flagged, :a4).map(one => one.svg.contains(">{warning}<")) == [true, true]
+}
+
+// Each join's line, as "x=…" if it runs down the page and "y=…" if across, and the page it names.
+fn Printed.joins(self) -> List<(Text, Int)> {
+  @group("joins").chunks(2).map(mark => {
+    path = attribute(mark[0], "d")
+    (x, rest) = path[1..].cut(' ')
+    line = if path.contains("V") {
+      "x={micrometers(x)}"
+    } else {
+      "y={micrometers((rest else "").cut('H').0)}"
+    }
+
+    (line, words_of(mark[1]).words().filter_map(word => word.to_int())[0])
+  })
+}
+
+test "each shared line is marked with the page that has the same dots" (seed: u64, on: Paper) {
+  printed = print(spread_over_pages(seed), on)
+  corners = printed.map(one => {
+    marks = picture.centers(one.svg, "dots-{one.page.number}")
+    (marks[0], marks[marks.size - 1])
+  })
+
+  for at, (low, high) in corners {
+    var expected = List<(Text, Int)>()
+    for other, (first, last) in corners {
+      if first.y == low.y and last.x == low.x { expected.push(("x={low.x}", other + 1)) }
+      if first.y == low.y and first.x == high.x { expected.push(("x={high.x}", other + 1)) }
+      if first.x == low.x and last.y == low.y { expected.push(("y={low.y}", other + 1)) }
+      if first.x == low.x and first.y == high.y { expected.push(("y={high.y}", other + 1)) }
+    }
+
+    expect printed[at].joins().sorted() == expected.sorted()
+  }
+}
+
+// The space that each text takes on the paper, in a font that's as wide as any common one.
+fn Printed.text_boxes(self) -> List<(Spot, Spot)> {
+  origin = picture.drawing_origin(@svg) else panic("the drawing is more than moved")
+  var boxes = List<(Spot, Spot)>()
+  for (name, shift) in [("captions", Spot { x: 0, y: 0 }), ("numbers", origin), ("joins", origin)] {
+    for text in @group(name).filter(line => line.starts_with("<text")) {
+      size = if text.contains("font-size") {
+        micrometers(attribute(text, "font-size"))
+      } else {
+        @number(name, "font-size")
+      }
+
+      expect size >= 2500
+
+      width = words_of(text).char_count() * size * 64 / 100
+      before = if text.contains("'middle'") {
+        width / 2
+      } else if text.contains("'end'") {
+        width
+      } else {
+        0
+      }
+
+      (x, y) = (
+        shift.x + micrometers(attribute(text, "x")) - before,
+        shift.y + micrometers(attribute(text, "y")),
+      )
+      boxes.push((Spot { x, y: y - size * 95 / 100 }, Spot { x: x + width, y: y + size / 4 }))
+    }
+  }
+
+  expect boxes.size == @svg.count("<text")
+  boxes
+}
+
+fn overlap(a: (Spot, Spot), b: (Spot, Spot)) -> Bool {
+  a.0.x < b.1.x and b.0.x < a.1.x and a.0.y < b.1.y and b.0.y < a.1.y
+}
+
+fn expect_clear_text(one: Printed) {
+  origin = picture.drawing_origin(one.svg) else panic("the drawing is more than moved")
+  marks = picture.centers(one.svg, "dots-{one.page.number}")
+  (first, last) = (marks[0], marks[marks.size - 1])
+  radius = micrometers(attribute(one.group("dots")[0], "r"))
+  dots = (
+    Spot { x: origin.x + first.x - radius, y: origin.y + first.y - radius },
+    Spot { x: origin.x + last.x + radius, y: origin.y + last.y + radius },
+  )
+
+  (boxes, size) = (one.text_boxes(), one.paper_size())
+  for at, box in boxes {
+    expect min(box.0.x, box.0.y) >= 10_000 and min(size.x - box.1.x, size.y - box.1.y) >= 10_000
+    expect not overlap(box, dots) and not boxes[..at].any(other => overlap(box, other))
+  }
+}
+
+test "text is inside the margins, and covers no dot or other text" (seed: u64, on: Paper) {
+  for one in print(spread_over_pages(seed), on) { expect_clear_text(one) }
+}
+
+test "text is clear on the narrowest and the fullest pages, with the longest numbers" {
+  // The first two end on a page that's 1 mm wide or high, with numbers of five digits.
+  planned = each(
+    plan_for("repeat 1 x 1\nspacing 1mm x 237mm", 10_201_000, 474_000),
+    plan_for("repeat 1 x 1\nspacing 170mm x 1mm", 340_000, 10_192_000),
+    plan_for("repeat 1 x 1\nspacing 86mm x 237mm", 1_720_000, 2_370_000),
+    pulled_flat("repeat 2 x 2\nspacing 170mm x 237mm\ntie 0,0 1,0\ntie 1,1 2,1", 600_000, 900_000),
+  )
+  for one in print(planned, :a4) { expect_clear_text(one) }
 }

@@ -92,4 +92,10 @@ pub fn Division.page(self, number: Int) -> Page {
   }
 }
 
+// The number of the page in this row and column, if there is one.
+pub fn Division.number_at(self, row: Int, column: Int) -> Int? {
+  if not (1 <= row <= @down.pages() and 1 <= column <= @across.pages()) { return none }
+  (row - 1) * @across.pages() + column
+}
+
 pub fn Division.pages(self) -> List<Page> { List.filled_by(@page_count(), at => @page(at + 1)) }

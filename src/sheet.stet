@@ -49,7 +49,7 @@ pub fn Sheet.svg(self, drawing: Html) -> Text {
     <text x="{mm(margin)}" y="{mm(margin + 0.5 * size)}" font-size="{mm(1.6 * size)}" font-weight="bold">{@title}</text>
     {heading}<g transform="translate({mm(left)} {mm(top)})" stroke-linecap="round" stroke-linejoin="round">
     {drawing}</g>
-    {@ruler(left, ruler_top)}
+    {ruler("ruler", @unit, size, left, ruler_top)}
     </svg>
 
     """
@@ -57,11 +57,11 @@ pub fn Sheet.svg(self, drawing: Html) -> Text {
 }
 
 // A known length, by which to check that a print wasn't scaled.
-fn Sheet.ruler(self, left: F64, top: F64) -> Html {
-  length = if @unit is :inches { 50_800 } else { 50_000 }
-  (tick, right) = (0.4 * @type_size(), left + F64(length))
+pub fn ruler(id: Str, unit: Unit, type_size: F64, left: F64, top: F64) -> Html {
+  length = if unit is :inches { 50_800 } else { 50_000 }
+  (tick, right) = (0.4 * type_size, left + F64(length))
   """
-    <path id='ruler' d="M{mm(left)} {mm(top - tick)}V{mm(top)}H{mm(right)}V{mm(top - tick)}" fill="none" stroke="{ink}" stroke-width="{mm(tick / 5.0)}"/>
-    <text x="{mm(right + 2.0 * tick)}" y="{mm(top)}">{@unit.show(length)} when printed at 100%</text>
+    <path id='{id}' d="M{mm(left)} {mm(top - tick)}V{mm(top)}H{mm(right)}V{mm(top - tick)}" fill="none" stroke="{ink}" stroke-width="{mm(tick / 5.0)}"/>
+    <text x="{mm(right + 2.0 * tick)}" y="{mm(top)}">{unit.show(length)} when printed at 100%</text>
     """
 }
