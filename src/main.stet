@@ -1,4 +1,4 @@
-// smock PATTERN --width LENGTH --height LENGTH [--fullness RATIO] [--out FOLDER]
+// smock PATTERN --width LENGTH --height LENGTH [--fullness RATIO] [--paper PAPER] [--out FOLDER]
 //
 // Only this module reads and writes. It turns each way of failing into a message and an exit code.
 import cli
@@ -7,6 +7,8 @@ import system
 import ./chart
 import ./gather
 import ./length { Length }
+import ./pages
+import ./paper { Division, Paper }
 import ./pattern
 import ./plan { Panel, Plan }
 import ./preview
@@ -19,6 +21,7 @@ data Options {
   width: Length,  // the finished panel's width, such as 30cm, 300mm or 11-3/4in
   height: Length,  // the finished panel's height
   fullness: relax.Fullness?,  // the flat width over the finished width, in place of the estimate
+  paper: Paper?,  // also save the chart as pages to print, on a4, a3 or letter
   out: cli.File?,  // the folder for the pictures, which is ./smocking if this is left out
 }
 
@@ -27,6 +30,7 @@ Options is cli.Cli {
   width as "--width LENGTH",
   height as "--height LENGTH",
   fullness as "--fullness RATIO",
+  paper as "--paper PAPER",
   out as "--out FOLDER"
 }
 
@@ -62,6 +66,18 @@ fn make_plan(text: Str, options: Options) -> Plan {
   }
 }
 
+fn divide(planned: Plan, chosen: Paper) -> Division {
+  paper.divide(planned.layout.pattern, planned.grid, chosen) catch problem {
+    message = match problem {
+      :too_far_apart => "the dots are too far apart for {chosen} paper, since a page has to hold two columns and two rows"
+      :too_many_pages(count) =>
+        "the chart needs {count} pages of {chosen}, and can have at most {paper.max_pages}"
+    }
+
+    fail Failure { exit: :refused, message }
+  }
+}
+
 // Makes the folder, and returns where in it a picture is to go.
 fn place_for(options: Options, name: Str) -> Path {
   folder: Path = if options.out is some(named) { named.path() } else { "smocking" }
@@ -74,7 +90,7 @@ fn place_for(options: Options, name: Str) -> Path {
   path
 }
 
-fn deliver(planned: Plan, options: Options) {
+fn deliver(planned: Plan, division: Division?, options: Options) {
   // Nothing is saved over the pattern, and nothing at all if the call is refused.
   claim before io.save(path, _) { io.is_same_file(path, options.pattern.path()) returned false }
   claim if fails Failure(_) { io.save never called }
@@ -82,15 +98,28 @@ fn deliver(planned: Plan, options: Options) {
 
   unit = options.width.unit
   (dots, gathered) = (place_for(options, "dots.svg"), place_for(options, "gathered.svg"))
+  printing = if division is some(divided) {
+    (divided, place_for(options, "dots-pages.html"))
+  } else {
+    none
+  }
+
   io.save(dots, chart.chart(planned, unit))
   io.save(gathered, preview.preview(planned, unit))
-  io.write_stdout(report.report(planned, unit) + "Saved      {dots} and {gathered}\n")
+  ending = if printing is some((divided, path)) {
+    io.save(path, pages.pages(planned, divided, unit))
+    report.print_line(divided) + "Saved      {dots}, {gathered} and {path}\n"
+  } else {
+    "Saved      {dots} and {gathered}\n"
+  }
+
+  io.write_stdout(report.report(planned, unit) + ending)
 }
 
 fn run(options: Options) -> Exit {
   // A plan that's delivered is called good only if it stretches nothing.
   claim if succeeds {
-    any deliver(delivered, _) returned _ {
+    any deliver(delivered, _, _) returned _ {
       result == if delivered.stretch is none { Exit.planned } else { Exit.stretched }
     }
   }
@@ -100,7 +129,8 @@ fn run(options: Options) -> Exit {
   }
 
   planned = make_plan(text, options)
-  deliver(planned, options) catch io.Error(e) {
+  division = if options.paper is some(chosen) { divide(planned, chosen) } else { none }
+  deliver(planned, division, options) catch io.Error(e) {
     fail Failure { exit: :lost_output, message: "{e}" }
   }
 

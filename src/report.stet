@@ -1,5 +1,6 @@
 // The plan in words.
 import ./length { Unit }
+import ./paper { Division }
 import ./plan { Plan }
 
 pub fn report(plan: Plan, unit: Unit) -> Text {
@@ -19,6 +20,10 @@ pub fn report(plan: Plan, unit: Unit) -> Text {
     Stretch    {warning(plan, unit) else "none"}
 
     """
+}
+
+pub fn print_line(division: Division) -> Text {
+  "Print      {division.page_count().with_noun("page", "pages")} of {division.paper}, {division.way.name}, {division.across.pages()} across and {division.down.pages()} down\n"
 }
 
 pub fn repeats(plan: Plan) -> Text { "{plan.across} x {plan.down} repeats" }
