@@ -51,7 +51,9 @@ None.
 - Each file is saved whole: the chart, the preview and then the pages. A run that's stopped or fails
   in between may leave its chart beside an earlier run's preview, but not beside its pages, which
   are removed first.
-- Without `--paper`, a `dots-pages.html` that's the pattern file or a folder is left alone.
+- Without `--paper`, a `dots-pages.html` that's the pattern file or a folder is left alone. One that
+  links to somewhere outside its folder ends any run with 3, as such a picture does.
+- Runs that save to the same folder at once take turns.
 - A page's dots span at most its width less 40 mm and its height less 60 mm, as it lies. From dot
   0,0, each page takes as many whole spacings as fit, and an exact fit counts, with the spacing
   rounded as above. Neighbors share one line of dots, and no page holds only a shared line.

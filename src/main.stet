@@ -15,6 +15,8 @@ import ./preview
 import ./relax
 import ./report
 
+const pages_name = "dots-pages.html"
+
 // Plans the dots to mark for a smocked panel.
 data Options {
   pattern: cli.File,  // one repeat of the ties
@@ -78,9 +80,13 @@ fn divide(planned: Plan, chosen: Paper) -> Division {
   }
 }
 
+fn folder_for(options: Options) -> Path {
+  if options.out is some(named) { named.path() } else { "smocking" }
+}
+
 // Makes the folder, and returns where in it a picture is to go.
 fn place_for(options: Options, name: Str) -> Path {
-  folder: Path = if options.out is some(named) { named.path() } else { "smocking" }
+  folder = folder_for(options)
   path: Path = "{folder}/{name}"
   io.make_folders(folder)
   if io.is_same_file(path, options.pattern.path()) {
@@ -90,20 +96,33 @@ fn place_for(options: Options, name: Str) -> Path {
   path
 }
 
+fn remove_old_pages(options: Options) {
+  path: Path = "{folder_for(options)}/{pages_name}"
+  if io.is_same_file(path, options.pattern.path()) or io.stat(path)?.kind == :folder { return }
+  io.remove(path)
+}
+
 fn deliver(planned: Plan, division: Division?, options: Options) {
-  // Nothing is saved over the pattern, and nothing at all if the call is refused.
+  // The pattern is never replaced or removed, and nothing at all is if the call is refused.
   claim before io.save(path, _) { io.is_same_file(path, options.pattern.path()) returned false }
-  claim if fails Failure(_) { io.save never called }
-  claim never uses files except [files.read, io.make_folders, io.save]
+  claim before io.remove(path, _) { io.is_same_file(path, options.pattern.path()) returned false }
+  claim if fails Failure(_) { io.save never called and io.remove never called }
+  claim never uses files except [files.read, io.make_folders, io.lock, io.save, io.remove]
+
+  // An earlier plan's pages go first, so that they're never left beside this one's pictures.
+  claim before io.save(_, _) { remove_old_pages returned _ }
 
   unit = options.width.unit
   (dots, gathered) = (place_for(options, "dots.svg"), place_for(options, "gathered.svg"))
   printing = if division is some(divided) {
-    (divided, place_for(options, "dots-pages.html"))
+    (divided, place_for(options, pages_name))
   } else {
     none
   }
 
+  // Runs take turns in a folder, or one's pages could be left there after the other's report.
+  _lock = io.lock("{folder_for(options)}/")
+  remove_old_pages(options)
   io.save(dots, chart.chart(planned, unit))
   io.save(gathered, preview.preview(planned, unit))
   ending = if printing is some((divided, path)) {
