@@ -111,6 +111,7 @@ fn deliver(planned: Plan, division: Division?, options: Options) {
 
   // An earlier plan's pages go first, so that they're never left beside this one's pictures.
   claim before io.save(_, _) { remove_old_pages returned _ }
+  claim before io.write_stdout(_) { remove_old_pages returned _ }
 
   unit = options.width.unit
   (dots, gathered) = (place_for(options, "dots.svg"), place_for(options, "gathered.svg"))
@@ -142,6 +143,9 @@ fn run(options: Options) -> Exit {
       result == if delivered.stretch is none { Exit.planned } else { Exit.stretched }
     }
   }
+
+  // A pattern, a panel or a paper that's refused leaves every file as it was.
+  claim if fails Failure { exit: :refused, .. } { io.save never called and io.remove never called }
 
   text = io.read_text(options.pattern.path()) catch e {
     fail Failure { exit: :bad_call, message: "{e}" }

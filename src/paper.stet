@@ -42,14 +42,78 @@ pub fn Split.pages(self) -> Int { @spacings.ceil_div(@per_page) }
 pub fn Split.first(self, page: Int) -> Int { page * @per_page }
 pub fn Split.last(self, page: Int) -> Int { min((page + 1) * @per_page, @spacings) }
 
+// The pages run from the first line to the last, and each begins on the line where the one before
+// it ends. None holds only that line, or more than a full page, and only the last holds less.
+pub proof fn pages_line_up(shared: Split, page: Int) {
+  require 0 <= page < shared.pages()
+  claim shared.first(page) == if page == 0 { 0 } else { shared.last(page - 1) }
+  claim 1 <= shared.last(page) - shared.first(page) <= shared.per_page
+  claim if page == shared.pages() - 1 {
+    shared.last(page) == shared.spacings
+  } else {
+    shared.last(page) - shared.first(page) == shared.per_page
+  }
+}
+
 pub data Division { paper: Paper, way: Way, across: Split, down: Split }
 
 pub fn Division.page_count(self) -> Int { @across.pages() * @down.pages() }
 
 pub type Unprintable = too_far_apart | too_many_pages(Int)
 
+// Whether the pages share out all the lines, and a full one has as many spacings as fit its room.
+spec fn Split.fills(self, lines: Int, spacing: Int, room: Int) -> Bool {
+  @spacings == lines - 1 and @per_page * spacing <= room < (@per_page + 1) * spacing
+}
+
+spec fn Division.fills(self, pattern: Pattern, grid: Grid) -> Bool {
+  (width, height) = @paper.size(@way)
+  @across.fills(grid.columns, pattern.column_spacing, width - 40_000)
+    and @down.fills(grid.rows, pattern.row_spacing, height - 60_000)
+}
+
+// Whether a page that lies this way can hold two columns and two rows.
+spec fn can_lie(pattern: Pattern, paper: Paper, way: Way) -> Bool {
+  (width, height) = paper.size(way)
+  pattern.column_spacing <= width - 40_000 and pattern.row_spacing <= height - 60_000
+}
+
+spec fn pages_needed(pattern: Pattern, grid: Grid, paper: Paper, way: Way) -> Int {
+  if not can_lie(pattern, paper, way) { return 0 }
+
+  (width, height) = paper.size(way)
+  (grid.columns - 1).ceil_div((width - 40_000) / pattern.column_spacing)
+    * (grid.rows - 1).ceil_div((height - 60_000) / pattern.row_spacing)
+}
+
+// Whether the pages can lie this way, and the other way takes more, or as many if this is upright.
+spec fn is_best(pattern: Pattern, grid: Grid, paper: Paper, way: Way) -> Bool {
+  other: Way = if way is :upright { :sideways } else { :upright }
+  (these, those) =
+    (pages_needed(pattern, grid, paper, way), pages_needed(pattern, grid, paper, other))
+  can_lie(pattern, paper, way)
+    and (not can_lie(pattern, paper, other)
+      or these < those
+      or (these == those and way is :upright))
+}
+
 pub fn divide(pattern: Pattern, grid: Grid, paper: Paper) -> Division {
   require grid.columns >= 2 and grid.rows >= 2
+  claim if succeeds {
+    result.paper == paper
+      and result.fills(pattern, grid)
+      and is_best(pattern, grid, paper, result.way)
+      and result.page_count() == pages_needed(pattern, grid, paper, result.way)
+      and result.page_count() <= 200
+  }
+
+  claim (fails Unprintable.too_far_apart)
+    == not (can_lie(pattern, paper, :upright) or can_lie(pattern, paper, :sideways))
+  claim if fails Unprintable.too_many_pages(count) {
+    count > 200 and any way: Way {
+      is_best(pattern, grid, paper, way) and count == pages_needed(pattern, grid, paper, way)
+    }
+  }
 
   best = match (lay(pattern, grid, paper, :upright), lay(pattern, grid, paper, :sideways)) {
     (some(upright), some(sideways)) => if sideways.page_count() < upright.page_count() {
@@ -66,6 +130,15 @@ pub fn divide(pattern: Pattern, grid: Grid, paper: Paper) -> Division {
 }
 
 fn lay(pattern: Pattern, grid: Grid, paper: Paper, way: Way) -> Division? {
+  proved require grid.columns >= 2 and grid.rows >= 2
+  claim (result is not none) == can_lie(pattern, paper, way)
+  claim if result is some(laid) {
+    laid.paper == paper
+      and laid.way == way
+      and laid.fills(pattern, grid)
+      and laid.across.pages() * laid.down.pages() == pages_needed(pattern, grid, paper, way)
+  }
+
   (width, height) = paper.size(way)
   Division {
     paper,
@@ -99,3 +172,15 @@ pub fn Division.number_at(self, row: Int, column: Int) -> Int? {
 }
 
 pub fn Division.pages(self) -> List<Page> { List.filled_by(@page_count(), at => @page(at + 1)) }
+
+// No part of the chart is left off: each cell of four dots is whole on one of the pages.
+pub proof fn every_cell_is_printed(division: Division, corner: Dot) {
+  require 0 <= corner.column < division.across.spacings and 0 <= corner.row < division.down.spacings
+  claim division.number_at(
+    corner.row / division.down.per_page + 1,
+    corner.column / division.across.per_page + 1,
+  ) is some(number)
+    and 1 <= number <= division.page_count()
+    and division.page(number).first.column <= corner.column < division.page(number).last.column
+    and division.page(number).first.row <= corner.row < division.page(number).last.row
+}
