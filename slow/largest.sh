@@ -1,6 +1,6 @@
 #!/bin/sh
 # Runs the built program, $PROGRAM, on the largest grid and the largest repeats. It takes several
-# minutes, 1.5 GB of memory and 700 MB of disk.
+# minutes, 1.5 GB of memory and 900 MB of disk.
 set -eu
 
 project=$(cd "$(dirname "$0")/.." && pwd)
@@ -11,6 +11,12 @@ trap 'rm -r "$folder"' EXIT
 printf 'repeat 2 x 2\nspacing 5mm\ntie 0,0 1,0\ntie 1,1 2,1\n' > "$folder/small"
 "$PROGRAM" "$folder/small" --width 4995mm --height 8650mm --out "$folder" > "$folder/out"
 grep -F '999 x 999 repeats: 1999 x 1999 dots' "$folder/out"
+
+# As many dots, close enough together to print.
+sed 's/5mm/2mm/' "$folder/small" > "$folder/fine"
+"$PROGRAM" "$folder/fine" --width 1998mm --height 3460mm --paper a3 --out "$folder" > "$folder/out"
+grep -F '1999 x 1999 dots' "$folder/out"
+grep -F '187 pages of A3' "$folder/out"
 
 # The same honeycomb, with 50 x 50 of it written out as one repeat.
 awk 'BEGIN {

@@ -33,3 +33,15 @@ printf 'repeat 16 x 16\nspacing 10mm\ntie 0,0 2,1\n' > sparse
 expect_text out 'gathers to 14.036 x 14.967 cm'
 expect_text out 'Stretch    none'
 expect_well_formed smocking/dots.svg smocking/gathered.svg
+
+# The most pages that there can be. Each is well formed, and together they have every dot once, and
+# the shared ones again.
+"$PROGRAM" honeycomb --width 170cm --height 203cm --paper a4 > out
+expect_text out 'Mark       340 x 235 repeats: 681 x 471 dots'
+expect_text out 'Print      200 pages of A4, upright, 20 across and 10 down'
+test "$(grep -c '<circle' smocking/dots-pages.html)" = $(((681 + 19) * (471 + 9)))
+sed -n '/^<body>/,/^<\/body>/p' smocking/dots-pages.html > body.xml
+expect_well_formed body.xml
+
+"$PROGRAM" honeycomb --width 1cm --height 1cm > out
+test ! -e smocking/dots-pages.html
