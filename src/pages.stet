@@ -239,8 +239,10 @@ fn Part.joins(self, division: Division) -> Html {
 }
 
 fn Part.join(self, line: Str, x: F64, y: F64, anchor: Str, label: Str) -> Html {
+  // It's thinner than the dots that it runs through, but thick enough to print.
+  thickness = max(@scale / 40.0, 100.0)
   """
-    <path d='{line}' stroke='{join_color}' stroke-width='{mm(@scale / 40.0)}' stroke-dasharray='2 1'/>
+    <path d='{line}' stroke='{join_color}' stroke-width='{mm(thickness)}' stroke-dasharray='2 1'/>
     <text x='{mm(x)}' y='{mm(y)}' text-anchor='{anchor}'>{label}</text>
 
     """
