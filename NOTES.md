@@ -1,7 +1,10 @@
 # Notes
 
 ## Open questions
-None.
+- Should `--cloth` lower the fullness so far that the cloth would stretch? The ticket asks for the
+  greatest fullness that fits, and a 30 cm honeycomb on 50 cm of cloth gets 1.66, which stretches it.
+  That plan would be flagged though I gave no fullness (rule 6), and the fullness to try would be
+  lowered and flagged again (rule 7). So for now no fullness will do, and the cloth is too narrow.
 
 ## Rules that must always hold
 1. Dots that I link by any chain of ties become exactly one point, even across repeats.
@@ -15,6 +18,7 @@ None.
 8. Lined up on their shared dots, the pages are the whole chart at true size: every dot and tie in
    its place, and no others.
 9. After a run that prints a plan, any pages in its folder are that plan's.
+10. With `--cloth`, the dots that I'm told to mark never span more than that width.
 
 ## Other rules
 - The panel is pinned out square, with its rows and columns of repeats on the grain. A pattern that
@@ -37,6 +41,14 @@ None.
   with no fullness, rounded up to two decimal places, with no trailing zeros. That width is in whole
   micrometers, so 20 mm that gathers to a third of 10 mm gives 6.01. If the ties gather a repeat to
   nothing, the line says so and names no fullness.
+- A plan fits the cloth if its grid, from the first column to the last, is no wider. That includes
+  any columns that the last repeat's knots need. An exact fit counts, with the cloth and the spacing
+  rounded as below, so 144 spacings of 1/6in need 24.004 in.
+- A plan that fits is the same as without `--cloth`, even if it's flagged. The fullness that it then
+  names may need more cloth, in which case that run is lowered or refused like any other.
+- A plan that doesn't fit gives way to the one at the greatest fullness, in hundredths, that does.
+  The cloth is too narrow if even 1 doesn't fit, or if the plan at that fullness would be flagged.
+  The limits on dots and pages apply only to the plan that fits.
 - Stretching of up to 0.02% and a micrometer each way is put down to rounding, and isn't flagged.
 - The warning names one badly stretched pair of dots, which needn't be the worst.
 - A pattern is UTF-8 text, whose lines end with LF, CR LF or CR.
