@@ -1,10 +1,12 @@
-// smock PATTERN --width LENGTH --height LENGTH [--fullness RATIO] [--paper PAPER] [--out FOLDER]
+// smock PATTERN --width LENGTH --height LENGTH [--fullness RATIO] [--cloth LENGTH]
+//   [--paper PAPER] [--out FOLDER]
 //
 // Only this module reads and writes. It turns each way of failing into a message and an exit code.
 import cli
 import io
 import system
 import ./chart
+import ./fit { Fit }
 import ./gather
 import ./length { Length }
 import ./pages
@@ -23,6 +25,7 @@ data Options {
   width: Length,  // the finished panel's width, such as 30cm, 300mm or 11-3/4in
   height: Length,  // the finished panel's height
   fullness: relax.Fullness?,  // the flat width over the finished width, in place of the estimate
+  cloth: Length?,  // the width that there is for the dots, after seam allowances
   paper: Paper?,  // also save the chart as pages to print, on a4, a3 or letter
   out: cli.File?,  // the folder for the pictures, which is ./smocking if this is left out
 }
@@ -32,6 +35,7 @@ Options is cli.Cli {
   width as "--width LENGTH",
   height as "--height LENGTH",
   fullness as "--fullness RATIO",
+  cloth as "--cloth LENGTH",
   paper as "--paper PAPER",
   out as "--out FOLDER"
 }
@@ -46,15 +50,20 @@ table Exit    | code: u8 {
 
 type Failure { exit: Exit, message: Text }
 
-fn make_plan(text: Str, options: Options) -> Plan {
+fn make_plan(text: Str, options: Options) -> (Plan, Fit?) {
   claim if succeeds {
-    result.layout.pattern == pattern.parse(text)
-      and result.panel.width == options.width.micrometers
-      and result.panel.height == options.height.micrometers
+    result.0.layout.pattern == pattern.parse(text)
+      and result.0.panel.width == options.width.micrometers
+      and result.0.panel.height == options.height.micrometers
   }
 
   panel = Panel { width: options.width.micrometers, height: options.height.micrometers }
-  Plan(relax.relax(pattern.parse(text), options.fullness), panel) catch problem {
+  {
+    given = pattern.parse(text)
+    cloth = options.cloth else return (Plan(relax.relax(given, options.fullness), panel), none)
+    (planned, fitted) = fit.plan_within(cloth.micrometers, given, options.fullness, panel)
+    (planned, some(fitted))
+  } catch problem {
     message = match problem {
       pattern.BadPattern(bad) if bad.line is some(line) => "line {line}: {bad.mistake.message}"
       pattern.BadPattern(bad) => "{bad.mistake.message}"
@@ -62,6 +71,7 @@ fn make_plan(text: Str, options: Options) -> Plan {
       relax.GatheredToNothing(_) =>
         "the ties gather a repeat to nothing, so no number of repeats can cover a panel"
       plan.TooManyDots(grid) => "the panel needs {grid.columns} x {grid.rows} dots, and a plan can have at most {plan.max_dots.with_commas()}"
+      fit.TooNarrow(_) => "the cloth is too narrow"
     }
 
     fail Failure { exit: :refused, message }
@@ -102,7 +112,7 @@ fn remove_old_pages(options: Options) {
   io.remove(path)
 }
 
-fn deliver(planned: Plan, division: Division?, options: Options) {
+fn deliver(planned: Plan, fitted: Fit?, division: Division?, options: Options) {
   // The pattern is never replaced or removed, and nothing at all is if the call is refused.
   claim before io.save(path, _) { io.is_same_file(path, options.pattern.path()) returned false }
   claim before io.remove(path, _) { io.is_same_file(path, options.pattern.path()) returned false }
@@ -133,13 +143,13 @@ fn deliver(planned: Plan, division: Division?, options: Options) {
     "Saved      {dots} and {gathered}\n"
   }
 
-  io.write_stdout(report.report(planned, unit) + ending)
+  io.write_stdout(report.report(planned, unit, fitted) + ending)
 }
 
 fn run(options: Options) -> Exit {
   // A plan that's delivered is called good only if it stretches nothing.
   claim if succeeds {
-    any deliver(delivered, _, _) returned _ {
+    any deliver(delivered, _, _, _) returned _ {
       result == if delivered.stretch is none { Exit.planned } else { Exit.stretched }
     }
   }
@@ -151,9 +161,9 @@ fn run(options: Options) -> Exit {
     fail Failure { exit: :bad_call, message: "{e}" }
   }
 
-  planned = make_plan(text, options)
+  (planned, fitted) = make_plan(text, options)
   division = if options.paper is some(chosen) { divide(planned, chosen) } else { none }
-  deliver(planned, division, options) catch io.Error(e) {
+  deliver(planned, fitted, division, options) catch io.Error(e) {
     fail Failure { exit: :lost_output, message: "{e}" }
   }
 

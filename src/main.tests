@@ -538,3 +538,83 @@ test "two runs at once leave the files of just one" with scenarios {
     )
   )
 }
+
+const bodice = "repeat 2 x 2\nspacing 10mm x 15mm\ntie 0,0 1,0\ntie 1,1 2,1"
+
+test "a plan that fits the cloth says how much is to spare" with scenarios {
+  with_tool(() => {
+    options = "--width 30cm --height 8cm --fullness 3 --cloth 112cm"
+    expect run_pattern(bodice, options) == CommandResult {
+      stdout: """
+        Repeat     2 x 3 cm gathers to 0.667 x 2.925 cm
+        Shrinkage  66.7% in width, 2.5% in height
+        Mark       45 x 3 repeats: 91 x 7 dots, 1 x 1.5 cm apart
+        Cloth      90 x 9 cm from the first dot to the last, before seam allowances
+        Fits       a width of 112 cm, with 22 cm to spare
+        Sew        315 knots of 630 dots, which gathers 637 dots into 322 points
+        Finished   about 30.002 x 8.775 cm, for a panel of 30 x 8 cm
+        Stretch    none
+        Saved      smocking/dots.svg and smocking/gathered.svg
+
+        """,
+    }
+  })
+}
+
+test "an exact fit counts, and the cloth may be in another unit" with scenarios {
+  with_tool(() => {
+    options = "--width 30cm --height 8cm --cloth 600mm"
+    expect run_pattern(bodice, options) == CommandResult {
+      stdout: """
+        Repeat     2 x 3 cm gathers to 1 x 2.828 cm
+        Shrinkage  50% in width, 5.7% in height
+        Mark       30 x 3 repeats: 61 x 7 dots, 1 x 1.5 cm apart
+        Cloth      60 x 9 cm from the first dot to the last, before seam allowances
+        Fits       a width of 60 cm, with 0 cm to spare
+        Sew        210 knots of 420 dots, which gathers 427 dots into 217 points
+        Finished   about 30 x 8.485 cm, for a panel of 30 x 8 cm
+        Stretch    none
+        Saved      smocking/dots.svg and smocking/gathered.svg
+
+        """,
+    }
+  })
+}
+
+test "a plan that fits is saved and flagged as it is without --cloth" with scenarios {
+  with_tool(() => {
+    options =
+      "--width 30cm --height 8cm --paper a4 {each("", "--fullness 3.001", "--fullness 1.6")}"
+    (usual, files) = (run_pattern(bodice, options), saved_files())
+    fitted = run_pattern(bodice, "{options} --cloth 112cm")
+    expect (fitted.exit_code, fitted.stderr) == (usual.exit_code, usual.stderr)
+    expect fitted.stdout.lines().filter(line => not line.starts_with("Fits"))
+      == usual.stdout.lines()
+    expect saved_files() == files
+  })
+}
+
+test "the cloth doesn't limit the height" with scenarios {
+  with_tool(() => {
+    expect run_pattern(bodice, "--width 1cm --height 30cm --cloth 2cm").stdout
+      .contains("Cloth      2 x 33 cm")
+  })
+}
+
+test "cloth that's too narrow is refused, and the earlier files stay" with scenarios {
+  with_tool(() => {
+    _ = run_command("honeycomb --width 3cm --height 2cm --paper a3")
+    before = saved_files()
+    expect run_pattern(bodice, "--width 30cm --height 8cm --fullness 3 --cloth 25cm")
+      == refusal("the cloth is too narrow")
+    expect saved_files() == before and not before.has(none)
+  })
+}
+
+test "a bad width of cloth is a wrong command line" with scenarios {
+  with_tool(() => {
+    cloth = each("112", "0cm", "-1cm", "", "100001cm")
+    wrong = run_pattern(bodice, "--width 30cm --height 8cm --cloth={cloth}")
+    expect wrong.exit_code == 2 and wrong.stdout == "" and wrong.stderr.contains("--cloth")
+  })
+}

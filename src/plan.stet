@@ -2,7 +2,7 @@
 part proofs/plan
 
 import ./chain { Site, are_counterparts, is_among, is_copy, is_linked, is_tied, site_of }
-import ./gather
+import ./gather { Gathering }
 import ./layout { Layout }
 import ./length { Micrometers }
 import ./pattern { Dot, Pattern, Repeat, Tie }
@@ -69,24 +69,34 @@ pub fn Plan.new(take layout: Layout, panel: Panel) -> Plan {
   across = panel.width.ceil_div(layout.width)
   down = panel.height.ceil_div(layout.height)
 
-  // The grid has a line of dots to close the last repeat, and more if that repeat's knots need it.
-  repeat = layout.pattern.repeat
-  closing = Dot { column: repeat.columns, row: repeat.rows }
-  clusters = layout.gathering.clusters()
-  reached = [closing] + clusters.flat_map(dots => dots)
-  corner = far_corner(reached)
-  prove every dots in clusters {
-    every dot in dots { reached.has(dot) }
-  }
-
-  last = repeat.moved(corner, across - 1, down - 1)
+  corner = corner_of_one_repeat(layout.gathering)
+  last = layout.pattern.repeat.moved(corner, across - 1, down - 1)
   (columns, rows) = (last.column + 1, last.row + 1)
   if columns > max_dots / rows { fail TooManyDots { columns, rows } }
 
   grid = Grid { columns, rows }
-  proof clusters_have_room(layout, clusters, corner, grid, across, down)
+  proof clusters_have_room(layout, layout.gathering.clusters(), corner, grid, across, down)
   found = stretch.find_stretch(layout, grid)
   Plan { layout, panel, across, down, grid, stretch: found }
+}
+
+// The last dot of the grid for a single repeat. That has a line of dots to close the repeat, and
+// more if its knots need it.
+fn corner_of_one_repeat(gathering: Gathering) -> Dot {
+  closing = Dot { column: gathering.repeat.columns, row: gathering.repeat.rows }
+  clusters = gathering.clusters()
+  reached = [closing] + clusters.flat_map(dots => dots)
+  prove every dots in clusters {
+    every dot in dots { reached.has(dot) }
+  }
+
+  far_corner(reached)
+}
+
+// The most repeats across whose grid is no wider than the cloth. It's below 1 if none fits.
+pub fn most_across(given: Pattern, cloth: Micrometers) -> Int {
+  spare_columns = cloth / given.column_spacing - corner_of_one_repeat(gather.gather(given)).column
+  1 + spare_columns.floor_div(given.repeat.columns)
 }
 
 // The estimated size of the smocked cloth, in micrometers.

@@ -127,3 +127,11 @@ test "the grid is the smallest that has room for every repeat" (job: Job) {
   expect has_room(planned, columns, rows)
   expect not has_room(planned, columns - 1, rows) and not has_room(planned, columns, rows - 1)
 }
+
+test "the most repeats across are those of the widest grid that the cloth holds" (job: Job) {
+  planned = job.plan()
+  (given, span) = (planned.layout.pattern, planned.flat_size().0)
+  expect most_across(given, span - 1) == planned.across - 1
+  expect most_across(given, span) == planned.across
+  expect most_across(given, span + given.flat_width() - 1) == planned.across
+}

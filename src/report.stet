@@ -1,25 +1,32 @@
 // The plan in words.
+import ./fit { Fit }
 import ./length { Unit }
 import ./paper { Division }
 import ./plan { Plan }
 
-pub fn report(plan: Plan, unit: Unit) -> Text {
+pub fn report(plan: Plan, unit: Unit, fitted: Fit? = none) -> Text {
   layout = plan.layout
   pattern = layout.pattern
   knots = plan.knots()
   dot_count = plan.grid.columns * plan.grid.rows
   tied_count = knots.sum(knot => knot.dots.size)
   point_count = dot_count - tied_count + knots.size
+  fits = if fitted is some(how) { fits_line(plan, how, unit) } else { "" }
   """
     Repeat     {unit.show_size(pattern.flat_width(), pattern.flat_height())} gathers to {unit.show_size(layout.width, layout.height)}
     Shrinkage  {shrinkage(plan)}
     Mark       {repeats(plan)}: {grid(plan, unit)}
     Cloth      {cloth(plan, unit)} from the first dot to the last, before seam allowances
-    Sew        {knots.size.with_noun("knot", "knots")} of {tied_count.with_commas()} dots, which gathers {dot_count.with_commas()} dots into {point_count.with_commas()} points
+    {fits}Sew        {knots.size.with_noun("knot", "knots")} of {tied_count.with_commas()} dots, which gathers {dot_count.with_commas()} dots into {point_count.with_commas()} points
     Finished   {finished(plan, unit)}
     Stretch    {warning(plan, unit) else "none"}
 
     """
+}
+
+fn fits_line(plan: Plan, fitted: Fit, unit: Unit) -> Text {
+  spare = fitted.cloth - plan.flat_size().0
+  "Fits       a width of {unit.show(fitted.cloth)}, with {unit.show(spare)} to spare\n"
 }
 
 pub fn print_line(division: Division) -> Text {
