@@ -71,7 +71,8 @@ fn make_plan(text: Str, options: Options) -> (Plan, Fit?) {
       relax.GatheredToNothing(_) =>
         "the ties gather a repeat to nothing, so no number of repeats can cover a panel"
       plan.TooManyDots(grid) => "the panel needs {grid.columns} x {grid.rows} dots, and a plan can have at most {plan.max_dots.with_commas()}"
-      fit.TooNarrow(_) => "the cloth is too narrow"
+      fit.TooNarrow(:at_any_fullness) => "the cloth is too narrow for the dots, even at fullness 1"
+      fit.TooNarrow(:would_stretch(hundredths)) => "the cloth is too narrow, since the dots only fit at fullness {report.fullness(hundredths)} or less, which would stretch it"
     }
 
     fail Failure { exit: :refused, message }

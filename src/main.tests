@@ -602,11 +602,18 @@ test "the cloth doesn't limit the height" with scenarios {
 }
 
 test "cloth that's too narrow is refused, and the earlier files stay" with scenarios {
+  (cloth, reason) = each(
+    ("1cm", " for the dots, even at fullness 1"),
+    ("25cm", " for the dots, even at fullness 1"),
+    ("30cm", ", since the dots only fit at fullness 1 or less, which would stretch it"),
+    ("599.999mm", ", since the dots only fit at fullness 1.93 or less, which would stretch it"),
+  )
+  fullness = each("--fullness 3", "")
   with_tool(() => {
     _ = run_command("honeycomb --width 3cm --height 2cm --paper a3")
     before = saved_files()
-    expect run_pattern(bodice, "--width 30cm --height 8cm --fullness 3 --cloth 25cm")
-      == refusal("the cloth is too narrow")
+    expect run_pattern(bodice, "--width 30cm --height 8cm {fullness} --cloth {cloth}")
+      == refusal("the cloth is too narrow{reason}")
     expect saved_files() == before and not before.has(none)
   })
 }
@@ -616,5 +623,121 @@ test "a bad width of cloth is a wrong command line" with scenarios {
     cloth = each("112", "0cm", "-1cm", "", "100001cm")
     wrong = run_pattern(bodice, "--width 30cm --height 8cm --cloth={cloth}")
     expect wrong.exit_code == 2 and wrong.stdout == "" and wrong.stderr.contains("--cloth")
+  })
+}
+
+test "a plan that doesn't fit gets the greatest fullness that does" with scenarios {
+  with_tool(() => {
+    options = "--width 40cm --height 8cm --fullness 3 --cloth 112cm"
+    expect run_pattern(bodice, options) == CommandResult {
+      stdout: """
+        Repeat     2 x 3 cm gathers to 0.714 x 2.914 cm
+        Shrinkage  64.3% in width, 2.9% in height
+        Mark       56 x 3 repeats: 113 x 7 dots, 1 x 1.5 cm apart
+        Cloth      112 x 9 cm from the first dot to the last, before seam allowances
+        Fits       a width of 112 cm at fullness 2.8, with 0 cm to spare
+        Sew        392 knots of 784 dots, which gathers 791 dots into 399 points
+        Finished   about 40.001 x 8.741 cm, for a panel of 40 x 8 cm
+        Stretch    none
+        Saved      smocking/dots.svg and smocking/gathered.svg
+
+        """,
+    }
+  })
+}
+
+test "the pages are for the lowered fullness, and the cloth is shown in the panel's unit"
+    with scenarios {
+  with_tool(() => {
+    text = "repeat 2 x 2\nspacing 9.525mm x 12.7mm\ntie 0,0 1,0\ntie 1,1 2,1"
+    options = "--width 16in --height 3in --fullness 3.5 --cloth 110cm --paper letter"
+    expect run_pattern(text, options) == CommandResult {
+      stdout: """
+        Repeat     0.75 x 1 in gathers to 0.281 x 0.96 in
+        Shrinkage  62.5% in width, 4% in height
+        Mark       57 x 4 repeats: 115 x 9 dots, 0.375 x 0.5 in apart
+        Cloth      42.75 x 4 in from the first dot to the last, before seam allowances
+        Fits       a width of 43.307 in at fullness 2.67, with 0.557 in to spare
+        Sew        513 knots of 1,026 dots, which gathers 1,035 dots into 522 points
+        Finished   about 16.012 x 3.839 in, for a panel of 16 x 3 in
+        Stretch    none
+        Print      5 pages of Letter, sideways, 5 across and 1 down
+        Saved      smocking/dots.svg, smocking/gathered.svg and smocking/dots-pages.html
+
+        """,
+    }
+  })
+}
+
+test "the estimate is lowered too, where the cloth can open further" with scenarios {
+  with_tool(() => {
+    text = "repeat 2 x 2\nspacing 20mm x 10mm\ntie 0,0 1,0\ntie 1,1 2,1"
+    options = "--width 48cm --height 4cm --cloth 130cm"
+    expect run_pattern(text, options) == CommandResult {
+      stdout: """
+        Repeat     4 x 2 cm gathers to 1.504 x 1.319 cm
+        Shrinkage  62.4% in width, 34.1% in height
+        Mark       32 x 4 repeats: 65 x 9 dots, 2 x 1 cm apart
+        Cloth      128 x 8 cm from the first dot to the last, before seam allowances
+        Fits       a width of 130 cm at fullness 2.66, with 2 cm to spare
+        Sew        288 knots of 576 dots, which gathers 585 dots into 297 points
+        Finished   about 48.122 x 5.274 cm, for a panel of 48 x 4 cm
+        Stretch    none
+        Saved      smocking/dots.svg and smocking/gathered.svg
+
+        """,
+    }
+  })
+}
+
+test "the columns that the last knots need have to fit too" with scenarios {
+  with_tool(() => {
+    text = "repeat 4 x 2\nspacing 10mm x 15mm\ntie 0,0 2,0\ntie 3,1 5,1"
+    options = "--width 30cm --height 5cm --fullness 3 --cloth 88cm"
+    expect run_pattern(text, options) == CommandResult {
+      stdout: """
+        Repeat     4 x 3 cm gathers to 1.429 x 3 cm
+        Shrinkage  64.3% in width, 0% in height
+        Mark       21 x 2 repeats: 86 x 5 dots, 1 x 1.5 cm apart
+        Cloth      85 x 6 cm from the first dot to the last, before seam allowances
+        Fits       a width of 88 cm at fullness 2.8, with 3 cm to spare
+        Sew        105 knots of 210 dots, which gathers 430 dots into 325 points
+        Finished   about 30.001 x 6 cm, for a panel of 30 x 5 cm
+        Stretch    none
+        Saved      smocking/dots.svg and smocking/gathered.svg
+
+        """,
+    }
+  })
+}
+
+test "a lowered plan's files are those of the fullness that it names" with scenarios {
+  with_tool(() => {
+    size = "--width 40cm --height 8cm --paper a4"
+    _ = run_pattern(bodice, "{size} --fullness 2.8")
+    by_hand = saved_files()
+    _ = run_pattern(bodice, "{size} --fullness 3")
+    expect saved_files() != by_hand
+
+    // At fullness 300 the chart would take too many pages.
+    lowered = run_pattern(bodice, "{size} --fullness {each("3", "300")} --cloth 112cm")
+    expect lowered.stdout.contains(" at fullness 2.8, ") and saved_files() == by_hand
+  })
+}
+
+test "the fullness to try isn't flagged on the same cloth" with scenarios {
+  // The plan at 1.6 spans 48 cm, and the one at 2.27 spans 70.4 cm.
+  (cloth, code, line) = each(
+    ("70.4cm", 0, "Fits       a width of 70.4 cm, with 0 cm to spare"),
+    ("64cm", 0, "Fits       a width of 64 cm at fullness 2.13, with 0 cm to spare"),
+    ("48cm", 1, "too narrow"),
+  )
+  with_tool(() => {
+    text = honeycomb.replace("10mm", "16mm x 10mm")
+    options = "--width 30cm --height 10cm --cloth {cloth}"
+    expect run_pattern(text, "{options} --fullness 1.6").stderr == advice_to_try("2.27")
+
+    again = run_pattern(text, "{options} --fullness 2.27")
+    expect again.exit_code == code and (again.stdout + again.stderr).contains(line)
   })
 }

@@ -60,9 +60,8 @@ type Cloth {
   shortest: Map<(Size, Size, Int, Int), Link> = Map(),
 }
 
-// With no fullness, the layout has the most area that the cloth allows. With one, it has that
-// width, and the most height. If the cloth can't open that far, the usual layout is pulled out to
-// it.
+// With no fullness, the layout has the most area that the cloth allows. With one, it's relaxed to
+// that width.
 pub fn relax(pattern: Pattern, fullness: Fullness? = none) -> Layout {
   claim if succeeds {
     result.pattern == pattern
@@ -73,27 +72,33 @@ pub fn relax(pattern: Pattern, fullness: Fullness? = none) -> Layout {
   claim if succeeds { result.gathering.follows(pattern) }
   claim (fails gather.EndlessChain) == chain.has_endless_chain(pattern)
 
-  var cloth = Cloth(pattern)
   if fullness is some(ratio) {
     // Rounding down could cost a repeat that isn't needed.
-    width: Extent = whole(rounded_up(F64(pattern.flat_width()) / ratio))
-    held = cloth.settle(width)
-    if held.width * rounding_give >= F64(width) { return cloth.rounded(held, width) }
-
-    // This starts afresh, so that it finds exactly what a run with no fullness would.
-    cloth = Cloth(pattern)
-    usual = cloth.settle(none)
-    usual_width: Extent? = estimated_extent(
-      usual.width, pattern.column_spacing,
-    ) catch GatheredToNothing(_) {
-      none
-    }
-
-    return Layout { ..cloth.rounded(usual, width), usual_width }
+    return relax_to(pattern, whole(rounded_up(F64(pattern.flat_width()) / ratio)))
   }
 
+  var cloth = Cloth(pattern)
   found = cloth.settle(none)
   cloth.rounded(found, estimated_extent(found.width, pattern.column_spacing))
+}
+
+// The layout of this width that has the most height. If the cloth can't open that far, the usual
+// layout is pulled out to it.
+pub fn relax_to(pattern: Pattern, width: Extent) -> Layout {
+  var cloth = Cloth(pattern)
+  held = cloth.settle(width)
+  if held.width * rounding_give >= F64(width) { return cloth.rounded(held, width) }
+
+  // This starts afresh, so that it finds exactly what a run with no fullness would.
+  cloth = Cloth(pattern)
+  usual = cloth.settle(none)
+  usual_width: Extent? = estimated_extent(
+    usual.width, pattern.column_spacing,
+  ) catch GatheredToNothing(_) {
+    none
+  }
+
+  Layout { ..cloth.rounded(usual, width), usual_width }
 }
 
 // Spreads the points until no pair of dots is strained, and as near to any given width as it can.

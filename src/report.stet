@@ -26,7 +26,13 @@ pub fn report(plan: Plan, unit: Unit, fitted: Fit? = none) -> Text {
 
 fn fits_line(plan: Plan, fitted: Fit, unit: Unit) -> Text {
   spare = fitted.cloth - plan.flat_size().0
-  "Fits       a width of {unit.show(fitted.cloth)}, with {unit.show(spare)} to spare\n"
+  lowered = if fitted.lowered_to is some(hundredths) {
+    " at fullness {fullness(hundredths)}"
+  } else {
+    ""
+  }
+
+  "Fits       a width of {unit.show(fitted.cloth)}{lowered}, with {unit.show(spare)} to spare\n"
 }
 
 pub fn print_line(division: Division) -> Text {
@@ -70,8 +76,11 @@ pub fn advice(plan: Plan) -> Text {
   problem = "this preview would stretch the cloth"
   hundredths =
     plan.layout.fullness_to_try() else return "{problem}, since the ties gather a repeat to nothing"
-  fullness = "{hundredths / 100}.{(hundredths % 100).zero_pad(2)}".without_trailing_zeros()
-  "{problem}, so try --fullness {fullness}, or leave it out"
+  "{problem}, so try --fullness {fullness(hundredths)}, or leave it out"
+}
+
+pub fn fullness(hundredths: Int) -> Text {
+  "{hundredths / 100}.{(hundredths % 100).zero_pad(2)}".without_trailing_zeros()
 }
 
 fn percent(fraction: F64, places: Int = 1) -> Text {
