@@ -21,9 +21,13 @@ pub fn plan_within(
 ) -> (Plan, Fit) {
   repeats = plan.most_across(given, cloth)
 
-  // This isn't made a plan unless it fits, since it might be refused for dots that I won't mark.
-  asked = relax.relax(given, fullness)
-  if repeats * asked.width >= panel.width { return (Plan(asked, panel), Fit { cloth }) }
+  // Relaxing a large repeat can take over a minute, so it's skipped for a fullness that won't fit.
+  is_too_full = fullness is some(ratio) and repeats * relax.width_at(given, ratio) < panel.width
+  if not is_too_full {
+    // This isn't made a plan unless it fits, since it might be refused for dots that I won't mark.
+    asked = relax.relax(given, fullness)
+    if repeats * asked.width >= panel.width { return (Plan(asked, panel), Fit { cloth }) }
+  }
 
   hundredths = greatest_fullness(given, panel, repeats) else fail TooNarrow.at_any_fullness
   lowered = Plan(relax.relax_to(given, (100 * given.flat_width()).ceil_div(hundredths)), panel)

@@ -72,14 +72,16 @@ pub fn relax(pattern: Pattern, fullness: Fullness? = none) -> Layout {
   claim if succeeds { result.gathering.follows(pattern) }
   claim (fails gather.EndlessChain) == chain.has_endless_chain(pattern)
 
-  if fullness is some(ratio) {
-    // Rounding down could cost a repeat that isn't needed.
-    return relax_to(pattern, whole(rounded_up(F64(pattern.flat_width()) / ratio)))
-  }
+  if fullness is some(ratio) { return relax_to(pattern, width_at(pattern, ratio)) }
 
   var cloth = Cloth(pattern)
   found = cloth.settle(none)
   cloth.rounded(found, estimated_extent(found.width, pattern.column_spacing))
+}
+
+// A repeat's width at this fullness. Rounding down could cost a repeat that isn't needed.
+pub fn width_at(pattern: Pattern, fullness: Fullness) -> Extent {
+  whole(rounded_up(F64(pattern.flat_width()) / fullness))
 }
 
 // The layout of this width that has the most height. If the cloth can't open that far, the usual
