@@ -1,5 +1,6 @@
 // Fits a plan's dots to the width of the cloth. The cloth holds only so many repeats, so a lower
 // fullness lets each of them cover more of the panel.
+import ./gather
 import ./length { Micrometers }
 import ./pattern { Pattern }
 import ./plan { Panel, Plan }
@@ -13,13 +14,58 @@ pub data Fit { cloth: Micrometers, lowered_to: Hundredths? = none }
 
 pub type TooNarrow = at_any_fullness | would_stretch(Hundredths)
 
+// Whether the dots fit the cloth when each repeat gathers to this width.
+spec fn fits(cloth: Int, given: Pattern, panel: Panel, width: Int) -> Bool {
+  gathering = gather.gather(given) catch _ { return false }
+  width >= 1 and plan.span_of(given, gathering, panel.width.ceil_div(width)) <= cloth
+}
+
+spec fn width_for(given: Pattern, hundredths: Hundredths) -> Int {
+  (100 * given.flat_width()).ceil_div(hundredths)
+}
+
 pub fn plan_within(
   cloth: Micrometers,
   given: Pattern,
   fullness: Fullness?,
   panel: Panel,
 ) -> (Plan, Fit) {
+  claim if succeeds { result.0.span() <= cloth and result.1.cloth == cloth }
+  claim if succeeds { result.0.layout.pattern == given and result.0.panel == panel }
+
+  // The plan is the one that I asked for, unless that doesn't fit.
+  claim if succeeds and result.1.lowered_to is none {
+    identical(result.0.layout, relax.relax(given, fullness))
+  }
+
+  claim if (succeeds and result.1.lowered_to is not none) or fails TooNarrow(_) {
+    not fits(
+      cloth,
+      given,
+      panel,
+      if fullness is some(ratio) { relax.width_at(given, ratio) } else { relax.relax(given).width },
+    )
+  }
+
+  // A fullness that's lowered is the greatest that fits, and is never flagged.
+  claim if succeeds and result.1.lowered_to is some(lowered) {
+    result.0.layout.width == width_for(given, lowered)
+      and result.0.stretch is none
+      and every other: Hundredths {
+        fits(cloth, given, panel, width_for(given, other)) == (other <= lowered)
+      }
+  }
+
+  claim if fails TooNarrow(:at_any_fullness) {
+    every other: Hundredths { not fits(cloth, given, panel, width_for(given, other)) }
+  }
+
   repeats = plan.most_across(given, cloth)
+  prove every width: Int {
+    if width >= 1 {
+      fits(cloth, given, panel, width) == (repeats * width >= panel.width)
+    }
+  }
 
   // Relaxing a large repeat can take over a minute, so it's skipped for a fullness that won't fit.
   is_too_full = fullness is some(ratio) and repeats * relax.width_at(given, ratio) < panel.width
@@ -31,6 +77,9 @@ pub fn plan_within(
 
   hundredths = greatest_fullness(given, panel, repeats) else fail TooNarrow.at_any_fullness
   lowered = Plan(relax.relax_to(given, (100 * given.flat_width()).ceil_div(hundredths)), panel)
+  prove repeats * width_for(given, hundredths) >= panel.width
+  prove lowered.layout.width == width_for(given, hundredths)
+  prove lowered.across <= repeats
 
   // Flagging it would be no help, since any fullness that I tried would be lowered to this again.
   if lowered.stretch is not none { fail TooNarrow.would_stretch(hundredths) }
@@ -40,6 +89,10 @@ pub fn plan_within(
 // The greatest fullness at which this many repeats cover the panel's width.
 fn greatest_fullness(given: Pattern, panel: Panel, repeats: Int) -> Hundredths? {
   require repeats < panel.width
+  claim every hundredths: Hundredths {
+    (repeats * width_for(given, hundredths) >= panel.width)
+      == (result is some(greatest) and hundredths <= greatest)
+  }
 
   if repeats < 1 { return none }
 

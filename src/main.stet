@@ -57,6 +57,8 @@ fn make_plan(text: Str, options: Options) -> (Plan, Fit?) {
       and result.0.panel.height == options.height.micrometers
   }
 
+  claim if succeeds and options.cloth is some(cloth) { result.0.span() <= cloth.micrometers }
+
   panel = Panel { width: options.width.micrometers, height: options.height.micrometers }
   {
     given = pattern.parse(text)
@@ -155,7 +157,12 @@ fn run(options: Options) -> Exit {
     }
   }
 
-  // A pattern, a panel or a paper that's refused leaves every file as it was.
+  // I'm never told to mark dots that span more than my cloth.
+  claim before deliver(delivered, _, _, _) {
+    if options.cloth is some(cloth) { delivered.span() <= cloth.micrometers }
+  }
+
+  // A pattern, a panel, a cloth or a paper that's refused leaves every file as it was.
   claim if fails Failure { exit: :refused, .. } { io.save never called and io.remove never called }
 
   text = io.read_text(options.pattern.path()) catch e {

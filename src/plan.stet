@@ -40,6 +40,15 @@ spec fn is_fewest(repeats: Int, each_repeat: Int, needed: Int) -> Bool {
   repeats >= 1 and repeats * each_repeat >= needed and (repeats - 1) * each_repeat < needed
 }
 
+// The distance from the grid's first column to its last.
+pub spec fn Plan.span(self) -> Int { (@grid.columns - 1) * @layout.pattern.column_spacing }
+
+// That distance, in a plan that has this many repeats across.
+pub spec fn span_of(given: Pattern, gathering: Gathering, across: Int) -> Int {
+  (corner_of_one_repeat(gathering).column + (across - 1) * given.repeat.columns)
+    * given.column_spacing
+}
+
 // Whether the grid closes the last of this many repeats, and each dot's knot fits in all of them.
 spec fn has_room(given: Pattern, grid: Grid, across: Int, down: Int) -> Bool {
   grid.columns > across * given.repeat.columns
@@ -66,6 +75,10 @@ pub fn Plan.new(take layout: Layout, panel: Panel) -> Plan {
     identical(result.layout, old layout) and result.panel == panel
   }
 
+  claim if succeeds {
+    result.span() == span_of(result.layout.pattern, result.layout.gathering, result.across)
+  }
+
   across = panel.width.ceil_div(layout.width)
   down = panel.height.ceil_div(layout.height)
 
@@ -83,6 +96,9 @@ pub fn Plan.new(take layout: Layout, panel: Panel) -> Plan {
 // The last dot of the grid for a single repeat. That has a line of dots to close the repeat, and
 // more if its knots need it.
 fn corner_of_one_repeat(gathering: Gathering) -> Dot {
+  claim result.column >= gathering.repeat.columns and result.row >= gathering.repeat.rows
+  claim every dots in gathering.clusters() { is_within(dots, result) }
+
   closing = Dot { column: gathering.repeat.columns, row: gathering.repeat.rows }
   clusters = gathering.clusters()
   reached = [closing] + clusters.flat_map(dots => dots)
@@ -95,6 +111,12 @@ fn corner_of_one_repeat(gathering: Gathering) -> Dot {
 
 // The most repeats across whose grid is no wider than the cloth. It's below 1 if none fits.
 pub fn most_across(given: Pattern, cloth: Micrometers) -> Int {
+  claim if succeeds {
+    every across: Int {
+      (across <= result) == (span_of(given, gather.gather(given), across) <= cloth)
+    }
+  }
+
   spare_columns = cloth / given.column_spacing - corner_of_one_repeat(gather.gather(given)).column
   1 + spare_columns.floor_div(given.repeat.columns)
 }
@@ -109,6 +131,8 @@ pub fn Plan.finished_size(self) -> (Int, Int) {
 
 // The distances from the first marked dot to the last, in micrometers.
 pub fn Plan.flat_size(self) -> (Int, Int) {
+  claim result.0 == @span()
+
   corner = @layout.flat_position(Dot { column: @grid.columns - 1, row: @grid.rows - 1 })
   (corner.x, corner.y)
 }

@@ -69,7 +69,11 @@ pub fn relax(pattern: Pattern, fullness: Fullness? = none) -> Layout {
       and every tie in pattern.ties { result.gathering.joins(tie) }
   }
 
-  claim if succeeds { result.gathering.follows(pattern) }
+  claim if succeeds {
+    result.gathering.follows(pattern) and result.gathering == gather.gather(pattern)
+  }
+
+  claim if succeeds and fullness is some(ratio) { result.width == width_at(pattern, ratio) }
   claim (fails gather.EndlessChain) == chain.has_endless_chain(pattern)
 
   if fullness is some(ratio) { return relax_to(pattern, width_at(pattern, ratio)) }
@@ -87,6 +91,10 @@ pub fn width_at(pattern: Pattern, fullness: Fullness) -> Extent {
 // The layout of this width that has the most height. If the cloth can't open that far, the usual
 // layout is pulled out to it.
 pub fn relax_to(pattern: Pattern, width: Extent) -> Layout {
+  claim if succeeds { result.pattern == pattern and result.width == width }
+  claim if succeeds { result.gathering == gather.gather(pattern) }
+  claim (fails gather.EndlessChain) == chain.has_endless_chain(pattern)
+
   var cloth = Cloth(pattern)
   held = cloth.settle(width)
   if held.width * rounding_give >= F64(width) { return cloth.rounded(held, width) }
