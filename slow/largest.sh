@@ -12,6 +12,12 @@ printf 'repeat 2 x 2\nspacing 5mm\ntie 0,0 1,0\ntie 1,1 2,1\n' > "$folder/small"
 "$PROGRAM" "$folder/small" --width 4995mm --height 8650mm --out "$folder" > "$folder/out"
 grep -F '999 x 999 repeats: 1999 x 1999 dots' "$folder/out"
 
+# The same grid, lowered to fit the cloth.
+"$PROGRAM" "$folder/small" --width 4995mm --height 8650mm --fullness 3 --cloth 9990mm \
+  --out "$folder" > "$folder/out"
+grep -F '999 x 999 repeats: 1999 x 1999 dots' "$folder/out"
+grep -F 'a width of 9990 mm at fullness 2, with 0 mm to spare' "$folder/out"
+
 # As many dots, close enough together to print.
 sed 's/5mm/2mm/' "$folder/small" > "$folder/fine"
 "$PROGRAM" "$folder/fine" --width 1998mm --height 3460mm --paper a3 --out "$folder" > "$folder/out"

@@ -34,6 +34,13 @@ expect_text out 'gathers to 14.036 x 14.967 cm'
 expect_text out 'Stretch    none'
 expect_well_formed smocking/dots.svg smocking/gathered.svg
 
+# The widest cloth that there can be. As asked, this plan would take 30 million dots.
+printf 'repeat 2 x 2\nspacing 10cm\ntie 0,0 1,0\ntie 1,1 2,1\n' > coarse
+"$PROGRAM" coarse --width 40000cm --height 1cm --fullness 2500 --cloth 100000cm > out
+expect_text out 'Mark       5000 x 1 repeats: 10001 x 3 dots'
+expect_text out 'Fits       a width of 100000 cm at fullness 2.5, with 0 cm to spare'
+test "$(grep -c '<circle' smocking/dots.svg)" = $((10001 * 3))
+
 # The most pages that there can be. Each is well formed, and together they have every dot once, and
 # the shared ones again.
 "$PROGRAM" honeycomb --width 170cm --height 203cm --paper a4 > out
