@@ -741,3 +741,59 @@ test "the fullness to try isn't flagged on the same cloth" with scenarios {
     expect again.exit_code == code and (again.stdout + again.stderr).contains(line)
   })
 }
+
+const sixteenths = "repeat 2 x 2\nspacing 3/16in x 3/8in\ntie 0,0 1,0\ntie 1,1 2,1"
+
+test "192 spacings of 3/16in are just 36 in" with scenarios {
+  with_tool(() => {
+    size = "--width 18in --height 3in"
+    expect run_pattern(sixteenths, size).stdout.contains("Cloth      36 x 3.75 in ")
+    expect run_pattern(sixteenths, "{size} --cloth 36in").stdout
+      .contains("Fits       a width of 36 in, with 0 in to spare\n")
+  })
+}
+
+test "a fullness that fits exactly in sixteenths isn't lowered" with scenarios {
+  with_tool(() => {
+    text = sixteenths.replace("3/8in", "1/2in")
+    expect run_pattern(text, "--width 1in --height 1.5in --fullness 3 --cloth 3in")
+      == CommandResult {
+        stdout: """
+          Repeat     0.375 x 1 in gathers to 0.125 x 0.992 in
+          Shrinkage  66.7% in width, 0.8% in height
+          Mark       8 x 2 repeats: 17 x 5 dots, 0.188 x 0.5 in apart
+          Cloth      3 x 2 in from the first dot to the last, before seam allowances
+          Fits       a width of 3 in, with 0 in to spare
+          Sew        40 knots of 80 dots, which gathers 85 dots into 45 points
+          Finished   about 1 x 1.984 in, for a panel of 1 x 1.5 in
+          Stretch    none
+          Saved      smocking/dots.svg and smocking/gathered.svg
+
+          """,
+      }
+  })
+}
+
+test "pleats in sixteenths fit their own span, and no less" with scenarios {
+  with_tool(() => {
+    (text, size) =
+      ("repeat 12 x 1\nspacing 3/16in x 1in\ntie 0,0 8,0", "--width 2.9in --height 2.5in")
+    expect run_pattern(text, "{size} --cloth 9in") == CommandResult {
+      stdout: """
+        Repeat     2.25 x 1 in gathers to 0.75 x 1 in
+        Shrinkage  66.7% in width, 0% in height
+        Mark       4 x 3 repeats: 49 x 4 dots, 0.188 x 1 in apart
+        Cloth      9 x 3 in from the first dot to the last, before seam allowances
+        Fits       a width of 9 in, with 0 in to spare
+        Sew        16 knots of 32 dots, which gathers 196 dots into 180 points
+        Finished   about 3 x 3 in, for a panel of 2.9 x 2.5 in
+        Stretch    none
+        Saved      smocking/dots.svg and smocking/gathered.svg
+
+        """,
+    }
+
+    short = run_pattern(text, "{size} --cloth 8.999in")
+    expect short.exit_code == 1 and short.stdout == "" and short.stderr.contains("too narrow")
+  })
+}
