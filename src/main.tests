@@ -1,5 +1,6 @@
 // These tests run the real main on a simulated machine.
 import server/scenarios { CommandResult, read_file, run_command, write_file }
+import ./picture
 import ./samples { Job, Percent, Sketch, honeycomb }
 
 fn with_tool(scene: fn()) {
@@ -795,5 +796,51 @@ test "pleats in sixteenths fit their own span, and no less" with scenarios {
 
     short = run_pattern(text, "{size} --cloth 8.999in")
     expect short.exit_code == 1 and short.stdout == "" and short.stderr.contains("too narrow")
+  })
+}
+
+// A spacing as it's written, and its micrometers as a numerator and a denominator.
+data Fraction { text: Text, above: Int, below: Int }
+
+fn fraction(above: Part, below: Part, unit: length.Unit, is_decimal: Bool) -> Fraction {
+  if is_decimal {
+    places = 4 * 100 * above + below
+    return Fraction {
+      text: "1.{places.zero_pad(5)}{unit.suffix()}",
+      above: (100_000 + places) * unit.micrometers,
+      below: 100_000,
+    }
+  }
+
+  Fraction {
+    text: "1-{above}/{below}{unit.suffix()}",
+    above: (below + above) * unit.micrometers,
+    below,
+  }
+}
+
+type Parts = (Part, Part, length.Unit, Bool)
+
+test "the dots span the spacing as written times their spacings, wherever that's shown or used" (
+  written: (Parts, Parts),
+  columns: Part,
+  rows: Part,
+) with scenarios {
+  [across, down] =
+    [written.0, written.1].map(it => fraction(it.0, it.1, it.2, it.3)) else panic("there are two")
+  width = (columns * across.above).ceil_div(across.below)
+  height = (rows * down.above).ceil_div(down.below)
+  text = "repeat 1 x 1\nspacing {across.text} x {down.text}"
+  size = "--width {in_mm(width)} --height {in_mm(height)}"
+  with_tool(() => {
+    span = length.Unit.mm.show_size(width, height)
+    fitted = run_pattern(text, "{size} --cloth {in_mm(width)}").stdout
+    expect fitted.contains("Cloth      {span} from ") and fitted.contains(" mm, with 0 mm to spare")
+    expect run_pattern(text, "{size} --cloth {in_mm(width - 1)}").stderr.contains("too narrow")
+
+    svg = read_file("smocking/dots.svg") else panic("the chart is missing")
+    last = picture.centers(svg, "dots").last() else panic("the chart has no dots")
+    expect svg.contains(", over {span}<")
+    expect width - 1 <= last.x <= width and height - 1 <= last.y <= height
   })
 }
