@@ -42,8 +42,10 @@
   micrometers, so 20 mm that gathers to a third of 10 mm gives 6.01. If the ties gather a repeat to
   nothing, the line says so and names no fullness.
 - A plan fits the cloth if its grid, from the first column to the last, is no wider. That includes
-  any columns that the last repeat's knots need. An exact fit counts, with the cloth and the spacing
-  rounded as below, so 144 spacings of 1/6in need 24.004 in.
+  any columns that the last repeat's knots need. An exact fit counts.
+- The dots' span, each way, is the spacing as I wrote it times the number of spacings, and only that
+  total is rounded up, so 144 spacings of 1/6in are 24 in. The chart and the pages mark the dots at
+  that spacing too. The estimate and the check for stretch go by the rounded spacing.
 - A plan that fits is the same as without `--cloth`, even if it's flagged. The fullness that it then
   names may need more cloth, in which case that run is lowered or refused like any other.
 - A plan that doesn't fit gives way to the one at the greatest fullness, in hundredths, that does.

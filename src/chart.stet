@@ -1,7 +1,7 @@
 // Draws the dots to mark on the flat cloth, and the ties to sew between them.
 import markup
 import ./length { Unit }
-import ./pattern { Dot, Pattern }
+import ./pattern { Dot, Pitch }
 import ./plan { Plan }
 import ./report
 import ./route { Route, route_of }
@@ -28,14 +28,15 @@ pub fn chart(plan: Plan, unit: Unit) -> Text {
     spill: scale / 2.0,
   }
 
-  dots = dot_group("dots", plan.layout.pattern, plan.grid.dots(), scale)
+  dots = dot_group("dots", plan.layout.pattern.pitch(), plan.grid.dots(), scale)
   page.svg(Html.join([guides(plan, page), ties(plan, scale), dots]))
 }
 
 // Shades the first repeat, rules off the rest, and numbers their columns and rows.
 fn guides(plan: Plan, page: Sheet) -> Html {
   pattern = plan.layout.pattern
-  (width, height) = (F64(pattern.flat_width()), F64(pattern.flat_height()))
+  corner = pattern.pitch().place(Dot { column: pattern.repeat.columns, row: pattern.repeat.rows })
+  (width, height) = (corner.x, corner.y)
   size = 0.75 * page.type_size()
   gap = -page.spill - size / 2.0
   var lines = "", numbers = List<Html>()
@@ -74,11 +75,10 @@ fn numbering_step(repeat_length: F64, room: F64) -> Int {
 }
 
 fn ties(plan: Plan, scale: F64) -> Html {
+  pitch = plan.layout.pattern.pitch()
   var paths: Html = ""
   for knot in plan.knots() {
-    for tie in knot.ties {
-      paths.add(tie_path(route_of(plan.layout.pattern, tie, scale)))
-    }
+    for tie in knot.ties { paths.add(tie_path(route_of(pitch, tie, scale))) }
   }
 
   tie_group("ties", paths, scale)
@@ -90,11 +90,11 @@ pub fn tie_group(id: Str, paths: Html, scale: F64) -> Html {
   "<g id='{id}' fill='none' stroke='{thread}' stroke-width='{mm(scale / 12.0)}'>\n{paths}</g>\n"
 }
 
-pub fn dot_group(id: Str, pattern: Pattern, dots: [Dot], scale: F64) -> Html {
+pub fn dot_group(id: Str, pitch: Pitch, dots: [Dot], scale: F64) -> Html {
   radius = mm(scale / 11.0)
   var circles: Html = ""
   for dot in dots {
-    place = pattern.flat(dot)
+    place = pitch.place(dot)
     circles.add("<circle cx='{mm(place.x)}' cy='{mm(place.y)}' r='{radius}'/>\n")
   }
 

@@ -90,12 +90,11 @@ test "a tie of any length and slope is drawn between its dots, and touches no ot
 ) {
   if right == 0 and down == 0 { return }
 
-  given = pattern.Pattern {
-    repeat: pattern.Repeat { columns: side_for(right), rows: side_for(down) },
-    column_spacing: spacings.0,
-    row_spacing: spacings.1,
-    ties: [Tie { from: Dot { column: 0, row: 0 }, to: Dot { column: right, row: down } }],
-  }
+  given = samples.pattern_of(
+    pattern.Repeat { columns: side_for(right), rows: side_for(down) },
+    spacings,
+    [Tie { from: Dot { column: 0, row: 0 }, to: Dot { column: right, row: down } }],
+  )
 
   expect_a_true_chart(Plan(relax.relax(given), plan.Panel { width: 1, height: 1 }))
 }

@@ -1,5 +1,7 @@
 // Lengths as a dressmaker writes them. They're kept in whole micrometers, and are all rounded up,
-// so that a panel that's an exact number of spacings is never longer than that many of them.
+// so that a panel that's an exact number of spacings is never longer than that many of them. A
+// spacing is also kept as it was written, since its rounding would add up along a row of dots.
+import big { Integer, Nat }
 
 // Up to a kilometer, which keeps the arithmetic on lengths from overflowing.
 pub type Micrometers = Int where 1 <= it <= 1_000_000_000
@@ -38,19 +40,70 @@ pub Length is Shown, FromText {
   fn read(text: Str) -> Length? { parse_length(text) }
 }
 
-// Reads a length such as 12mm, 1.5cm, 3/8in or 1-1/2in.
-pub fn parse_length(text: Str) -> Length? {
-  unit = try Unit.all.first_where(each_unit => text.ends_with(each_unit.suffix()))
-  amount = try parse_amount(text.trim_suffix(unit.suffix()).trim())
-  exact = amount * F64(unit.micrometers)
+// A length that hasn't been rounded, as a fraction of micrometers.
+pub type Written { numerator: Integer, denominator: Integer }
+  claim @numerator.value() > 0 and @denominator.value() > 0
+
+pub Written is Equal
+
+pub fn Written.whole(micrometers: Micrometers) -> Written {
+  Written { numerator: Integer.from_int(micrometers), denominator: Integer.from_int(1) }
+}
+
+// This many of the length, end to end. Only the total is rounded up.
+pub spec fn Written.total(self, count: Int) -> Int {
+  (count * @numerator.value()).ceil_div(@denominator.value())
+}
+
+pub proof fn more_is_no_shorter(written: Written, fewer: Int, more: Int) {
+  claim if fewer <= more { written.total(fewer) <= written.total(more) }
+}
+
+pub fn Written.times(self, count: Int) -> Int {
+  claim result == @total(count)
+
+  @numerator.mul_int(count).div_rounded(@denominator, :ceiling)?.to_int()
+    else panic("a grid's size fits an Int")
+}
+
+// The most of this length that fit end to end in another.
+pub fn Written.most_in(self, room: Micrometers) -> Int {
+  claim @total(result) <= room < @total(result + 1)
+
+  @denominator.mul_int(room).div_rounded(@numerator, :floor)?.to_int()
+    else panic("a length is at least half a micrometer")
+}
+
+pub fn Written.to_float(self) -> F64 {
+  @numerator.divide_to_float(@denominator) else F64.infinity()
+}
+
+// Returns none if the length is out of range.
+pub fn Written.rounded(self) -> Micrometers? {
+  exact = @to_float()
   if exact < 0.5 { return none }
-  Length { micrometers: try Micrometers.of(try rounded_up(exact).to_int()), unit }
+  Micrometers.of(try rounded_up(exact).to_int())
 }
 
 // A whole number that the last digit of a product or a quotient has put a hair over stays as it is.
 pub fn rounded_up(micrometers: F64) -> F64 { (micrometers * (1.0 - 1e-14)).ceil() }
 
-fn parse_amount(text: Str) -> F64? {
+pub fn parse_length(text: Str) -> Length? {
+  (written, unit) = try parse_written(text)
+  Length { micrometers: try written.rounded(), unit }
+}
+
+// Reads a length such as 12mm, 1.5cm, 3/8in or 1-1/2in.
+pub fn parse_written(text: Str) -> (Written, Unit)? {
+  unit = try Unit.all.first_where(each_unit => text.ends_with(each_unit.suffix()))
+  (amount, denominator) = try parse_amount(text.trim_suffix(unit.suffix()).trim())
+  numerator = amount.mul_int(unit.micrometers)
+  if numerator.sign() <= 0 or denominator.sign() <= 0 { return none }
+  (Written { numerator, denominator }, unit)
+}
+
+// Returns a numerator and a denominator.
+fn parse_amount(text: Str) -> (Integer, Integer)? {
   (above, some(below)) = text.cut('/') else return parse_decimal(text)
   (whole, numerator) = if above.cut('-') is (first, some(rest)) {
     (first, rest)
@@ -58,12 +111,15 @@ fn parse_amount(text: Str) -> F64? {
     ("0", above)
   }
 
-  denominator = try below.parse_digits(10)
-  if denominator == 0 { return none }
-  F64(try whole.parse_digits(10)) + F64(try numerator.parse_digits(10)) / F64(denominator)
+  denominator = try parse_digits(below)
+  ((try parse_digits(whole)).mul(denominator).add(try parse_digits(numerator)), denominator)
 }
 
-// Reads digits with an optional point, but no sign, exponent or "inf".
-pub fn parse_decimal(text: Str) -> F64? {
-  if text.bytes.all(byte => byte.is_digit() or byte == '.') { text.to_float() } else { none }
+// Reads digits with an optional point, but no sign or exponent.
+fn parse_decimal(text: Str) -> (Integer, Integer)? {
+  (whole, after_point) = text.cut('.')
+  places = after_point else ""
+  (try parse_digits(whole + places), Integer.from_int(10).pow(places.size))
 }
+
+fn parse_digits(text: Str) -> Integer? { Nat.parse_decimal(text, text.size)?.to_integer() }

@@ -45,3 +45,20 @@ test "lengths are shown without needless zeros" {
   expect Unit.cm.show(8_660) == "0.866 cm"
   expect Unit.inches.show_size(9_525, 254_000) == "0.375 x 10 in"
 }
+
+test "only a total is rounded, however many digits the length has" {
+  (text, total) = each(
+    ("1/6in", 609_600),
+    ("0.166666666666666666666666666666in", 609_600),
+    ("0.166666666666666666666666666667in", 609_601),
+    ("1000000000000000000/6000000000000000000in", 609_600),
+  )
+  (written, _) = parse_written(text) else panic("it's a length")
+  expect written.times(144) == total
+  expect written.most_in(total) == 144 and written.most_in(total - 1) == 143
+}
+
+test "a decimal needs digits on only one side of its point" {
+  expect micrometers_in(".5mm") == 500 and micrometers_in("5.mm") == 5_000
+  expect parse_length(each(".mm", "+5mm", "5.+5mm")) is none
+}

@@ -5,7 +5,7 @@ import vectors { Vec2 }
 import ./chart
 import ./length { Unit }
 import ./paper { Division, Page, Paper, Way }
-import ./pattern { Dot, Pattern, RepeatSide }
+import ./pattern { Dot, Pitch, Repeat, RepeatSide }
 import ./plan { Plan }
 import ./report
 import ./route { Route, Window, route_of }
@@ -32,14 +32,14 @@ const number_gap = 5_600.0
 
 pub fn pages(plan: Plan, division: Division, unit: Unit) -> Text {
   pattern = plan.layout.pattern
-  scale = min(pattern.closest_spacing(), max_scale)
-  routes = plan.knots().flat_map(knot => knot.ties.map(tie => route_of(pattern, tie, scale)))
+  (pitch, scale) = (pattern.pitch(), min(pattern.closest_spacing(), max_scale))
+  routes = plan.knots().flat_map(knot => knot.ties.map(tie => route_of(pitch, tie, scale)))
   bounds = routes.map(route => route.bounds())
   (width, height) = division.paper.size(division.way)
   size = Vec2 { x: F64(width), y: F64(height) }
   var sheets: Html = ""
   for page in division.pages() {
-    part = Part { pattern, page, scale }
+    part = Part { repeat: pattern.repeat, pitch, page, scale }
     sheets.add("""
       <svg xmlns="http://www.w3.org/2000/svg" width="{mm(size.x)}mm" height="{mm(size.y)}mm" viewBox="0 0 {pair(size)}" font-family="sans-serif" fill="{ink}">
       {captions(plan, division, page, unit)}
@@ -100,11 +100,11 @@ fn captions(plan: Plan, division: Division, page: Page, unit: Unit) -> Html {
 }
 
 // A page's part of the chart.
-data Part { pattern: read Pattern, page: Page, scale: F64 }
+data Part { repeat: Repeat, pitch: Pitch, page: Page, scale: F64 }
 
 // From the page's first dot to its last.
 fn Part.area(self) -> Window {
-  Window { low: @pattern.flat(@page.first), high: @pattern.flat(@page.last) }
+  Window { low: @pitch.place(@page.first), high: @pitch.place(@page.last) }
 }
 
 // The area and half the scale around it. That holds the bend of a tie along its edge, and cuts off
@@ -129,15 +129,15 @@ fn Part.dots(self) -> Html {
   (first, last) = (@page.first, @page.last)
   grid = Grid { columns: last.column - first.column + 1, rows: last.row - first.row + 1 }
   dots = grid.dots().map(dot => first.step(dot.column, dot.row))
-  chart.dot_group("dots-{@page.number}", @pattern, dots, @scale)
+  chart.dot_group("dots-{@page.number}", @pitch, dots, @scale)
 }
 
 // The chart's shading and rules, and the numbers of the columns and rows.
 fn Part.guides(self, plan: Plan) -> Html {
   (first, last, area) = (@page.first, @page.last, @area())
-  columns = ruled(first.column, last.column, @pattern.repeat.columns, plan.across)
-  rows = ruled(first.row, last.row, @pattern.repeat.rows, plan.down)
-  (across, down) = (F64(@pattern.column_spacing), F64(@pattern.row_spacing))
+  columns = ruled(first.column, last.column, @repeat.columns, plan.across)
+  rows = ruled(first.row, last.row, @repeat.rows, plan.down)
+  (across, down) = (@pitch.across, @pitch.down)
   var lines = "", numbers = List<Html>()
   for column in columns {
     lines.add("M{mm(F64(column) * across)} {mm(area.low.y)}V{mm(area.high.y)}")
@@ -171,7 +171,7 @@ fn Part.guides(self, plan: Plan) -> Html {
 // The page's share of the first repeat.
 fn Part.shading(self) -> Html {
   area = @area()
-  size = area.high.min(@pattern.flat_size()) - area.low
+  size = area.high.min(@pitch.place(Dot { column: @repeat.columns, row: @repeat.rows })) - area.low
   if size.x <= 0.0 or size.y <= 0.0 { return "" }
   "<rect id='repeat-{@page.number}' x='{mm(area.low.x)}' y='{mm(area.low.y)}' width='{mm(size.x)}' height='{mm(size.y)}' fill='{chart.shade_color}'/>\n"
 }

@@ -1,7 +1,7 @@
 import random
 import ./layout { Spot }
 import ./model
-import ./pattern { Repeat, Tie }
+import ./pattern { Pattern, Tie }
 import ./picture { attribute, element, lines_in_group, micrometers }
 import ./plan { Panel }
 import ./relax
@@ -99,7 +99,7 @@ fn whole_ties(planned: Plan) -> List<Text> {
     return lines_in_group(chart.chart(planned, :mm), "ties")
   }
 
-  sewn.map(tie => "<path d='{route_of(given, tie, 10_000.0).path()}'/>")
+  sewn.map(tie => "<path d='{route_of(given.pitch(), tie, 10_000.0).path()}'/>")
 }
 
 // Lines the pages up, and compares each with its part of the whole.
@@ -164,8 +164,7 @@ fn spread_over_pages(seed: u64) -> Plan {
   given.ties.truncate(2)
   spacings = [1000 + rng.below(40_000), 40_000 + rng.below(110_000)]
   at = rng.below(2)
-  (given.column_spacing, given.row_spacing) = (spacings[at], spacings[1 - at])
-  laid = relax.relax(given)
+  laid = relax.relax(samples.pattern_of(given.repeat, (spacings[at], spacings[1 - at]), given.ties))
   Plan(laid, Panel {
     width: laid.width * (1 + rng.below(3)),
     height: laid.height * (1 + rng.below(3)),

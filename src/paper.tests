@@ -3,7 +3,7 @@ import ./pattern { Repeat }
 import ./samples { dot }
 
 fn plain(column_spacing: Spacing, row_spacing: Spacing) -> Pattern {
-  Pattern { repeat: Repeat { columns: 1, rows: 1 }, column_spacing, row_spacing, ties: [] }
+  samples.pattern_of(Repeat { columns: 1, rows: 1 }, (column_spacing, row_spacing), [])
 }
 
 fn on_a4(spacing: Spacing, columns: Size, rows: Size) -> Division {

@@ -5,7 +5,7 @@
 //     tie 0,0 1,0            # two or more dots, each as COLUMN,ROW
 //     tie 1,1 2,1            # column 2 is column 0 of the next repeat
 import vectors { Vec2 }
-import ./length { Micrometers }
+import ./length { Micrometers, Written }
 
 pub const max_repeat_side = 100
 pub const max_tie_reach = 10_000
@@ -67,7 +67,16 @@ pub proof fn whole_repeats(line: Int, repeats: Int, side: RepeatSide) {
   claim (line + repeats * side).floor_mod(side) == line.floor_mod(side)
 }
 
-pub data Pattern { repeat: Repeat, column_spacing: Spacing, row_spacing: Spacing, ties: List<Tie> }
+pub data Pattern {
+  repeat: Repeat,
+  // The estimate goes by these, which are rounded up.
+  column_spacing: Spacing,
+  row_spacing: Spacing,
+  // The dots are marked at these, which are the same spacings as they were written.
+  written_across: Written,
+  written_down: Written,
+  ties: List<Tie>,
+}
 
 // The size of one repeat before it's gathered, in micrometers.
 pub fn Pattern.flat_width(self) -> Int { @repeat.columns * @column_spacing }
@@ -77,9 +86,21 @@ pub fn Pattern.flat_size(self) -> Vec2<F64> {
   Vec2 { x: F64(@flat_width()), y: F64(@flat_height()) }
 }
 
-// Where a dot is on the flat cloth, in micrometers.
+// Where the estimate takes a dot to be on the flat cloth, in micrometers.
 pub fn Pattern.flat(self, dot: Dot) -> Vec2<F64> {
   Vec2 { x: F64(dot.column * @column_spacing), y: F64(dot.row * @row_spacing) }
+}
+
+// How far apart the columns and the rows are marked, in micrometers.
+pub data Pitch { across: F64, down: F64 }
+
+pub fn Pattern.pitch(self) -> Pitch {
+  Pitch { across: @written_across.to_float(), down: @written_down.to_float() }
+}
+
+// Where a dot is marked.
+pub fn Pitch.place(self, dot: Dot) -> Vec2<F64> {
+  Vec2 { x: F64(dot.column) * @across, y: F64(dot.row) * @down }
 }
 
 // The pictures scale their dots and lines by this.
@@ -101,7 +122,7 @@ pub table Mistake | message: Str {
 pub data BadPattern { line: Int?, mistake: Mistake }
 
 pub fn parse(text: Str) -> Pattern {
-  var repeat: Repeat? = none, spacings: (Spacing, Spacing)? = none, ties = List<Tie>()
+  var repeat: Repeat? = none, spacings: (GivenSpacing, GivenSpacing)? = none, ties = List<Tie>()
   unix_text = text.trim_prefix("\u{feff}").replace("\r\n", "\n").replace("\r", "\n")
   for index, line in unix_text.lines() {
     content = line.cut('#').0.trim()
@@ -122,8 +143,9 @@ pub fn parse(text: Str) -> Pattern {
   }
 
   given_repeat = repeat else fail BadPattern { line: none, mistake: :no_repeat }
-  (column_spacing, row_spacing) = spacings else fail BadPattern { line: none, mistake: :no_spacing }
-  Pattern { repeat: given_repeat, column_spacing, row_spacing, ties }
+  ((column_spacing, written_across), (row_spacing, written_down)) = spacings
+    else fail BadPattern { line: none, mistake: :no_spacing }
+  Pattern { repeat: given_repeat, column_spacing, row_spacing, written_across, written_down, ties }
 }
 
 fn parse_repeat(text: Str) -> Repeat? {
@@ -133,13 +155,16 @@ fn parse_repeat(text: Str) -> Repeat? {
 
 fn parse_side(text: Str) -> RepeatSide? { RepeatSide.of(try text.trim().to_int()) }
 
-fn parse_spacings(text: Str) -> (Spacing, Spacing)? {
+type GivenSpacing = (Spacing, Written)
+
+fn parse_spacings(text: Str) -> (GivenSpacing, GivenSpacing)? {
   (across, down) = text.cut('x')
   (try parse_spacing(across), try parse_spacing(down else across))
 }
 
-fn parse_spacing(text: Str) -> Spacing? {
-  Spacing.of((try length.parse_length(text.trim())).micrometers)
+fn parse_spacing(text: Str) -> GivenSpacing? {
+  (written, _) = try length.parse_written(text.trim())
+  (try Spacing.of(try written.rounded()), written)
 }
 
 // Ties each dot on the line to the next.

@@ -8,6 +8,8 @@ test "a pattern is read, with its comments and blank lines" {
     repeat: Repeat { columns: 2, rows: 3 },
     column_spacing: 10_000,
     row_spacing: 15_000,
+    written_across: Written.whole(10_000),
+    written_down: Written.whole(15_000),
     ties: [tie((0, 0), (1, 0)), tie((1, 1), (2, 1)), tie((2, 1), (-1, 2))],
   }
 }

@@ -41,12 +41,13 @@ spec fn is_fewest(repeats: Int, each_repeat: Int, needed: Int) -> Bool {
 }
 
 // The distance from the grid's first column to its last.
-pub spec fn Plan.span(self) -> Int { (@grid.columns - 1) * @layout.pattern.column_spacing }
+pub spec fn Plan.span(self) -> Int { @layout.pattern.written_across.total(@grid.columns - 1) }
 
 // That distance, in a plan that has this many repeats across.
 pub spec fn span_of(given: Pattern, gathering: Gathering, across: Int) -> Int {
-  (corner_of_one_repeat(gathering).column + (across - 1) * given.repeat.columns)
-    * given.column_spacing
+  given.written_across.total(
+    corner_of_one_repeat(gathering).column + (across - 1) * given.repeat.columns
+  )
 }
 
 // Whether the grid closes the last of this many repeats, and each dot's knot fits in all of them.
@@ -117,8 +118,19 @@ pub fn most_across(given: Pattern, cloth: Micrometers) -> Int {
     }
   }
 
-  spare_columns = cloth / given.column_spacing - corner_of_one_repeat(gather.gather(given)).column
-  1 + spare_columns.floor_div(given.repeat.columns)
+  gathering = gather.gather(given)
+  (spacings, first) = (given.written_across.most_in(cloth), corner_of_one_repeat(gathering).column)
+  most = 1 + (spacings - first).floor_div(given.repeat.columns)
+  prove every across: Int {
+    (across <= most) == (span_of(given, gathering, across) <= cloth)
+  } by {
+    spec count = first + (across - 1) * given.repeat.columns
+    prove (across <= most) == (count <= spacings)
+    length.more_is_no_shorter(given.written_across, count, spacings)
+    length.more_is_no_shorter(given.written_across, spacings + 1, count)
+  }
+
+  most
 }
 
 // The estimated size of the smocked cloth, in micrometers.
@@ -131,10 +143,10 @@ pub fn Plan.finished_size(self) -> (Int, Int) {
 
 // The distances from the first marked dot to the last, in micrometers.
 pub fn Plan.flat_size(self) -> (Int, Int) {
-  claim result.0 == @span()
+  claim result.0 == @span() and result.1 == @layout.pattern.written_down.total(@grid.rows - 1)
 
-  corner = @layout.flat_position(Dot { column: @grid.columns - 1, row: @grid.rows - 1 })
-  (corner.x, corner.y)
+  given = @layout.pattern
+  (given.written_across.times(@grid.columns - 1), given.written_down.times(@grid.rows - 1))
 }
 
 // Every knot that lies wholly on the marked grid. One that would run off the edge is left unsewn.

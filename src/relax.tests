@@ -216,7 +216,8 @@ test "a honeycomb of any spacing has the size that geometry gives" (
 ) {
   width = min(F64(across), F64(2).sqrt() * F64(down))
   height = (F64(4 * down * down) - width * width).sqrt()
-  found = relax(Pattern { ..pattern.parse(honeycomb), column_spacing: across, row_spacing: down })
+  given = pattern.parse(honeycomb)
+  found = relax(samples.pattern_of(given.repeat, (across, down), given.ties))
   expect is_rounded_from(found.width, width) and is_rounded_from(found.height, height)
 }
 

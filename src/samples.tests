@@ -1,7 +1,7 @@
 // Patterns and helpers that several modules' tests share.
 import random
 import ./layout { Layout }
-import ./length { Micrometers }
+import ./length { Micrometers, Written }
 import ./model
 import ./pattern { Dot, Pattern, Repeat, Tie }
 import ./plan { Panel, Plan }
@@ -10,6 +10,22 @@ import ./relax
 pub const honeycomb = "repeat 2 x 2\nspacing 10mm\ntie 0,0 1,0\ntie 1,1 2,1\n"
 
 pub fn dot(column: Int, row: Int) -> Dot { Dot { column, row } }
+
+// A pattern whose spacings are whole micrometers.
+pub fn pattern_of(
+  repeat: Repeat,
+  spacings: (pattern.Spacing, pattern.Spacing),
+  ties: [Tie],
+) -> Pattern {
+  Pattern {
+    repeat,
+    column_spacing: spacings.0,
+    row_spacing: spacings.1,
+    written_across: Written.whole(spacings.0),
+    written_down: Written.whole(spacings.1),
+    ties,
+  }
+}
 
 pub fn plan_for(text: Str, width: Micrometers, height: Micrometers) -> Plan {
   Plan(relax.relax(pattern.parse(text)), Panel { width, height })
@@ -25,14 +41,12 @@ pub type Coordinate = Int where -1 <= it <= 4
 pub type Ties = List<(Coordinate, Coordinate, Coordinate, Coordinate)> where it.size <= 6
 
 pub fn Sketch.pattern(self) -> Pattern {
-  Pattern {
-    repeat: Repeat { columns: @columns, rows: @rows },
-    column_spacing: @spacings.0,
-    row_spacing: @spacings.1,
-    ties: @ties
-      .map(ends => Tie { from: dot(ends.0, ends.1), to: dot(ends.2, ends.3) })
-      .filter(tie => tie.from != tie.to),
-  }
+  ties = @ties.map(ends => Tie { from: dot(ends.0, ends.1), to: dot(ends.2, ends.3) })
+  pattern_of(
+    Repeat { columns: @columns, rows: @rows },
+    @spacings,
+    ties.filter(tie => tie.from != tie.to),
+  )
 }
 
 // The pattern without each tie that would make an endless chain, so that it can always be planned.
@@ -61,7 +75,7 @@ pub fn scattered(seed: u64, side: Int, reach: Int, spacing_digits: Int) -> Patte
 
   column_spacing = (1000 + rng.below(9000)) * Int(10).pow(rng.below(spacing_digits))
   row_spacing = (1000 + rng.below(9000)) * Int(10).pow(rng.below(spacing_digits))
-  without_endless_chains(Pattern { repeat, column_spacing, row_spacing, ties })
+  without_endless_chains(pattern_of(repeat, (column_spacing, row_spacing), ties))
 }
 
 // A few ties on a plain ground of 9 to 14 dots each way, which is too large for every dot to be an
