@@ -844,3 +844,40 @@ test "the dots span the spacing as written times their spacings, wherever that's
     expect width - 1 <= last.x <= width and height - 1 <= last.y <= height
   })
 }
+
+const flowers = "repeat 4 x 4\nspacing 10mm\ntie 1,1 2,1 2,2 1,2"
+
+test "cloth that only holds the pattern's own fullness gets that plan" with scenarios {
+  with_tool(() => {
+    size = "--width 60cm --height 9cm"
+    expect run_pattern(flowers, "{size} --fullness 1.5 --cloth 83.9cm") == CommandResult {
+      stdout: """
+        Repeat     4 x 4 cm gathers to 3 x 3 cm
+        Shrinkage  25% in width, 25% in height
+        Mark       20 x 3 repeats: 81 x 13 dots, 1 x 1 cm apart
+        Cloth      80 x 12 cm from the first dot to the last, before seam allowances
+        Fits       a width of 83.9 cm at the pattern's own fullness, with 3.9 cm to spare
+        Sew        60 knots of 240 dots, which gathers 1,053 dots into 873 points
+        Finished   about 60 x 9 cm, for a panel of 60 x 9 cm
+        Stretch    none
+        Saved      smocking/dots.svg and smocking/gathered.svg
+
+        """,
+    }
+
+    expect run_pattern(flowers, "{size} --fullness 1.5 --cloth 79.9cm") == refusal(
+      "the cloth is too narrow, since the dots only fit at fullness 1.26 or less, which would stretch it"
+    )
+  })
+}
+
+test "at the pattern's own fullness, the files are those of a run without one" with scenarios {
+  with_tool(() => {
+    size = "--width 60cm --height 9cm --paper a4"
+    _ = run_pattern(flowers, size)
+    usual = saved_files()
+    _ = run_pattern(flowers, "{size} --fullness 1.5")
+    expect run_pattern(flowers, "{size} --fullness 1.5 --cloth 80cm").exit_code == 0
+    expect saved_files() == usual
+  })
+}
