@@ -20,6 +20,13 @@ spec fn fits(cloth: Int, given: Pattern, panel: Panel, width: Int) -> Bool {
   width >= 1 and plan.span_of(given, gathering, panel.width.ceil_div(width)) <= cloth
 }
 
+// Whether the cloth holds the plan that has no fullness. That no repeat opens wider than it is when
+// flat is left to the tests.
+spec fn holds_usual_plan(cloth: Int, given: Pattern, panel: Panel) -> Bool {
+  usual = relax.relax(given) catch _ { return false }
+  usual.width <= given.flat_width() and fits(cloth, given, panel, usual.width)
+}
+
 spec fn width_for(given: Pattern, hundredths: Hundredths) -> Int {
   (100 * given.flat_width()).ceil_div(hundredths)
 }
@@ -59,6 +66,9 @@ pub fn plan_within(
   claim if fails TooNarrow(:at_any_fullness) {
     every other: Hundredths { not fits(cloth, given, panel, width_for(given, other)) }
   }
+
+  // I'm never sent for more cloth when mine would do.
+  claim if fails TooNarrow(_) { not holds_usual_plan(cloth, given, panel) }
 
   repeats = plan.most_across(given, cloth)
   prove every width: Int {

@@ -93,3 +93,18 @@ test "the plan is the one that trying each fullness in turn would find" (
     expect plan_within(cloth, given, fullness, panel) fails TooNarrow.would_stretch(_)
   }
 }
+
+// The cloth and the panel are both exact, which leaves a lowered fullness the least room.
+test "cloth that holds the plan with no fullness is never too narrow" (
+  sketch: samples.Sketch,
+  repeats: Percent,
+  opening: Percent,
+) {
+  usual = relax.relax(sketch.sewable())
+  expect usual.width <= usual.pattern.flat_width()
+
+  panel = Panel { width: repeats * usual.width, height: 1 }
+  cloth: Micrometers = span(Plan(usual, panel))
+  (planned, _) = plan_within(cloth, usual.pattern, samples.fullness_for(usual, opening), panel)
+  expect span(planned) <= cloth
+}
