@@ -1,10 +1,7 @@
 # Notes
 
 ## Open questions
-- Should `--cloth` lower the fullness so far that the cloth would stretch? The ticket asks for the
-  greatest fullness that fits, and a 30 cm honeycomb on 50 cm of cloth gets 1.66, which stretches it.
-  That plan would be flagged though I gave no fullness (rule 6), and the fullness to try would be
-  lowered and flagged again (rule 7). So for now no fullness will do, and the cloth is too narrow.
+None.
 
 ## Rules that must always hold
 1. Dots that I link by any chain of ties become exactly one point, even across repeats.
@@ -19,6 +16,7 @@
    its place, and no others.
 9. After a run that prints a plan, any pages in its folder are that plan's.
 10. With `--cloth`, the dots that I'm told to mark never span more than that width.
+11. Cloth that holds the plan without `--fullness` is never called too narrow.
 
 ## Other rules
 - The panel is pinned out square, with its rows and columns of repeats on the grain. A pattern that
@@ -49,7 +47,8 @@
 - A plan that fits is the same as without `--cloth`, even if it's flagged. The fullness that it then
   names may need more cloth, in which case that run is lowered or refused like any other.
 - A plan that doesn't fit gives way to the one at the greatest fullness, in hundredths, that does.
-  The cloth is too narrow if even 1 doesn't fit, or if the plan at that fullness would be flagged.
+  If that one would be flagged, I get the plan without `--fullness`, if it fits. Otherwise, or if even
+  1 doesn't fit, the cloth is too narrow. A fullness is never lowered so far that it would stretch.
   The limits on dots and pages apply only to the plan that fits.
 - Stretching of up to 0.02% and a micrometer each way is put down to rounding, and isn't flagged.
 - The warning names one badly stretched pair of dots, which needn't be the worst.

@@ -9,8 +9,10 @@ import ./relax { Fullness }
 // A fullness, such as 280 for 2.8.
 pub type Hundredths = Int where it >= 100
 
-// The width that there is for the dots, and the plan's fullness if it had to be lowered.
-pub data Fit { cloth: Micrometers, lowered_to: Hundredths? = none }
+// The width that there is for the dots, and the fullness at which they fit it.
+pub data Fit { cloth: Micrometers, fullness: Chosen = :as_asked }
+
+pub type Chosen = as_asked | lowered(Hundredths) | patterns_own
 
 pub type TooNarrow = at_any_fullness | would_stretch(Hundredths)
 
@@ -41,11 +43,11 @@ pub fn plan_within(
   claim if succeeds { result.0.layout.pattern == given and result.0.panel == panel }
 
   // The plan is the one that I asked for, unless that doesn't fit.
-  claim if succeeds and result.1.lowered_to is none {
+  claim if succeeds and result.1.fullness is :as_asked {
     identical(result.0.layout, relax.relax(given, fullness))
   }
 
-  claim if (succeeds and result.1.lowered_to is not none) or fails TooNarrow(_) {
+  claim if (succeeds and result.1.fullness is not :as_asked) or fails TooNarrow(_) {
     not fits(
       cloth,
       given,
@@ -55,12 +57,16 @@ pub fn plan_within(
   }
 
   // A fullness that's lowered is the greatest that fits, and is never flagged.
-  claim if succeeds and result.1.lowered_to is some(lowered) {
+  claim if succeeds and result.1.fullness is :lowered(lowered) {
     result.0.layout.width == width_for(given, lowered)
       and result.0.stretch is none
       and every other: Hundredths {
         fits(cloth, given, panel, width_for(given, other)) == (other <= lowered)
       }
+  }
+
+  claim if succeeds and result.1.fullness is :patterns_own {
+    identical(result.0.layout, relax.relax(given))
   }
 
   claim if fails TooNarrow(:at_any_fullness) {
@@ -85,15 +91,32 @@ pub fn plan_within(
     if repeats * asked.width >= panel.width { return (Plan(asked, panel), Fit { cloth }) }
   }
 
+  prove width_for(given, 100) == given.flat_width()
+  prove if holds_usual_plan(cloth, given, panel) { repeats * given.flat_width() >= panel.width }
   hundredths = greatest_fullness(given, panel, repeats) else fail TooNarrow.at_any_fullness
   lowered = Plan(relax.relax_to(given, (100 * given.flat_width()).ceil_div(hundredths)), panel)
   prove repeats * width_for(given, hundredths) >= panel.width
   prove lowered.layout.width == width_for(given, hundredths)
   prove lowered.across <= repeats
 
-  // Flagging it would be no help, since any fullness that I tried would be lowered to this again.
-  if lowered.stretch is not none { fail TooNarrow.would_stretch(hundredths) }
-  (lowered, Fit { cloth, lowered_to: hundredths })
+  if lowered.stretch is none {
+    return (lowered, Fit { cloth, fullness: :lowered(hundredths) })
+  }
+
+  // The pattern's own fullness may lie between this hundredth and the next.
+  if fullness is not none {
+    usual = relax.relax(given) catch relax.GatheredToNothing(_) {
+      fail TooNarrow.would_stretch(hundredths)
+    }
+
+    if repeats * usual.width >= panel.width {
+      own = Plan(usual, panel)
+      prove own.across <= repeats
+      return (own, Fit { cloth, fullness: :patterns_own })
+    }
+  }
+
+  fail TooNarrow.would_stretch(hundredths)
 }
 
 // The greatest fullness at which this many repeats cover the panel's width.

@@ -5,21 +5,26 @@ fn fitted(text: Str, width: Micrometers, cloth: Micrometers, fullness: Fullness?
 }
 
 test "a micrometer too little costs a repeat" {
-  expect fitted(honeycomb, 300_000, 900_000, 3.0).1.lowered_to is none
+  expect fitted(honeycomb, 300_000, 900_000, 3.0).1.fullness is :as_asked
 
   (planned, how) = fitted(honeycomb, 300_000, 899_999, 3.0)
-  expect planned.across == 44 and how.lowered_to == 293
+  expect planned.across == 44 and how.fullness == :lowered(293)
 }
 
 test "the fullness may go down to where the cloth is taut, but no further" {
-  expect fitted(honeycomb, 300_000, 600_000, 3.0).1.lowered_to == 200
+  expect fitted(honeycomb, 300_000, 600_000, 3.0).1.fullness == :lowered(200)
   expect fitted(honeycomb, 300_001, 600_000, 3.0) fails TooNarrow.would_stretch(199)
 }
 
 test "cloth with no ties may go down to fullness 1" {
   plain = "repeat 1 x 1\nspacing 10mm"
-  expect fitted(plain, 300_000, 300_000, 3.0).1.lowered_to == 100
+  expect fitted(plain, 300_000, 300_000, 3.0).1.fullness == :lowered(100)
   expect fitted(plain, 300_001, 300_000, 3.0) fails TooNarrow.at_any_fullness
+}
+
+test "a pattern that has no fullness of its own is still refused as too narrow" {
+  to_nothing = "repeat 2 x 1\nspacing 1mm\ntie 0,0 2999,0"
+  expect fitted(to_nothing, 1000, 2_999_000, 3.0) fails TooNarrow.would_stretch(200)
 }
 
 test "a plan that's flagged and doesn't fit isn't stretched further" {
@@ -35,7 +40,7 @@ test "the cloth has to hold one repeat's knots, however small the panel" {
 test "only the plan that fits is limited to 4 million dots" {
   (given, panel) = (pattern.parse(honeycomb), Panel { width: 400_000, height: 400_000 })
   expect Plan(relax.relax(given, 1e12), panel) fails plan.TooManyDots { .. }
-  expect plan_within(1_120_000, given, 1e12, panel).1.lowered_to == 280
+  expect plan_within(1_120_000, given, 1e12, panel).1.fullness == :lowered(280)
 
   tall = Panel { ..panel, height: 1_000_000_000 }
   expect plan_within(1_120_000, given, 1e12, tall) fails plan.TooManyDots { columns: 113, .. }
@@ -86,9 +91,13 @@ test "the plan is the one that trying each fullness in turn would find" (
   by_hand = Plan(relax.relax(given, F64(hundredths) / 100.0), panel)
   expect span(by_hand) <= cloth
   expect span(Plan(relax.relax(given, F64(hundredths + 1) / 100.0), panel)) > cloth
+  own = Plan(usual.layout, panel)
   if by_hand.stretch is none {
     expect plan_within(cloth, given, fullness, panel)
-      == (by_hand, Fit { cloth, lowered_to: hundredths })
+      == (by_hand, Fit { cloth, fullness: :lowered(hundredths) })
+  } else if span(own) <= cloth {
+    expect plan_within(cloth, given, fullness, panel)
+      == (own, Fit { cloth, fullness: :patterns_own })
   } else {
     expect plan_within(cloth, given, fullness, panel) fails TooNarrow.would_stretch(_)
   }

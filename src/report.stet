@@ -26,13 +26,13 @@ pub fn report(plan: Plan, unit: Unit, fitted: Fit? = none) -> Text {
 
 fn fits_line(plan: Plan, fitted: Fit, unit: Unit) -> Text {
   spare = fitted.cloth - plan.flat_size().0
-  lowered = if fitted.lowered_to is some(hundredths) {
-    " at fullness {fullness(hundredths)}"
-  } else {
-    ""
+  changed = match fitted.fullness {
+    :as_asked => ""
+    :lowered(hundredths) => " at fullness {fullness(hundredths)}"
+    :patterns_own => " at the pattern's own fullness"
   }
 
-  "Fits       a width of {unit.show(fitted.cloth)}{lowered}, with {unit.show(spare)} to spare\n"
+  "Fits       a width of {unit.show(fitted.cloth)}{changed}, with {unit.show(spare)} to spare\n"
 }
 
 pub fn print_line(division: Division) -> Text {
