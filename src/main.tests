@@ -881,3 +881,30 @@ test "at the pattern's own fullness, the files are those of a run without one" w
     expect saved_files() == usual
   })
 }
+
+const no_advice = "smock: this preview would stretch the cloth, and the cloth is too narrow for a plan that wouldn't\n"
+
+test "advice is only given if the cloth is wide enough to follow it" with scenarios {
+  (cloth, spare, message) = each((50, 2, no_advice), (60, 12, advice_to_try("2")))
+  with_tool(() => {
+    options = "--width 30cm --height 8cm --fullness 1.6 --cloth {cloth}cm"
+    expect run_pattern(bodice, options) == CommandResult {
+      exit_code: 4,
+      stderr: message,
+      stdout: """
+        Repeat     2 x 3 cm gathers to 1.25 x 2.828 cm
+        Shrinkage  37.5% in width, 5.7% in height
+        Mark       24 x 3 repeats: 49 x 7 dots, 1 x 1.5 cm apart
+        Cloth      48 x 9 cm from the first dot to the last, before seam allowances
+        Fits       a width of {cloth} cm, with {spare} cm to spare
+        Sew        168 knots of 336 dots, which gathers 343 dots into 175 points
+        Finished   about 30 x 8.485 cm, for a panel of 30 x 8 cm
+        Stretch    WOULD STRETCH the 1 cm of cloth between dots 2,0 and 1,0 by 25%
+        Saved      smocking/dots.svg and smocking/gathered.svg
+
+        """,
+    }
+
+    expect read_file("smocking/dots.svg")?.contains("24 x 3 repeats") == true
+  })
+}
