@@ -908,3 +908,35 @@ test "advice is only given if the cloth is wide enough to follow it" with scenar
     expect read_file("smocking/dots.svg")?.contains("24 x 3 repeats") == true
   })
 }
+
+// The cloth is anywhere from what the flagged plan needs to half as much again as the usual one.
+test "on any cloth, advice can be followed, and is only withheld if it can't" (
+  sketch: Sketch,
+  repeats: Part,
+  share: Percent,
+) with scenarios {
+  set_time_limit(120s)
+  usual = relax.relax(sketch.sewable())
+  panel = Panel { width: repeats * usual.width, height: 1 }
+  flagged = Plan(relax.relax(usual.pattern, 1.0), panel)
+  if flagged.stretch is none { return }
+
+  (least, most) = (flagged.flat_size().0, Plan(usual, panel).flat_size().0)
+  cloth = least + (most - least) * share / 200
+  options = "--width {in_mm(panel.width)} --height 0.001mm --cloth {in_mm(cloth)}"
+  fullness = "{F64((100 * usual.pattern.flat_width()).ceil_div(usual.width)) / 100.0}"
+  with_tool(() => {
+    text = pattern_file(usual.pattern)
+    pulled = run_pattern(text, "{options} --fullness 1")
+    expect pulled.exit_code == 4
+    for again in ["--fullness {fullness}", ""].map(
+      advice => run_pattern(text, "{options} {advice}")
+    ) {
+      if again.stderr.contains("too narrow") {
+        expect pulled.stderr == no_advice
+      } else {
+        expect pulled.stderr == advice_to_try(fullness) and again.exit_code == 0
+      }
+    }
+  })
+}
