@@ -45,7 +45,8 @@ None.
   total is rounded up, so 144 spacings of 1/6in are 24 in. The chart and the pages mark the dots at
   that spacing too. The estimate and the check for stretch go by the rounded spacing.
 - A plan that fits is the same as without `--cloth`, even if it's flagged. The fullness that it then
-  names may need more cloth, in which case that run is lowered or refused like any other.
+  names may need more cloth, in which case that run is lowered like any other. If that run would be
+  refused as too narrow, the flagged plan names no fullness, and says that the cloth is too narrow.
 - A plan that doesn't fit gives way to the one at the greatest fullness, in hundredths, that does.
   If that one would be flagged, I get the plan without `--fullness`, if it fits. Otherwise, or if even
   1 doesn't fit, the cloth is too narrow. A fullness is never lowered so far that it would stretch.

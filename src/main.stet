@@ -176,7 +176,7 @@ fn run(options: Options) -> Exit {
   }
 
   if planned.stretch is none { return :planned }
-  io.print_error("smock: {report.advice(planned)}")
+  io.print_error("smock: {report.advice(planned, fitted)}")
   :stretched
 }
 

@@ -736,7 +736,8 @@ test "the fullness to try isn't flagged on the same cloth" with scenarios {
   with_tool(() => {
     text = honeycomb.replace("10mm", "16mm x 10mm")
     options = "--width 30cm --height 10cm --cloth {cloth}"
-    expect run_pattern(text, "{options} --fullness 1.6").stderr == advice_to_try("2.27")
+    expect run_pattern(text, "{options} --fullness 1.6").stderr
+      == if code == 0 { advice_to_try("2.27") } else { no_advice }
 
     again = run_pattern(text, "{options} --fullness 2.27")
     expect again.exit_code == code and (again.stdout + again.stderr).contains(line)

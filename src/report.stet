@@ -72,8 +72,12 @@ pub fn warning(plan: Plan, unit: Unit) -> Text? {
 }
 
 // What to do about a plan that's flagged.
-pub fn advice(plan: Plan) -> Text {
+pub fn advice(plan: Plan, fitted: Fit?) -> Text {
   problem = "this preview would stretch the cloth"
+  if fitted is some(how) and fit.refuses_advice(how.cloth, plan) {
+    return "{problem}, and the cloth is too narrow for a plan that wouldn't"
+  }
+
   hundredths =
     plan.layout.fullness_to_try() else return "{problem}, since the ties gather a repeat to nothing"
   "{problem}, so try --fullness {fullness(hundredths)}, or leave it out"
