@@ -140,3 +140,25 @@ test "the captions give the finished size, the panel and the shrinkage" {
   expect svg.contains(">Finished about 3 x 1.732 cm, for a panel of 2.6 x 0.9 cm (dashed)<")
   expect svg.contains(">3 x 1 repeats, which shrink 50% in width, 13.4% in height<")
 }
+
+// The top left and bottom right corners of the dashed panel.
+fn panel_in(svg: Str) -> (Spot, Spot) {
+  outline = attribute(lines_in_group(svg, "panel")[0], "d")
+  [x, y, width, height, _] = outline.split_in(ascii_set("M hvHZ"))
+      .filter(word => word != "")
+      .map(word => picture.micrometers(word))
+    else panic("it isn't a rectangle")
+  (Spot { x, y }, Spot { x: x + width, y: y + height })
+}
+
+test "the dashed panel lies on box pleats, and on tucks" {
+  (text, width, height, left, top) = each(
+    ("repeat 20 x 1\nspacing 10mm\ntie 0,0 5,0 10,0", 300_000, 100_000, 25_000, 0),
+    ("repeat 1 x 12\nspacing 10mm\ntie 0,0 0,2\ntie 0,3 0,5", 200_000, 160_000, 0, 11_667),
+  )
+  svg = preview(plan_for(text, width, height), :mm)
+  (low, high) = (Spot { x: left, y: top }, Spot { x: left + width, y: top + height })
+  edge = strokes(element(svg, "edge"))[0]
+  expect edge[0] == low and edge[edge.size / 2] == high
+  expect panel_in(svg) == (low, high)
+}
