@@ -162,3 +162,76 @@ test "the dashed panel lies on box pleats, and on tucks" {
   expect edge[0] == low and edge[edge.size / 2] == high
   expect panel_in(svg) == (low, high)
 }
+
+// Whether a place is inside one of the shapes that are filled as cloth.
+fn is_on_cloth(svg: Str, place: Vec2<F64>) -> Bool {
+  svg.lines().filter(line => line.contains("fill=\"{hollow}\"")).any(path => {
+    corners = strokes(path)[0].map(spot => vector(spot) - place)
+    var turned = 0.0
+    for step, from in corners {
+      to = corners[(step + 1) % corners.size]
+      turned += from.cross(to).atan2(from.dot(to))
+    }
+
+    turned.abs() > 1.0
+  })
+}
+
+// This measures the picture, and only asks the plan which columns and rows are its repeats'.
+fn expect_a_centered_panel(planned: Plan) {
+  (svg, repeat) = (preview(planned, :mm), planned.layout.pattern.repeat)
+  (last_column, last_row) = (planned.across * repeat.columns, planned.down * repeat.rows)
+  grain = strokes(element(svg, "grain"))
+  [left, right] = [0, last_column].map(
+    column => grain[column][..=last_row].map(spot => spot.x).sorted()
+  ) else panic("there are two")
+  [top, bottom] = [0, last_row].map(row => grain[..=last_column].map(line => line[row].y).sorted())
+    else panic("there are two")
+
+  // The two margins are the same each way, to the middle of a scallop and within a micrometer.
+  (low, high) = panel_in(svg)
+  expect (high.x - low.x, high.y - low.y) == (planned.panel.width, planned.panel.height)
+  expect (2 * (low.x + high.x) - left[0] - left[last_row] - right[0] - right[last_row]).abs() <= 4
+  expect (2 * (low.y + high.y) - top[0] - top[last_column] - bottom[0] - bottom[last_column]).abs()
+    <= 4
+  expect picture.shows(svg, [low, high])
+  if left[0] < left[last_row] or top[0] < top[last_column] { return }
+
+  // Every edge is straight.
+  expect left[0] <= low.x and high.x <= right[0] and top[0] <= low.y and high.y <= bottom[0]
+  for part in [0.001, 0.3, 0.7, 0.999] {
+    expect is_on_cloth(svg, vector(low).mix(vector(high), part))
+  }
+}
+
+test "the panel is centered between the edges of the repeats, as they're drawn" (
+  job: Job,
+  opening: Percent?,
+) {
+  expect_a_centered_panel(
+    if opening is some(percent) { job.plan_opened_to(percent) } else { job.plan() }
+  )
+}
+
+type Line = Int where 0 <= it <= 79
+
+// A wide pleat in a large repeat is drawn folded, and may fold back over the last repeat's edge.
+test "the panel lies wholly on cloth that's pleated or tucked anywhere" (
+  start: Line,
+  depth: Line,
+  is_tuck: Bool,
+) {
+  end = start + 1 + depth / 2
+  text = if is_tuck {
+    "repeat 1 x 80\nspacing 10mm\ntie 0,{start} 0,{end}"
+  } else {
+    "repeat 80 x 1\nspacing 10mm\ntie {start},0 {end},0"
+  }
+
+  laid = relax.relax(pattern.parse(text))
+  expect_a_centered_panel(Plan(laid, Panel { width: 2 * laid.width, height: 2 * laid.height }))
+}
+
+test "the panel lies on cloth that the last pleat folds back from" {
+  expect_a_centered_panel(plan_for("repeat 80 x 1\nspacing 10mm\ntie 70,0 92,0", 580_000, 50_000))
+}
