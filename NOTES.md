@@ -17,6 +17,7 @@ None.
 9. After a run that prints a plan, any pages in its folder are that plan's.
 10. With `--cloth`, the dots that I'm told to mark never span more than that width.
 11. Cloth that holds the plan without `--fullness` is never called too narrow.
+12. Between straight edges, the preview's dashed panel lies wholly on the cloth.
 
 ## Other rules
 - The panel is pinned out square, with its rows and columns of repeats on the grain. A pattern that
@@ -24,6 +25,8 @@ None.
 - A chain of ties that never ends is refused, since it draws a whole line of repeats into one point.
 - The estimated size is the number of repeats times a gathered repeat's size. A scalloped edge is
   measured along its middle.
+- The dashed panel is centered between the planned repeats' first and last columns, and their first
+  and last rows, as they're drawn. The middle of a scalloped edge is halfway between its extremes.
 - The grid has one more column and row to close the last repeat, and more if that repeat's knots need them.
 - Every knot that fits on the grid is sewn, and one that would run off its edge is left out whole.
   The preview places its dots as if the pattern went on.

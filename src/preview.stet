@@ -75,16 +75,31 @@ fn cloth(plan: Plan, scale: F64) -> Html {
   (columns, rows) = (plan.grid.columns, plan.grid.rows)
   down_column = List.filled_by(columns, column => List.filled_by(rows, row => Dot { column, row }))
   along_row = List.filled_by(rows, row => List.filled_by(columns, column => Dot { column, row }))
-  edge = along_row[0]
-    + down_column[columns - 1]
-    + along_row[rows - 1].reversed()
-    + down_column[0].reversed()
   grain = (down_column + along_row).map(dots => line_through(plan, dots)).join("\n")
+
+  // The lines that the last knots need may fold back, and then the grid's outline leaves out some
+  // of the repeats.
+  repeats = plan.layout.pattern.repeat.moved(Dot { column: 1, row: 1 }, plan.across, plan.down)
+  under: Html = if (repeats.column, repeats.row) == (columns, rows) {
+    ""
+  } else {
+    "<path id='repeats' d=\"{outline(plan, repeats.column, repeats.row)}\" fill=\"{hollow}\"/>\n"
+  }
+
   """
-    <path id='edge' d="{line_through(plan, edge)}Z" fill="{hollow}" stroke="{hollow}" stroke-width="{mm(0.7 * scale)}"/>
+    {under}<path id='edge' d="{outline(plan, columns, rows)}" fill="{hollow}" stroke="{hollow}" stroke-width="{mm(0.7 * scale)}"/>
     <path id='grain' d="{grain}" fill="none" stroke="#468892" stroke-width="{mm(scale / 40.0)}"/>
 
     """
+}
+
+// A closed line around this many of the grid's columns and rows.
+fn outline(plan: Plan, columns: Size, rows: Size) -> Text {
+  edge = List.filled_by(columns, column => Dot { column, row: 0 })
+    + List.filled_by(rows, row => Dot { column: columns - 1, row })
+    + List.filled_by(columns, column => Dot { column, row: rows - 1 }).reversed()
+    + List.filled_by(rows, row => Dot { column: 0, row }).reversed()
+  "{line_through(plan, edge)}Z"
 }
 
 fn line_through(plan: Plan, dots: [Dot]) -> Text {
@@ -170,18 +185,31 @@ fn beads(plan: Plan, knots: [Knot], scale: F64) -> Html {
   "<g id='knots' fill='#ffd98a' stroke='#8a5a1c' stroke-width='{mm(scale / 35.0)}'>\n{circles}</g>\n"
 }
 
-// The panel, centered on the finished cloth. It has two colors, to show on light and dark alike.
+// The panel, centered between the planned repeats' edges. It has two colors, to show on light and
+// dark alike.
 fn panel_outline(plan: Plan, page: Sheet) -> Html {
   (width, height) = plan.finished_size()
-  (left, top) = (F64(width - plan.panel.width) / 2.0, F64(height - plan.panel.height) / 2.0)
-  outline =
+  repeat = plan.layout.pattern.repeat
+
+  // Every repeat is drawn alike, so the right and bottom edges are the finished size from these.
+  left_edge = middle(List.filled_by(repeat.rows, row => at(plan, Dot { column: 0, row }).x))
+  top_edge = middle(List.filled_by(repeat.columns, column => at(plan, Dot { column, row: 0 }).y))
+  left = left_edge + F64(width - plan.panel.width) / 2.0
+  top = top_edge + F64(height - plan.panel.height) / 2.0
+  rectangle =
     "M{mm(left)} {mm(top)}h{mm(F64(plan.panel.width))}v{mm(F64(plan.panel.height))}H{mm(left)}Z"
   dash = page.type_size() / 2.0
   """
     <g id='panel' fill="none" stroke-width="{mm(dash / 4.0)}" stroke-linecap="butt">
-    <path d="{outline}" stroke="#fff"/>
-    <path d="{outline}" stroke="{ink}" stroke-dasharray="{mm(dash)}"/>
+    <path d="{rectangle}" stroke="#fff"/>
+    <path d="{rectangle}" stroke="{ink}" stroke-dasharray="{mm(dash)}"/>
     </g>
 
     """
+}
+
+// Halfway between the tips of an edge's scallops and their hollows.
+fn middle(edge: [F64]) -> F64 {
+  sorted = edge.sorted_by(place => place)
+  (sorted[0] + sorted[sorted.size - 1]) / 2.0
 }

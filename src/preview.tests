@@ -195,10 +195,14 @@ fn expect_a_centered_panel(planned: Plan) {
   expect (2 * (low.y + high.y) - top[0] - top[last_column] - bottom[0] - bottom[last_column]).abs()
     <= 4
   expect picture.shows(svg, [low, high])
-  if left[0] < left[last_row] or top[0] < top[last_column] { return }
 
-  // Every edge is straight.
-  expect left[0] <= low.x and high.x <= right[0] and top[0] <= low.y and high.y <= bottom[0]
+  // An edge is straight if it only wavers by the solver's rounding.
+  if 2000 * (left[last_row] - left[0]) > high.x - low.x { return }
+  if 2000 * (top[last_column] - top[0]) > high.y - low.y { return }
+  expect left[0] <= low.x
+    and high.x <= right[last_row]
+    and top[0] <= low.y
+    and high.y <= bottom[last_column]
   for part in [0.001, 0.3, 0.7, 0.999] {
     expect is_on_cloth(svg, vector(low).mix(vector(high), part))
   }
