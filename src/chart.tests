@@ -133,3 +133,15 @@ test "the caption says what to mark, and on how much cloth" {
   expect chart(plan_for(honeycomb, 26_000, 9_000), :cm)
     .contains(">3 x 1 repeats: 7 x 3 dots, 1 x 1 cm apart, over 6 x 2 cm<")
 }
+
+fn ties_run_together(planned: Plan, svg: Str) -> List<Spot> {
+  width = micrometers(attribute(element(svg, "ties"), "stroke-width"))
+  picture.run_together(planned.layout.pattern, lines_in_group(svg, "ties"), width)
+}
+
+test "long slanted ties and nested pleats are kept apart" {
+  planned = plan_for(samples.close_ties[each(0..3)], 10_000, 10_000)
+  svg = chart(planned, :mm)
+  expect ties_run_together(planned, svg) == [] and not svg.contains(sheet.alarm)
+  expect_a_true_chart(planned)
+}

@@ -941,3 +941,23 @@ test "on any cloth, advice can be followed, and is only withheld if it can't" (
     }
   })
 }
+
+test "nested pleats are planned and printed" with scenarios {
+  with_tool(() => {
+    expect run_pattern(samples.close_ties[2], "--width 5cm --height 3cm --paper a4")
+      == CommandResult {
+        stdout: """
+          Repeat     10 x 2 cm gathers to 3 x 2 cm
+          Shrinkage  70% in width, 0% in height
+          Mark       2 x 2 repeats: 21 x 5 dots, 1 x 1 cm apart
+          Cloth      20 x 4 cm from the first dot to the last, before seam allowances
+          Sew        12 knots of 24 dots, which gathers 105 dots into 93 points
+          Finished   about 6 x 4 cm, for a panel of 5 x 3 cm
+          Stretch    none
+          Print      1 page of A4, sideways, 1 across and 1 down
+          Saved      smocking/dots.svg, smocking/gathered.svg and smocking/dots-pages.html
+
+          """,
+      }
+  })
+}

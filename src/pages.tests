@@ -355,3 +355,19 @@ test "text is clear on the narrowest and the fullest pages, with the longest num
   )
   for one in print(planned, :a4) { expect_clear_text(one) }
 }
+
+fn ties_run_together(planned: Plan, one: Printed) -> List<Spot> {
+  picture.run_together(
+    planned.layout.pattern,
+    whole_ties(planned),
+    one.number("ties", "stroke-width"),
+  )
+}
+
+test "long slanted ties and nested pleats are kept apart" {
+  planned = plan_for(samples.close_ties[each(0..3)], 10_000, 10_000)
+  printed = print(planned, :a4)
+  expect ties_run_together(planned, printed[0]) == []
+    and printed.all(one => not one.svg.contains(alarm))
+  expect_true_pages(planned, :a4)
+}

@@ -1,6 +1,8 @@
 // Reads places back out of the SVG that the program writes, in micrometers.
 import vectors { Vec2 }
 import ./layout { Spot }
+import ./model
+import ./pattern { Dot, Pattern }
 
 pub fn micrometers(millimeters: Str) -> Int {
   number = millimeters.to_float() else panic("it isn't a number")
@@ -86,4 +88,71 @@ pub fn shows(svg: Str, spots: [Spot]) -> Bool {
   origin = drawing_origin(svg) else return false
   corner = pairs(attribute(svg, "viewBox"))[1]
   spots.all(spot => 0 < origin.x + spot.x < corner.x and 0 < origin.y + spot.y < corner.y)
+}
+
+// The places where a tie all but touches one of another knot, and doesn't go straight across it.
+// This walks along each tie's whole path in small steps.
+pub fn run_together(given: Pattern, paths: [Text], width: Int) -> List<Spot> {
+  lines = paths.map(path => pieces(path))
+  knots = lines.map(line => model.linked_dots(given, Dot {
+    column: whole(line[0].0.x / F64(given.column_spacing)),
+    row: whole(line[0].0.y / F64(given.row_spacing)),
+  }))
+
+  var found = List<Spot>()
+  for at, line in lines {
+    (steps, reach) = (steps_along(line, F64(width) / 4.0), 1.4 * F64(width))
+    for other_at, other in lines {
+      if not are_about(line, other, reach) or knots[at] == knots[other_at] { continue }
+
+      // The last step that was clear of the other line, and which side of it that was on.
+      var clear = -1, side: Bool? = none
+      for step, spot in steps {
+        nearest = other.min_by(piece => distance_to(piece, spot)) else panic("a line has a piece")
+        if distance_to(nearest, spot) < reach {
+          if step == 0 or step == steps.size - 1 { found.push(spot) }
+          continue
+        }
+
+        is_left =
+          (nearest.1 - nearest.0).cross(Vec2 { x: F64(spot.x), y: F64(spot.y) } - nearest.0) > 0.0
+
+        // Lines that cross at 30 degrees are this close for 5.6 widths.
+        if step > clear + 1 and (side == is_left or step - clear > 4 * 7) { found.push(spot) }
+        (clear, side) = (step, is_left)
+      }
+    }
+  }
+
+  found
+}
+
+fn steps_along(line: [(Vec2<F64>, Vec2<F64>)], step: F64) -> List<Spot> {
+  var places = List<Vec2<F64>>(), ahead = 0.0
+  for (from, to) in line {
+    length = (to - from).length()
+    while ahead < length {
+      places.push(from.mix(to, ahead / length))
+      ahead += step
+    }
+
+    ahead -= length
+  }
+
+  places.map(place => Spot { x: whole(place.x), y: whole(place.y) })
+}
+
+fn whole(number: F64) -> Int { number.round().to_int() else panic("it isn't finite") }
+
+// Whether the boxes around two lines come within reach.
+fn are_about(a: [(Vec2<F64>, Vec2<F64>)], b: [(Vec2<F64>, Vec2<F64>)], reach: F64) -> Bool {
+  ((a_low, a_high), (b_low, b_high)) = (box_around(a), box_around(b))
+  gap = (a_low - b_high).max(b_low - a_high)
+  gap.x < reach and gap.y < reach
+}
+
+fn box_around(line: [(Vec2<F64>, Vec2<F64>)]) -> (Vec2<F64>, Vec2<F64>) {
+  var low = line[0].0, high = line[0].0
+  for (_, to) in line { (low, high) = (low.min(to), high.max(to)) }
+  (low, high)
 }

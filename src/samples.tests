@@ -122,3 +122,10 @@ pub fn each_example() -> Plan {
   text = example_files[each(0..example_files.size)].1.utf8() else panic("a pattern is text")
   plan_of_repeats(relax.relax(pattern.parse(text)), 250, 170)
 }
+
+// Patterns whose ties would lie on one another if each were drawn with no thought for the rest.
+pub const close_ties = [
+  "repeat 8 x 8\nspacing 10mm\ntie 0,0 6,5\ntie 1,1 7,6",
+  "repeat 2 x 2\nspacing 10mm\ntie 0,0 6,5",
+  "repeat 10 x 2\nspacing 10mm\ntie 0,0 7,0\ntie 1,0 6,0",
+]
