@@ -145,3 +145,20 @@ test "long slanted ties and nested pleats are kept apart" {
   expect ties_run_together(planned, svg) == [] and not svg.contains(sheet.alarm)
   expect_a_true_chart(planned)
 }
+
+fn expect_ties_apart_or_a_warning(planned: Plan) {
+  svg = chart(planned, :mm)
+  expect svg.contains("TOO CROWDED") or ties_run_together(planned, svg) == []
+}
+
+test "ties of different knots only meet where they cross, or the chart says so" (job: Job) {
+  set_time_limit(120s)
+  expect_ties_apart_or_a_warning(job.plan())
+}
+
+test "so do long ties" (seed: u64) {
+  set_time_limit(120s)
+  planned = samples.long_ties(seed)
+  expect_ties_apart_or_a_warning(planned)
+  expect_a_true_chart(planned)
+}

@@ -371,3 +371,11 @@ test "long slanted ties and nested pleats are kept apart" {
     and printed.all(one => not one.svg.contains(alarm))
   expect_true_pages(planned, :a4)
 }
+
+test "ties of different knots only meet where they cross, or every page says so" (seed: u64) {
+  set_time_limit(120s)
+  planned = samples.long_ties(seed)
+  (printed, is_crowded) = (print(planned, :a4), chart.chart(planned, :mm).contains("TOO CROWDED"))
+  expect printed.all(one => one.svg.contains("TOO CROWDED") == is_crowded)
+  expect is_crowded or ties_run_together(planned, printed[0]) == []
+}

@@ -129,3 +129,13 @@ pub const close_ties = [
   "repeat 2 x 2\nspacing 10mm\ntie 0,0 6,5",
   "repeat 10 x 2\nspacing 10mm\ntie 0,0 7,0\ntie 1,0 6,0",
 ]
+
+// Up to five ties that reach up to 7 dots, for up to 2 x 2 repeats. The spacings are on either side
+// of 10 mm, and are often equal.
+pub fn long_ties(seed: u64) -> Plan {
+  var rng = random.new(~seed), drawn = scattered(seed, side: 8, reach: 7, spacing_digits: 1)
+  across = 5000 + rng.below(20_000)
+  down = if rng.below(2) == 0 { across } else { 5000 + rng.below(20_000) }
+  laid = relax.relax(pattern_of(drawn.repeat, (across, down), drawn.ties.first_items(5)))
+  plan_of_repeats(laid, 1 + rng.below(200), 1 + rng.below(200))
+}
