@@ -4,7 +4,8 @@ import ./length { Unit }
 import ./pattern { Dot, Pitch }
 import ./plan { Plan }
 import ./report
-import ./route { Route, route_of }
+import ./route { Route }
+import ./routing { Routes, Routing }
 import ./sheet { Sheet, mm }
 
 const thread = "#b0306a"
@@ -14,22 +15,27 @@ pub const number_color = "#66757f"
 
 pub fn chart(plan: Plan, unit: Unit) -> Text {
   (width, height) = plan.flat_size()
-  scale = plan.layout.pattern.closest_spacing()
+  routed = Routing(plan)
+  (pitch, scale) = (routed.chart.pitch, routed.chart.scale)
+  var warnings = List<Text>()
+  if report.warning(plan, unit) is some(words) { warnings.push(words) }
+  if routed.is_crowded { warnings.push(routing.warning) }
+
   page = Sheet {
     title: "Dots to mark",
     captions: [
       "{report.repeats(plan)}: {report.grid(plan, unit)}, over {report.cloth(plan, unit)}",
       "Draw each group of joined dots into one knot. The shaded block is one repeat.",
     ],
-    warning: report.warning(plan, unit),
+    warnings,
     unit,
     width: F64(width),
     height: F64(height),
     spill: scale / 2.0,
   }
 
-  dots = dot_group("dots", plan.layout.pattern.pitch(), plan.grid.dots(), scale)
-  page.svg(Html.join([guides(plan, page), ties(plan, scale), dots]))
+  dots = dot_group("dots", pitch, plan.grid.dots(), scale)
+  page.svg(Html.join([guides(plan, page), ties(plan, routed.chart), dots]))
 }
 
 // Shades the first repeat, rules off the rest, and numbers their columns and rows.
@@ -74,14 +80,13 @@ fn numbering_step(repeat_length: F64, room: F64) -> Int {
   (room / repeat_length).ceil().to_int() else panic("a repeat has a length")
 }
 
-fn ties(plan: Plan, scale: F64) -> Html {
-  pitch = plan.layout.pattern.pitch()
+fn ties(plan: Plan, routes: Routes) -> Html {
   var paths: Html = ""
   for knot in plan.knots() {
-    for tie in knot.ties { paths.add(tie_path(route_of(pitch, tie, scale))) }
+    for tie in knot.ties { paths.add(tie_path(routes.of(tie))) }
   }
 
-  tie_group("ties", paths, scale)
+  tie_group("ties", paths, routes.scale)
 }
 
 pub fn tie_path(route: Route) -> Html { "<path d='{route.path()}'/>\n" }

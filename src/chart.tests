@@ -162,3 +162,5 @@ test "so do long ties" (seed: u64) {
   expect_ties_apart_or_a_warning(planned)
   expect_a_true_chart(planned)
 }
+
+test "no example is called crowded" { expect not chart(each_example(), :mm).contains("CROWDED") }

@@ -961,3 +961,12 @@ test "nested pleats are planned and printed" with scenarios {
       }
   })
 }
+
+test "ties that are too crowded are only mentioned on the chart and the pages" with scenarios {
+  with_tool(() => {
+    ran = run_pattern(samples.crowded, "--width 4cm --height 2cm --paper a4")
+    expect ran.exit_code == 0 and ran.stderr == "" and not ran.stdout.contains("CROWDED")
+    expect saved_files().map(file => file?.contains(">TIES TOO CROWDED to tell every knot apart<"))
+      == [true, false, true]
+  })
+}

@@ -8,17 +8,14 @@ import ./paper { Division, Page, Paper, Way }
 import ./pattern { Dot, Pitch, Repeat, RepeatSide }
 import ./plan { Plan }
 import ./report
-import ./route { Route, Window, route_of }
+import ./route { Route, Window }
+import ./routing { Routing }
 import ./sheet { alarm, ink, mm, pair }
 import ./stretch { Grid }
 
 // Where a page's first dot is on the paper. A full page then has 16 mm to its right and 24 mm
 // below. All that's around the dots has to fit there, without the outer 10 mm.
 const first_dot = Vec2 { x: 24_000.0, y: 36_000.0 }
-
-// Dots and ties are drawn as on the chart up to this spacing. Larger ones would spill into the
-// text.
-const max_scale = 10_000.0
 
 const join_color = "#1f6fb5"
 
@@ -31,18 +28,18 @@ const line_height = 1.3 * small_type
 const number_gap = 5_600.0
 
 pub fn pages(plan: Plan, division: Division, unit: Unit) -> Text {
-  pattern = plan.layout.pattern
-  (pitch, scale) = (pattern.pitch(), min(pattern.closest_spacing(), max_scale))
-  routes = plan.knots().flat_map(knot => knot.ties.map(tie => route_of(pitch, tie, scale)))
+  routed = Routing(plan)
+  (pitch, scale) = (routed.pages.pitch, routed.pages.scale)
+  routes = plan.knots().flat_map(knot => knot.ties.map(tie => routed.pages.of(tie)))
   bounds = routes.map(route => route.bounds())
   (width, height) = division.paper.size(division.way)
   size = Vec2 { x: F64(width), y: F64(height) }
   var sheets: Html = ""
   for page in division.pages() {
-    part = Part { repeat: pattern.repeat, pitch, page, scale }
+    part = Part { repeat: plan.layout.pattern.repeat, pitch, page, scale }
     sheets.add("""
       <svg xmlns="http://www.w3.org/2000/svg" width="{mm(size.x)}mm" height="{mm(size.y)}mm" viewBox="0 0 {pair(size)}" font-family="sans-serif" fill="{ink}">
-      {captions(plan, division, page, unit)}
+      {captions(plan, division, page, unit, routed.is_crowded)}
       <g transform="translate({pair(first_dot - part.area().low)})" stroke-linecap="round" stroke-linejoin="round">
       {part.guides(plan)}{part.joins(division)}{part.ties(routes, bounds)}{part.dots()}</g>
       </svg>
@@ -80,12 +77,19 @@ table page_rule(paper: Paper, way: Way) -> Html {
   :letter | :sideways => "<style>@page \{ size: 279.4mm 215.9mm; margin: 0 }</style>"
 }
 
-// The heading and any warning at the top of the paper, and the ruler at its foot.
-fn captions(plan: Plan, division: Division, page: Page, unit: Unit) -> Html {
+// The heading and any warnings at the top of the paper, and the ruler at its foot.
+fn captions(plan: Plan, division: Division, page: Page, unit: Unit, is_crowded: Bool) -> Html {
   (left, type_size) = (11_000.0, 3_000.0)
-  foot = F64(division.paper.size(division.way).1) - 11_200.0
+  (width, height) = division.paper.size(division.way)
+  (right, foot) = (F64(width) - left, F64(height) - 11_200.0)
   warning: Html = if report.warning(plan, unit) is some(words) {
     "<text x='{mm(left)}' y='22.8' fill='{alarm}'>{words}</text>\n"
+  } else {
+    ""
+  }
+
+  crowding: Html = if is_crowded {
+    "<text x='{mm(right)}' y='14.8' text-anchor='end' fill='{alarm}'>{routing.warning}</text>\n"
   } else {
     ""
   }
@@ -94,7 +98,7 @@ fn captions(plan: Plan, division: Division, page: Page, unit: Unit) -> Html {
     <g id='captions-{page.number}' font-size="{mm(type_size)}">
     <text x='{mm(left)}' y='14.8' font-size="4.5" font-weight="bold">Page {page.number} of {division.page_count()}: row {page.row}, column {page.column}</text>
     <text x='{mm(left)}' y='19'>{report.repeats(plan)}: {report.grid(plan, unit)}</text>
-    {warning}{sheet.ruler("ruler-{page.number}", unit, type_size, left, foot)}
+    {warning}{crowding}{sheet.ruler("ruler-{page.number}", unit, type_size, left, foot)}
     </g>
     """
 }

@@ -99,7 +99,8 @@ fn whole_ties(planned: Plan) -> List<Text> {
     return lines_in_group(chart.chart(planned, :mm), "ties")
   }
 
-  sewn.map(tie => "<path d='{route_of(given.pitch(), tie, 10_000.0).path()}'/>")
+  routes = Routing(planned).pages
+  sewn.map(tie => "<path d='{routes.of(tie).path()}'/>")
 }
 
 // Lines the pages up, and compares each with its part of the whole.
@@ -378,4 +379,14 @@ test "ties of different knots only meet where they cross, or every page says so"
   (printed, is_crowded) = (print(planned, :a4), chart.chart(planned, :mm).contains("TOO CROWDED"))
   expect printed.all(one => one.svg.contains("TOO CROWDED") == is_crowded)
   expect is_crowded or ties_run_together(planned, printed[0]) == []
+}
+
+test "both warnings are clear of the longest heading" {
+  planned = pulled_flat(samples.crowded.replace("10mm", "170mm x 200mm"), 8_000_000, 600_000)
+  printed = print(planned, :a4)
+  expect printed.size >= 100
+  for one in printed {
+    expect one.svg.contains("TOO CROWDED") and one.svg.contains("WOULD STRETCH")
+    expect_clear_text(one)
+  }
 }

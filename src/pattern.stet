@@ -103,6 +103,20 @@ pub fn Pitch.place(self, dot: Dot) -> Vec2<F64> {
   Vec2 { x: F64(dot.column) * @across, y: F64(dot.row) * @down }
 }
 
+// A distance on the chart, in columns and rows.
+pub fn Pitch.in_spacings(self, gap: Vec2<F64>) -> Vec2<F64> {
+  Vec2 { x: gap.x / @across, y: gap.y / @down }
+}
+
+// The dot at the top left of the cell that a place is in.
+pub fn Pitch.cell_at(self, place: Vec2<F64>) -> Dot {
+  spacings = @in_spacings(place)
+  Dot {
+    column: spacings.x.floor().to_int() else panic("the chart is finite"),
+    row: spacings.y.floor().to_int() else panic("the chart is finite"),
+  }
+}
+
 // The pictures scale their dots and lines by this.
 pub fn Pattern.closest_spacing(self) -> F64 { F64(min(@column_spacing, @row_spacing)) }
 

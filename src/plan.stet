@@ -183,6 +183,22 @@ pub fn Plan.knots(self) -> List<Knot> {
   knots
 }
 
+// The first copy of each knot that's sewn, and how many copies there are across and down.
+pub fn Plan.repeated_knots(self) -> List<(Knot, Int, Int)> {
+  first_knots(@layout).map(knot => {
+    (across, down) = copy_counts(far_corner(knot.dots), @layout.pattern.repeat, @grid)
+    (knot, across, down)
+  })
+}
+
+// How many copies of a knot with this far corner fit on the grid, across and down.
+fn copy_counts(corner: Dot, repeat: Repeat, grid: Grid) -> (Int, Int) {
+  (
+    (grid.columns - corner.column).ceil_div(repeat.columns),
+    (grid.rows - corner.row).ceil_div(repeat.rows),
+  )
+}
+
 // Whether one of the knots has a tie between these two dots, in either direction.
 spec fn is_sewn(knots: [Knot], a: Site, b: Site) -> Bool {
   any knot in knots { knot.sews(a, b) }
@@ -214,8 +230,7 @@ fn Knot.copies_on(self, repeat: Repeat, grid: Grid) -> List<Knot> {
   }
 
   corner = far_corner(@dots)
-  across_count = (grid.columns - corner.column).ceil_div(repeat.columns)
-  down_count = (grid.rows - corner.row).ceil_div(repeat.rows)
+  (across_count, down_count) = copy_counts(corner, repeat, grid)
   var copies = List<Knot>()
   for down in 0..down_count {
     for across in 0..across_count {

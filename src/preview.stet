@@ -42,7 +42,7 @@ pub fn preview(plan: Plan, unit: Unit) -> Text {
       "Finished {report.finished(plan, unit)} (dashed)",
       "{report.repeats(plan)}, which shrink {report.shrinkage(plan)}",
     ],
-    warning: report.warning(plan, unit),
+    warnings: if report.warning(plan, unit) is some(words) { [words] } else { [] },
     unit,
     width: high.x,
     height: high.y,

@@ -64,6 +64,23 @@ pub fn Route.path(self) -> Text {
   }
 }
 
+// The route as straight pieces.
+pub fn Route.corners(self) -> List<Vec2<F64>> {
+  match self {
+    :line(places) => places
+    :bow(start, control, end) => List.filled_by(bow_pieces + 1, at => {
+      part = F64(at) / F64(bow_pieces)
+      start.mix(control, part).mix(control.mix(end, part), part)
+    })
+  }
+}
+
+// How far a place is from the straight line between two others.
+pub fn distance(place: Vec2<F64>, from: Vec2<F64>, to: Vec2<F64>) -> F64 {
+  part = (place - from).dot(to - from) / (to - from).length_squared()
+  (place - from.mix(to, part.clamp(0.0, 1.0))).length()
+}
+
 // A rectangle, from its top left corner to its bottom right.
 pub data Window { low: Vec2<F64>, high: Vec2<F64> }
 
@@ -96,14 +113,7 @@ fn around(places: [Vec2<F64>]) -> Window {
 pub fn Route.within(self, window: Window) -> List<Route> {
   bounds = @bounds()
   if window.holds(bounds.low) and window.holds(bounds.high) { return [self] }
-
-  match self {
-    :line(places) => window.parts_of(places)
-    :bow(start, control, end) => window.parts_of(List.filled_by(bow_pieces + 1, at => {
-      part = F64(at) / F64(bow_pieces)
-      start.mix(control, part).mix(control.mix(end, part), part)
-    }))
-  }
+  window.parts_of(@corners())
 }
 
 fn Window.parts_of(self, places: [Vec2<F64>]) -> List<Route> {

@@ -139,3 +139,7 @@ pub fn long_ties(seed: u64) -> Plan {
   laid = relax.relax(pattern_of(drawn.repeat, (across, down), drawn.ties.first_items(5)))
   plan_of_repeats(laid, 1 + rng.below(200), 1 + rng.below(200))
 }
+
+// Five pleats inside one another.
+pub const crowded =
+  "repeat 12 x 1\nspacing 10mm\ntie 0,0 10,0\ntie 1,0 9,0\ntie 2,0 8,0\ntie 3,0 7,0\ntie 4,0 6,0"

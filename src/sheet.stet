@@ -13,7 +13,7 @@ const heading_width = 44.0
 pub data Sheet {
   title: Text,
   captions: List<Text>,
-  warning: Text?,
+  warnings: List<Text>,
   unit: Unit,
   // The drawing's size, from its own 0,0, and how far it may spill over each edge.
   width: F64,
@@ -31,7 +31,7 @@ pub fn Sheet.svg(self, drawing: Html) -> Text {
   size = @type_size()
   margin = 3.0 * size
   var lines = @captions.map(caption => (caption, Text(ink)))
-  if @warning is some(warning) { lines.push((warning, alarm)) }
+  for warning in @warnings { lines.push((warning, alarm)) }
 
   var heading = List<Html>(), baseline = margin + size
   for (line, color) in lines {

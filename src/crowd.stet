@@ -1,0 +1,135 @@
+// Finds where the ties of different knots would run together on the chart, or touch without
+// crossing. It holds one copy of each tie, and compares it with the others in every repeat that has
+// them, so the work doesn't grow with the panel. Lengths are in micrometers.
+import vectors { Vec2 }
+import ./pattern { Dot, Pitch, Repeat }
+import ./route
+
+// Two ties are near if their middles are closer than this part of the scale. That's two lines'
+// widths, so ties that aren't near have a line's width of paper between them.
+const near = 1.0 / 6.0
+
+// Ties that are near have to cross, at an angle with at least this sine. It's 30 degrees.
+const least_sine = 0.5
+
+// A piece spans at most this part of a spacing each way. So if two are near, their middles are in
+// the same cell of the grid, or in neighboring ones.
+const longest_piece = 0.8
+
+// Which of the first repeat's knots a tie is in, and how many times that's sewn each way.
+pub data Owner { knot: Size, across: Int, down: Int }
+
+// A straight part of a tie. `heading` and `came` are its direction and that of the part before it.
+data Piece {
+  from: Vec2<F64>,
+  to: Vec2<F64>,
+  heading: Vec2<F64>,
+  came: Vec2<F64>,
+  cell: Dot,
+  owner: Owner,
+}
+
+pub type Crowd {
+  repeat: Repeat,
+  pitch: Pitch,
+  scale: F64,
+  pieces: List<Piece> = [],
+  // The positions in `pieces`, by their cell's index in its repeat.
+  by_cell: List<List<Size>>,
+}
+
+pub fn Crowd.new(repeat: Repeat, pitch: Pitch, scale: F64) -> Crowd {
+  Crowd { repeat, pitch, scale, by_cell: List.filled(repeat.dot_count(), List<Size>()) }
+}
+
+// Adds a tie that's drawn through these places, and returns the positions of its pieces.
+pub fn Crowd.add(edit self, places: [Vec2<F64>], owner: Owner) -> (Size, Size) {
+  first = @pieces.size
+  for at in 1..places.size {
+    @add_leg(places[max(at - 2, 0)], places[at - 1], places[at], owner)
+  }
+
+  (first, @pieces.size)
+}
+
+// Adds the part of a tie from one corner to the next. `before` is the corner before those, or
+// `from` again if there's none.
+fn Crowd.add_leg(edit self, before: Vec2<F64>, from: Vec2<F64>, to: Vec2<F64>, owner: Owner) {
+  heading = (to - from).normalize_or_zero()
+  count = (@pitch.in_spacings(to - from).max_abs_component() / longest_piece).ceil().to_int()
+    else panic("a tie is finite")
+  var came = (from - before).normalize_or_zero()
+  for at in 0..count {
+    (start, end) = (from.mix(to, F64(at) / F64(count)), from.mix(to, F64(at + 1) / F64(count)))
+    cell = @pitch.cell_at((start + end) / 2.0)
+    @by_cell[@repeat.index_of(cell)].push(@pieces.size)
+    @pieces.push(Piece { from: start, to: end, heading, came, cell, owner })
+    came = heading
+  }
+}
+
+// Whether the pieces in this range can be told from every other knot's.
+pub fn Crowd.is_clear(self, first: Size, end: Size) -> Bool {
+  for piece in @pieces[first..end] {
+    for down in -1..=1 {
+      for right in -1..=1 {
+        if @clashes_in(piece.cell.step(right, down), piece) { return false }
+      }
+    }
+  }
+
+  true
+}
+
+fn Crowd.clashes_in(self, cell: Dot, piece: Piece) -> Bool {
+  for at in @by_cell[@repeat.index_of(cell)] {
+    other = @pieces[at]
+    offset = Dot { column: cell.column - other.cell.column, row: cell.row - other.cell.row }
+    if not @are_both_sewn(piece.owner, other.owner, offset) { continue }
+
+    shift = @pitch.place(offset)
+    if clash(
+      piece,
+      Piece { ..other, from: other.from + shift, to: other.to + shift },
+      near * @scale,
+    ) {
+      return true
+    }
+  }
+
+  false
+}
+
+// Whether the chart has a copy of one knot, and a different knot that's the other's copy this many
+// dots further on.
+fn Crowd.are_both_sewn(self, one: Owner, other: Owner, offset: Dot) -> Bool {
+  -one.across * @repeat.columns < offset.column < other.across * @repeat.columns
+    and -one.down * @repeat.rows < offset.row < other.down * @repeat.rows
+    and (one.knot != other.knot or offset != Dot { column: 0, row: 0 })
+}
+
+// If two ties are steep to each other wherever they're near, and neither turns back there, then
+// they cross.
+fn clash(a: Piece, b: Piece, reach: F64) -> Bool {
+  if a.heading.cross(b.heading).abs() >= least_sine {
+    return a.turns_back_near(b, reach) or b.turns_back_near(a, reach)
+  }
+
+  (a.splits(b) and b.splits(a))
+    or min(
+      min(a.distance_to(b.from), a.distance_to(b.to)),
+      min(b.distance_to(a.from), b.distance_to(a.to)),
+    ) < reach
+}
+
+fn Piece.turns_back_near(self, other: Piece, reach: F64) -> Bool {
+  @came.cross(other.heading) * @heading.cross(other.heading) < 0.0
+    and other.distance_to(@from) < reach
+}
+
+// Whether the other piece's ends are on opposite sides of this one's line.
+fn Piece.splits(self, other: Piece) -> Bool {
+  @heading.cross(other.from - @from) * @heading.cross(other.to - @from) < 0.0
+}
+
+fn Piece.distance_to(self, place: Vec2<F64>) -> F64 { route.distance(place, @from, @to) }
