@@ -18,6 +18,7 @@ None.
 10. With `--cloth`, the dots that I'm told to mark never span more than that width.
 11. Cloth that holds the plan without `--fullness` is never called too narrow.
 12. Between straight edges, the preview's dashed panel lies wholly on the cloth.
+13. I can tell from the chart and the pages which dots make each knot, or they warn me.
 
 ## Other rules
 - The panel is pinned out square, with its rows and columns of repeats on the grain. A pattern that
@@ -31,6 +32,10 @@ None.
 - Every knot that fits on the grid is sewn, and one that would run off its edge is left out whole.
   The preview places its dots as if the pattern went on.
 - On the chart, a tie bends around the dots that it passes, and joins only the two at its ends.
+- A tie only takes a detour if it would otherwise run into one of another knot that's on the chart.
+  All its copies then take the same one. Ties of one knot may run together.
+- If the ties are too crowded on the chart or at the pages' scale, the chart and every page say so,
+  with or without `--paper`. The picture on which they're too crowded has no detours at all.
 - An untied dot is a point too. Two separate points may lie at one place in the preview, where one
   is folded over the other. Plain cloth looks smooth, and isn't crumpled or folded where it needn't be.
 - With at most 20 knots and a panel of a few repeats, at any fullness, a repeat of up to 50 x 50 dots

@@ -164,3 +164,37 @@ test "so do long ties" (seed: u64) {
 }
 
 test "no example is called crowded" { expect not chart(each_example(), :mm).contains("CROWDED") }
+
+test "they're kept apart in a panel of several repeats, and at other spacings" {
+  set_time_limit(120s)
+  text = samples.close_ties[each(0..3)].replace("10mm", each("10mm", "1mm", "1in", "10mm x 15mm"))
+  laid = relax.relax(pattern.parse(text))
+  (across, down) = each((1, 2), (2, 1), (2, 2), (4, 4))
+  planned = Plan(laid, plan.Panel { width: across * laid.width, height: down * laid.height })
+  svg = chart(planned, :mm)
+  expect ties_run_together(planned, svg) == [] and not svg.contains(sheet.alarm)
+  expect dots_touched_in_passing(svg) == []
+}
+
+test "four pleats may pass the same dots, nested or staggered, along a row or a column" {
+  (count, is_nested, is_down) = (each(2..=5), each(false, true), each(false, true))
+  var text = if is_down { "repeat 1 x 14\nspacing 10mm" } else { "repeat 14 x 1\nspacing 10mm" }
+  for at in 0..count {
+    end = if is_nested { 10 - at } else { 6 + at }
+    text.add(if is_down { "\ntie 0,{at} 0,{end}" } else { "\ntie {at},0 {end},0" })
+  }
+
+  planned = plan_for(text, 1, 1)
+  expect chart(planned, :mm).contains("TOO CROWDED") == (count > 4)
+  expect_ties_apart_or_a_warning(planned)
+  expect_a_true_chart(planned)
+}
+
+test "an outer pleat goes around an inner one, and a tie that's clear of both is left alone" {
+  svg = chart(plan_for(samples.close_ties[2] + "\ntie 7,1 9,1", 1, 1), :mm)
+  expect lines_in_group(svg, "ties").filter(path => not path.contains(" 20L")) == [
+    "<path d='M0 0L5 0L10 -2L15 -2L20 -4L65 -4L70 0'/>",
+    "<path d='M10 0L15 0L20 -2L55 -2L60 0'/>",
+    "<path d='M70 10Q80 4 90 10'/>",
+  ]
+}

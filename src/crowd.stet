@@ -30,9 +30,9 @@ data Piece {
 }
 
 pub type Crowd {
-  repeat: Repeat,
-  pitch: Pitch,
-  scale: F64,
+  pub readonly repeat: Repeat,
+  pub readonly pitch: Pitch,
+  pub readonly scale: F64,
   pieces: List<Piece> = [],
   // The positions in `pieces`, by their cell's index in its repeat.
   by_cell: List<List<Size>>,
@@ -54,7 +54,7 @@ pub fn Crowd.add(edit self, places: [Vec2<F64>], owner: Owner) -> (Size, Size) {
 
 // Adds the part of a tie from one corner to the next. `before` is the corner before those, or
 // `from` again if there's none.
-fn Crowd.add_leg(edit self, before: Vec2<F64>, from: Vec2<F64>, to: Vec2<F64>, owner: Owner) {
+pub fn Crowd.add_leg(edit self, before: Vec2<F64>, from: Vec2<F64>, to: Vec2<F64>, owner: Owner) {
   heading = (to - from).normalize_or_zero()
   count = (@pitch.in_spacings(to - from).max_abs_component() / longest_piece).ceil().to_int()
     else panic("a tie is finite")
@@ -68,12 +68,21 @@ fn Crowd.add_leg(edit self, before: Vec2<F64>, from: Vec2<F64>, to: Vec2<F64>, o
   }
 }
 
-// Whether the pieces in this range can be told from every other knot's.
-pub fn Crowd.is_clear(self, first: Size, end: Size) -> Bool {
+pub fn Crowd.size(self) -> Size { @pieces.size }
+
+// Takes back all but this many pieces.
+pub fn Crowd.truncate(edit self, size: Size) {
+  for piece in @pieces[size..] { _ = @by_cell[@repeat.index_of(piece.cell)].pop() }
+  @pieces.truncate(size)
+}
+
+// Whether the pieces in this range can be told from every other knot's. Without `may_cross`, they
+// have to keep away from those altogether.
+pub fn Crowd.is_clear(self, first: Size, end: Size, may_cross: Bool = true) -> Bool {
   for piece in @pieces[first..end] {
     for down in -1..=1 {
       for right in -1..=1 {
-        if @clashes_in(piece.cell.step(right, down), piece) { return false }
+        if @clashes_in(piece.cell.step(right, down), piece, may_cross) { return false }
       }
     }
   }
@@ -81,20 +90,15 @@ pub fn Crowd.is_clear(self, first: Size, end: Size) -> Bool {
   true
 }
 
-fn Crowd.clashes_in(self, cell: Dot, piece: Piece) -> Bool {
+fn Crowd.clashes_in(self, cell: Dot, piece: Piece, may_cross: Bool) -> Bool {
   for at in @by_cell[@repeat.index_of(cell)] {
     other = @pieces[at]
     offset = Dot { column: cell.column - other.cell.column, row: cell.row - other.cell.row }
     if not @are_both_sewn(piece.owner, other.owner, offset) { continue }
 
     shift = @pitch.place(offset)
-    if clash(
-      piece,
-      Piece { ..other, from: other.from + shift, to: other.to + shift },
-      near * @scale,
-    ) {
-      return true
-    }
+    moved = Piece { ..other, from: other.from + shift, to: other.to + shift }
+    if clash(piece, moved, near * @scale, may_cross) { return true }
   }
 
   false
@@ -110,8 +114,8 @@ fn Crowd.are_both_sewn(self, one: Owner, other: Owner, offset: Dot) -> Bool {
 
 // If two ties are steep to each other wherever they're near, and neither turns back there, then
 // they cross.
-fn clash(a: Piece, b: Piece, reach: F64) -> Bool {
-  if a.heading.cross(b.heading).abs() >= least_sine {
+fn clash(a: Piece, b: Piece, reach: F64, may_cross: Bool) -> Bool {
+  if may_cross and a.heading.cross(b.heading).abs() >= least_sine {
     return a.turns_back_near(b, reach) or b.turns_back_near(a, reach)
   }
 

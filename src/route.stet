@@ -84,7 +84,7 @@ pub fn distance(place: Vec2<F64>, from: Vec2<F64>, to: Vec2<F64>) -> F64 {
 // A rectangle, from its top left corner to its bottom right.
 pub data Window { low: Vec2<F64>, high: Vec2<F64> }
 
-fn Window.holds(self, place: Vec2<F64>) -> Bool {
+pub fn Window.holds(self, place: Vec2<F64>) -> Bool {
   @low.x <= place.x <= @high.x and @low.y <= place.y <= @high.y
 }
 
