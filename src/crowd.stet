@@ -34,12 +34,21 @@ pub type Crowd {
   pub readonly pitch: Pitch,
   pub readonly scale: F64,
   pieces: List<Piece> = [],
-  // The positions in `pieces`, by their cell's index in its repeat.
-  by_cell: List<List<Size>>,
+  // Cells that are this many columns or rows apart are never on one another in any two copies.
+  reach: (Int, Int),
+  // The positions in `pieces`, by `shelf`.
+  shelves: Map<(Size, Int, Int), List<Size>> = Map(),
 }
 
-pub fn Crowd.new(repeat: Repeat, pitch: Pitch, scale: F64) -> Crowd {
-  Crowd { repeat, pitch, scale, by_cell: List.filled(repeat.dot_count(), List<Size>()) }
+// `copies` is the most times that a knot is sewn, across and down.
+pub fn Crowd.new(repeat: Repeat, pitch: Pitch, scale: F64, copies: (Int, Int)) -> Crowd {
+  Crowd { repeat, pitch, scale, reach: (copies.0 * repeat.columns, copies.1 * repeat.rows) }
+}
+
+// A cell's index in its repeat, and the block of the grid that it's in. The blocks keep the far
+// ends of a very long tie from being compared.
+fn Crowd.shelf(self, cell: Dot) -> (Size, Int, Int) {
+  (@repeat.index_of(cell), cell.column.floor_div(2 * @reach.0), cell.row.floor_div(2 * @reach.1))
 }
 
 // Adds a tie that's drawn through these places, and returns the positions of its pieces.
@@ -62,7 +71,8 @@ pub fn Crowd.add_leg(edit self, before: Vec2<F64>, from: Vec2<F64>, to: Vec2<F64
   for at in 0..count {
     (start, end) = (from.mix(to, F64(at) / F64(count)), from.mix(to, F64(at + 1) / F64(count)))
     cell = @pitch.cell_at((start + end) / 2.0)
-    @by_cell[@repeat.index_of(cell)].push(@pieces.size)
+    shelf = @shelf(cell)
+    @shelves.get_or_insert(shelf, []).push(@pieces.size)
     @pieces.push(Piece { from: start, to: end, heading, came, cell, owner })
     came = heading
   }
@@ -72,7 +82,11 @@ pub fn Crowd.size(self) -> Size { @pieces.size }
 
 // Takes back all but this many pieces.
 pub fn Crowd.truncate(edit self, size: Size) {
-  for piece in @pieces[size..] { _ = @by_cell[@repeat.index_of(piece.cell)].pop() }
+  for piece in @pieces[size..] {
+    shelf = @shelf(piece.cell)
+    _ = @shelves[shelf].pop()
+  }
+
   @pieces.truncate(size)
 }
 
@@ -90,15 +104,21 @@ pub fn Crowd.is_clear(self, first: Size, end: Size, may_cross: Bool = true) -> B
   true
 }
 
+// Whether the piece clashes with one that some repeat has in this cell.
 fn Crowd.clashes_in(self, cell: Dot, piece: Piece, may_cross: Bool) -> Bool {
-  for at in @by_cell[@repeat.index_of(cell)] {
-    other = @pieces[at]
-    offset = Dot { column: cell.column - other.cell.column, row: cell.row - other.cell.row }
-    if not @are_both_sewn(piece.owner, other.owner, offset) { continue }
+  // The cells within reach are in this block, or the next one either way.
+  (index, left, top) = @shelf(cell.step(-@reach.0, -@reach.1))
+  for (right, down) in [(0, 0), (1, 0), (0, 1), (1, 1)] {
+    shelved = @shelves.get((index, left + right, top + down)) else continue
+    for at in shelved {
+      other = @pieces[at]
+      offset = Dot { column: cell.column - other.cell.column, row: cell.row - other.cell.row }
+      if not @are_both_sewn(piece.owner, other.owner, offset) { continue }
 
-    shift = @pitch.place(offset)
-    moved = Piece { ..other, from: other.from + shift, to: other.to + shift }
-    if clash(piece, moved, near * @scale, may_cross) { return true }
+      shift = @pitch.place(offset)
+      moved = Piece { ..other, from: other.from + shift, to: other.to + shift }
+      if clash(piece, moved, near * @scale, may_cross) { return true }
+    }
   }
 
   false

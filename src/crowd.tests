@@ -2,7 +2,7 @@
 // 10 mm apart.
 fn are_clear(lines: [(List<(F64, F64)>, Owner)]) -> Bool {
   pitch = Pitch { across: 10_000.0, down: 10_000.0 }
-  var drawn = Crowd(Repeat { columns: 4, rows: 4 }, pitch, 10_000.0), end = 0
+  var drawn = Crowd(Repeat { columns: 4, rows: 4 }, pitch, 10_000.0, (2, 1)), end = 0
   for (corners, owner) in lines {
     end = drawn.add(corners.map(((x, y)) => Vec2 { x, y } * 1000.0), owner).1
   }
@@ -43,4 +43,14 @@ test "a tie only meets the copies that are sewn" {
   expect are_clear([(level, once(1)), (beside, twice)])
   expect not are_clear([(level, twice), (beside, once(1))])
   expect not are_clear([([(0.0, 5.0), (50.0, 5.0)], twice)])
+}
+
+test "copies meet wherever on the grid they are" (column: i8, row: i8) {
+  (x, y) = (10.0 * F64(column), 10.0 * F64(row) + 5.0)
+  twice = Owner { knot: 0, across: 2, down: 1 }
+  lines: List<(List<(F64, F64)>, Owner)> = [
+    ([(x, y), (x + 2.0, y)], twice),
+    ([(x + 40.0, y), (x + 42.0, y)], once(1)),
+  ]
+  expect not are_clear(lines) and not are_clear(lines.reversed())
 }

@@ -39,13 +39,18 @@ pub fn Routing.new(plan: Plan) -> Routing {
 fn Routes.new(plan: Plan, scale: F64) -> Routes {
   (repeat, pitch) = (plan.layout.pattern.repeat, plan.layout.pattern.pitch())
   ties = first_ties(plan)
-  var all = Crowd(repeat, pitch, scale), ranges = List<(Size, Size)>()
+  var copies = (1, 1)
+  for (_, owner) in ties {
+    copies = (max(copies.0, owner.across), max(copies.1, owner.down))
+  }
+
+  var all = Crowd(repeat, pitch, scale, copies), ranges = List<(Size, Size)>()
   for (tie, owner) in ties {
     ranges.push(all.add(route_of(pitch, tie, scale).corners(), owner))
   }
 
   // A tie that's clear of all the others on its usual route keeps it.
-  var kept = Crowd(repeat, pitch, scale), moving = List<(Tie, Owner)>()
+  var kept = Crowd(repeat, pitch, scale, copies), moving = List<(Tie, Owner)>()
   for at, (tie, owner) in ties {
     if all.is_clear(ranges[at].0, ranges[at].1) {
       _ = kept.add(route_of(pitch, tie, scale).corners(), owner)
