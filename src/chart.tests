@@ -178,7 +178,8 @@ test "they're kept apart in a panel of several repeats, and at other spacings" {
 
 test "four pleats may pass the same dots, nested or staggered, along a row or a column" {
   (count, is_nested, is_down) = (each(2..=5), each(false, true), each(false, true))
-  var text = if is_down { "repeat 1 x 14\nspacing 10mm" } else { "repeat 14 x 1\nspacing 10mm" }
+  repeat = if is_down { "1 x 14" } else { "14 x 1" }
+  var text = "repeat {repeat}\nspacing {each("10mm", "17mm x 7mm", "13mm x 10mm")}"
   for at in 0..count {
     end = if is_nested { 10 - at } else { 6 + at }
     text.add(if is_down { "\ntie 0,{at} 0,{end}" } else { "\ntie {at},0 {end},0" })
@@ -197,4 +198,11 @@ test "an outer pleat goes around an inner one, and a tie that's clear of both is
     "<path d='M10 0L15 0L20 -2L55 -2L60 0'/>",
     "<path d='M70 10Q80 4 90 10'/>",
   ]
+}
+
+test "four pleats have room where the spacing is a fraction too" {
+  text = "repeat 14 x 1\nspacing 3/16in\ntie 0,0 12,0\ntie 1,0 11,0\ntie 2,0 10,0\ntie 3,0 9,0"
+  planned = plan_for(text, 1, 1)
+  svg = chart(planned, :mm)
+  expect ties_run_together(planned, svg) == [] and not svg.contains(sheet.alarm)
 }

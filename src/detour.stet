@@ -12,7 +12,7 @@ const dot_room = 0.18
 const spill = 0.45
 
 // Where the dots are much farther apart than the scale, the steps are longer.
-const max_steps_per_spacing = 16
+const max_steps_per_spacing = 64
 
 // Lanes count outward from 0, which is the straight line.
 const last_lane = 8
@@ -65,15 +65,20 @@ fn search(edit drawn: Crowd, course: Course, owner: Owner, may_cross: Bool) -> L
 
 fn Course.new(tie: Tie, pitch: Pitch, scale: F64, side: F64) -> Course {
   (start, end) = (pitch.place(tie.from), pitch.place(tie.to))
-  span = max((tie.to.column - tie.from.column).abs(), (tie.to.row - tie.from.row).abs())
-  steps =
-    ((end - start).length() / (step_length * scale)).floor().to_int() else panic("a tie is finite")
+  (columns, rows) = ((tie.to.column - tie.from.column).abs(), (tie.to.row - tie.from.row).abs())
+
+  // A step ends beside each dot that's on the straight line, so that the lanes there are all in
+  // use. The scale is rounded up, which mustn't cost a step.
+  stretches = columns.gcd(rows)
+  steps_each = ((end - start).length() / (F64(stretches) * step_length * scale) + 0.01).floor()
+      .to_int()
+    else panic("a tie is finite")
   margin = Vec2 { x: spill * scale, y: spill * scale }
   Course {
     tie,
     pitch,
     scale,
-    steps: min(steps, max_steps_per_spacing * span),
+    steps: min(stretches * steps_each, max_steps_per_spacing * max(columns, rows)),
     aside: (start - end).perpendicular().normalize_or_zero() * (side * lane_width * scale),
     bounds: Window { low: start.min(end) - margin, high: start.max(end) + margin },
   }
