@@ -390,3 +390,8 @@ test "both warnings are clear of the longest heading" {
     expect_clear_text(one)
   }
 }
+
+test "detours are whole on the pages too, and clear of their dots and margins" (seed: u64) {
+  set_time_limit(120s)
+  expect_true_pages(samples.long_ties(seed), :a4)
+}

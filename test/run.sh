@@ -41,6 +41,16 @@ expect_text out 'Mark       5000 x 1 repeats: 10001 x 3 dots'
 expect_text out 'Fits       a width of 100000 cm at fullness 2.5, with 0 cm to spare'
 test "$(grep -c '<circle' smocking/dots.svg)" = $((10001 * 3))
 
+# Ties that each need a detour, on a large panel, and five very long pleats that find none.
+printf 'repeat 2 x 2\nspacing 5mm\ntie 0,0 6,5\n' > slanted
+"$PROGRAM" slanted --width 20cm --height 20cm --paper a3 > out
+test "$(cat smocking/dots.svg smocking/dots-pages.html | grep -c CROWDED)" = 0
+printf 'repeat 100 x 1\nspacing 10mm\n' > nested
+for at in 0 1 2 3 4; do echo "tie $at,0 $((9099 - at)),0" >> nested; done
+"$PROGRAM" nested --width 0.001mm --height 1mm > out
+expect_text smocking/dots.svg 'TIES TOO CROWDED'
+expect_well_formed smocking/dots.svg
+
 # The most pages that there can be. Each is well formed, and together they have every dot once, and
 # the shared ones again.
 "$PROGRAM" honeycomb --width 170cm --height 203cm --paper a4 > out
