@@ -1,3 +1,4 @@
+import ./layout { Layout }
 import ./samples { Job, Percent, honeycomb }
 
 fn fitted(text: Str, width: Micrometers, cloth: Micrometers, fullness: Fullness?) -> (Plan, Fit) {
@@ -62,6 +63,33 @@ fn fullness_by_trial(asked: Plan, cloth: Int) -> Int? {
   none
 }
 
+fn expect_the_plan_by_trial(usual: Layout, fullness: Fullness?, asked: Plan, cloth: Micrometers) {
+  (given, panel) = (usual.pattern, asked.panel)
+  if span(asked) <= cloth {
+    expect plan_within(cloth, given, fullness, panel) == (asked, Fit { cloth })
+    return
+  }
+
+  hundredths = fullness_by_trial(asked, cloth) else {
+    expect plan_within(cloth, given, fullness, panel) fails TooNarrow.at_any_fullness
+    return
+  }
+
+  by_hand = Plan(relax.relax(given, F64(hundredths) / 100.0), panel)
+  expect span(by_hand) <= cloth
+  expect span(Plan(relax.relax(given, F64(hundredths + 1) / 100.0), panel)) > cloth
+  own = Plan(usual, panel)
+  if by_hand.stretch is none {
+    expect plan_within(cloth, given, fullness, panel)
+      == (by_hand, Fit { cloth, fullness: :lowered(hundredths) })
+  } else if span(own) <= cloth {
+    expect plan_within(cloth, given, fullness, panel)
+      == (own, Fit { cloth, fullness: :patterns_own })
+  } else {
+    expect plan_within(cloth, given, fullness, panel) fails TooNarrow.would_stretch(_)
+  }
+}
+
 type Share = Int where 30 <= it <= 110
 
 // The cloth is a percentage of what the plan would take without it.
@@ -78,29 +106,7 @@ test "the plan is the one that trying each fullness in turn would find" (
   panel = Panel { ..usual.panel, width: times * usual.panel.width }
   asked = Plan(relax.relax(given, fullness), panel)
   cloth: Micrometers = min(span(asked) * share / 100, 1_000_000_000)
-  if span(asked) <= cloth {
-    expect plan_within(cloth, given, fullness, panel) == (asked, Fit { cloth })
-    return
-  }
-
-  hundredths = fullness_by_trial(asked, cloth) else {
-    expect plan_within(cloth, given, fullness, panel) fails TooNarrow.at_any_fullness
-    return
-  }
-
-  by_hand = Plan(relax.relax(given, F64(hundredths) / 100.0), panel)
-  expect span(by_hand) <= cloth
-  expect span(Plan(relax.relax(given, F64(hundredths + 1) / 100.0), panel)) > cloth
-  own = Plan(usual.layout, panel)
-  if by_hand.stretch is none {
-    expect plan_within(cloth, given, fullness, panel)
-      == (by_hand, Fit { cloth, fullness: :lowered(hundredths) })
-  } else if span(own) <= cloth {
-    expect plan_within(cloth, given, fullness, panel)
-      == (own, Fit { cloth, fullness: :patterns_own })
-  } else {
-    expect plan_within(cloth, given, fullness, panel) fails TooNarrow.would_stretch(_)
-  }
+  expect_the_plan_by_trial(usual.layout, fullness, asked, cloth)
 }
 
 // The cloth and the panel are both exact, which leaves a lowered fullness the least room.
@@ -114,6 +120,12 @@ test "cloth that holds the plan with no fullness is never too narrow" (
 
   panel = Panel { width: repeats * usual.width, height: 1 }
   cloth: Micrometers = span(Plan(usual, panel))
-  (planned, _) = plan_within(cloth, usual.pattern, samples.fullness_for(usual, opening), panel)
-  expect span(planned) <= cloth
+  fullness = samples.fullness_for(usual, opening)
+  expect span(plan_within(cloth, usual.pattern, fullness, panel).0) <= cloth
+  expect_the_plan_by_trial(
+    usual,
+    fullness,
+    Plan(relax.relax(usual.pattern, fullness), panel),
+    cloth,
+  )
 }
