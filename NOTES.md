@@ -1,7 +1,9 @@
 # Notes
 
 ## Open questions
-None.
+- Should a page's share of the dots go by the spacing as I wrote it, as the cloth's does? The ticket
+  doesn't name the pages, so they still go by the rounded spacing. At 10/3mm, 51 spacings would just
+  fit across upright A4, and a page takes 50.
 
 ## Rules that must always hold
 1. Dots that I link by any chain of ties become exactly one point, even across repeats.

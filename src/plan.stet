@@ -125,7 +125,6 @@ pub fn most_across(given: Pattern, cloth: Micrometers) -> Int {
     (across <= most) == (span_of(given, gathering, across) <= cloth)
   } by {
     spec count = first + (across - 1) * given.repeat.columns
-    prove (across <= most) == (count <= spacings)
     length.more_is_no_shorter(given.written_across, count, spacings)
     length.more_is_no_shorter(given.written_across, spacings + 1, count)
   }
