@@ -8,6 +8,7 @@ import ./plan { Panel, Plan }
 import ./relax
 
 pub const honeycomb = "repeat 2 x 2\nspacing 10mm\ntie 0,0 1,0\ntie 1,1 2,1\n"
+pub const bodice = "repeat 2 x 2\nspacing 10mm x 15mm\ntie 0,0 1,0\ntie 1,1 2,1"
 
 pub fn dot(column: Int, row: Int) -> Dot { Dot { column, row } }
 
@@ -25,6 +26,16 @@ pub fn pattern_of(
     written_down: Written.whole(spacings.1),
     ties,
   }
+}
+
+pub fn in_mm(micrometers: Int) -> Text {
+  "{micrometers / 1000}.{(micrometers % 1000).zero_pad(3)}mm"
+}
+
+pub fn pattern_file(given: Pattern) -> Text {
+  "repeat {given.repeat.columns} x {given.repeat.rows}\n"
+    + "spacing {in_mm(given.column_spacing)} x {in_mm(given.row_spacing)}\n"
+    + given.ties.map(tie => "tie {tie.from} {tie.to}\n").join("")
 }
 
 pub fn plan_for(text: Str, width: Micrometers, height: Micrometers) -> Plan {
@@ -89,6 +100,9 @@ pub fn sparse(seed: u64, reach: Int, spacing_digits: Int) -> Pattern {
 
 // A generated pattern and panel. The panel is a percentage of a gathered repeat each way.
 pub data Job { sketch: Sketch, width: Percent, height: Percent }
+
+// A small count, or a term of a fraction.
+pub type Part = Int where 1 <= it <= 25
 
 pub type Percent = Int where 1 <= it <= 300
 
