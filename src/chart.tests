@@ -1,7 +1,7 @@
 import ./layout { Spot }
 import ./model
 import ./pattern { Tie }
-import ./picture { attribute, element, lines_in_group, micrometers }
+import ./picture { attribute, element, lines_in_group, micrometers, ties_run_together }
 import ./relax
 import ./samples { Job, each_example, honeycomb, plan_for }
 
@@ -14,7 +14,7 @@ test "the chart has each dot and tie at its place, in millimeters" {
   )
 }
 
-test "the page's units are millimeters" {
+test "the chart's units are millimeters, even for a plan in inches" {
   svg = chart(plan_for(honeycomb, 300_000, 200_000), :inches)
   (width, height) = (attribute(svg, "width"), attribute(svg, "height"))
   expect width.ends_with("mm") and height.ends_with("mm")
@@ -56,10 +56,7 @@ fn expect_a_true_chart(planned: Plan) {
   svg = chart(planned, :mm)
   dots = model.grid_dots(grid.columns, grid.rows)
   marks = picture.centers(svg, "dots")
-  expect marks == dots.map(dot => Spot {
-    x: dot.column * given.column_spacing,
-    y: dot.row * given.row_spacing,
-  })
+  expect marks == dots.map(dot => picture.spot_of(given, dot))
 
   lines = lines_in_group(svg, "ties").flat_map(path => picture.strokes(path))
   drawn = lines.map(line => Tie {
@@ -86,7 +83,7 @@ fn side_for(reach: Reach) -> Int { [2, 3, 5].first_where(side => reach % side !=
 test "a tie of any length and slope is drawn between its dots, and touches no others" (
   right: Reach,
   down: Reach,
-  spacings: (samples.Spacing, samples.Spacing),
+  spacings: (samples.UsualSpacing, samples.UsualSpacing),
 ) {
   if right == 0 and down == 0 { return }
 
@@ -134,13 +131,8 @@ test "the caption says what to mark, and on how much cloth" {
     .contains(">3 x 1 repeats: 7 x 3 dots, 1 x 1 cm apart, over 6 x 2 cm<")
 }
 
-fn ties_run_together(planned: Plan, svg: Str) -> List<Spot> {
-  width = micrometers(attribute(element(svg, "ties"), "stroke-width"))
-  picture.run_together(planned.layout.pattern, lines_in_group(svg, "ties"), width)
-}
-
-test "long slanted ties and nested pleats are kept apart" {
-  planned = plan_for(samples.close_ties[each(0..3)], 10_000, 10_000)
+test "long slanted ties and nested pleats are kept apart on the chart" {
+  planned = plan_for(samples.each_with_close_ties(), 10_000, 10_000)
   svg = chart(planned, :mm)
   expect ties_run_together(planned, svg) == [] and not svg.contains(sheet.alarm)
   expect_a_true_chart(planned)
@@ -156,7 +148,9 @@ test "ties of different knots only meet where they cross, or the chart says so" 
   expect_ties_apart_or_a_warning(job.plan())
 }
 
-test "so do long ties" (seed: u64) {
+test "long ties are drawn truly, and only meet where they cross unless the chart says so" (
+  seed: u64,
+) {
   set_time_limit(120s)
   planned = samples.long_ties(seed)
   expect_ties_apart_or_a_warning(planned)
@@ -165,9 +159,9 @@ test "so do long ties" (seed: u64) {
 
 test "no example is called crowded" { expect not chart(each_example(), :mm).contains("CROWDED") }
 
-test "they're kept apart in a panel of several repeats, and at other spacings" {
+test "close ties are kept apart in a panel of several repeats, and at any of four spacings" {
   set_time_limit(120s)
-  text = samples.close_ties[each(0..3)].replace("10mm", each("10mm", "1mm", "1in", "10mm x 15mm"))
+  text = samples.each_with_close_ties().replace("10mm", each("10mm", "1mm", "1in", "10mm x 15mm"))
   laid = relax.relax(pattern.parse(text))
   (across, down) = each((1, 2), (2, 1), (2, 2), (4, 4))
   planned = Plan(laid, plan.Panel { width: across * laid.width, height: down * laid.height })
@@ -192,7 +186,7 @@ test "four pleats may pass the same dots, nested or staggered, along a row or a 
 }
 
 test "an outer pleat goes around an inner one, and a tie that's clear of both is left alone" {
-  svg = chart(plan_for(samples.close_ties[2] + "\ntie 7,1 9,1", 1, 1), :mm)
+  svg = chart(plan_for(samples.nested_pleats + "\ntie 7,1 9,1", 1, 1), :mm)
   expect lines_in_group(svg, "ties").filter(path => not path.contains(" 20L")) == [
     "<path d='M0 0L5 0L10 -2L15 -2L20 -4L65 -4L70 0'/>",
     "<path d='M10 0L15 0L20 -2L55 -2L60 0'/>",
@@ -200,7 +194,7 @@ test "an outer pleat goes around an inner one, and a tie that's clear of both is
   ]
 }
 
-test "four pleats have room where the spacing is a fraction too" {
+test "four nested pleats have room at a spacing of 3/16in" {
   text = "repeat 14 x 1\nspacing 3/16in\ntie 0,0 12,0\ntie 1,0 11,0\ntie 2,0 10,0\ntie 3,0 9,0"
   planned = plan_for(text, 1, 1)
   svg = chart(planned, :mm)

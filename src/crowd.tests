@@ -45,7 +45,7 @@ test "a tie only meets the copies that are sewn" {
   expect not are_clear([([(0.0, 5.0), (50.0, 5.0)], twice)])
 }
 
-test "copies meet wherever on the grid they are" (column: i8, row: i8) {
+test "a tie meets another's copy wherever on the grid they are" (column: i8, row: i8) {
   (x, y) = (10.0 * F64(column), 10.0 * F64(row) + 5.0)
   twice = Owner { knot: 0, across: 2, down: 1 }
   lines: List<(List<(F64, F64)>, Owner)> = [

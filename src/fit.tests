@@ -5,7 +5,7 @@ fn fitted(text: Str, width: Micrometers, cloth: Micrometers, fullness: Fullness?
   plan_within(cloth, pattern.parse(text), fullness, Panel { width, height: 20_000 })
 }
 
-test "a micrometer too little costs a repeat" {
+test "cloth that is a micrometer too narrow costs a repeat" {
   expect fitted(honeycomb, 300_000, 900_000, 3.0).1.fullness is :as_asked
 
   (planned, how) = fitted(honeycomb, 300_000, 899_999, 3.0)

@@ -11,7 +11,7 @@ test "lengths are read in each unit" {
   expect micrometers_in("100000cm") == 1_000_000_000
 }
 
-test "anything else isn't a length" {
+test "a length needs a plain positive number and a known unit" {
   expect parse_length(each("", "12", "mm", "12m", "-3mm", "1e3mm", "nanmm", "1.2.3cm")) is none
 }
 

@@ -43,7 +43,7 @@ test "a fullness is a number from 1 up" with scenarios {
   })
 }
 
-test "any other paper is a wrong command line" with scenarios {
+test "a paper other than a4, a3 or letter is a wrong command line" with scenarios {
   with_tool(() => {
     wrong = run_command("honeycomb --width 1cm --height 1cm --paper={each("a5", "", "4")}")
     expect wrong.exit_code == 2 and wrong.stderr.contains("a4, a3 or letter")

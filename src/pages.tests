@@ -2,7 +2,7 @@ import random
 import ./layout { Spot }
 import ./model
 import ./pattern { Pattern, Tie }
-import ./picture { attribute, element, lines_in_group, micrometers }
+import ./picture { attribute, element, lines_in_group, micrometers, spot_of, ties_run_together }
 import ./plan { Panel }
 import ./relax
 import ./samples { Sketch, dot, each_example, honeycomb, plan_for }
@@ -66,10 +66,6 @@ test "a tie is drawn on a page that has neither of its ends" {
   printed = print(plan_for("repeat 7 x 1\nspacing 100mm x 200mm\ntie 0,0 6,0", 1, 1), :a4)
   expect printed[2].group("ties")
     == ["<path d='M195 -3.45L300 -4.5L305 -4.45'/>", "<path d='M195 196.55L300 195.5L305 195.55'/>"]
-}
-
-fn spot_of(given: Pattern, at: Dot) -> Spot {
-  Spot { x: at.column * given.column_spacing, y: at.row * given.row_spacing }
 }
 
 fn vector(spot: Spot) -> Vec2<F64> { Vec2 { x: F64(spot.x), y: F64(spot.y) } }
@@ -357,18 +353,10 @@ test "text is clear on the narrowest and the fullest pages, with the longest num
   for one in print(planned, :a4) { expect_clear_text(one) }
 }
 
-fn ties_run_together(planned: Plan, one: Printed) -> List<Spot> {
-  picture.run_together(
-    planned.layout.pattern,
-    whole_ties(planned),
-    one.number("ties", "stroke-width"),
-  )
-}
-
-test "long slanted ties and nested pleats are kept apart" {
-  planned = plan_for(samples.close_ties[each(0..3)], 10_000, 10_000)
+test "long slanted ties and nested pleats are kept apart on the pages" {
+  planned = plan_for(samples.each_with_close_ties(), 10_000, 10_000)
   printed = print(planned, :a4)
-  expect ties_run_together(planned, printed[0]) == []
+  expect ties_run_together(planned, printed[0].svg, whole_ties(planned)) == []
     and printed.all(one => not one.svg.contains(alarm))
   expect_true_pages(planned, :a4)
 }
@@ -378,10 +366,10 @@ test "ties of different knots only meet where they cross, or every page says so"
   planned = samples.long_ties(seed)
   (printed, is_crowded) = (print(planned, :a4), chart.chart(planned, :mm).contains("TOO CROWDED"))
   expect printed.all(one => one.svg.contains("TOO CROWDED") == is_crowded)
-  expect is_crowded or ties_run_together(planned, printed[0]) == []
+  expect is_crowded or ties_run_together(planned, printed[0].svg, whole_ties(planned)) == []
 }
 
-test "both warnings are clear of the longest heading" {
+test "the warnings of stretch and of crowding are clear of a page's longest heading" {
   planned = pulled_flat(samples.crowded.replace("10mm", "170mm x 200mm"), 8_000_000, 600_000)
   printed = print(planned, :a4)
   expect printed.size >= 100
@@ -391,7 +379,7 @@ test "both warnings are clear of the longest heading" {
   }
 }
 
-test "detours are whole on the pages too, and clear of their dots and margins" (seed: u64) {
+test "detours are whole on the pages, and clear of their dots and margins" (seed: u64) {
   set_time_limit(120s)
   expect_true_pages(samples.long_ties(seed), :a4)
 }

@@ -3,10 +3,16 @@ import vectors { Vec2 }
 import ./layout { Spot }
 import ./model
 import ./pattern { Dot, Pattern }
+import ./plan { Plan }
 
 pub fn micrometers(millimeters: Str) -> Int {
   number = millimeters.to_float() else panic("it isn't a number")
   (number * 1000.0).round().to_int() else panic("it isn't finite")
+}
+
+// Where a dot should be marked, if the spacings are whole micrometers.
+pub fn spot_of(given: Pattern, dot: Dot) -> Spot {
+  Spot { x: dot.column * given.column_spacing, y: dot.row * given.row_spacing }
 }
 
 // The first attribute of this name.
@@ -91,8 +97,13 @@ pub fn shows(svg: Str, spots: [Spot]) -> Bool {
 }
 
 // The places where a tie all but touches one of another knot, and doesn't go straight across it.
-// This walks along each tie's whole path in small steps.
-pub fn run_together(given: Pattern, paths: [Text], width: Int) -> List<Spot> {
+// This walks along each tie's whole path in small steps. `svg` is the chart, or a page, whose ties
+// may be cut and so have to be given whole.
+pub fn ties_run_together(planned: Plan, svg: Str, whole_ties: List<Text>? = none) -> List<Spot> {
+  given = planned.layout.pattern
+  group = svg.cut_text("<g id='ties").1 else panic("the ties are missing")
+  width = micrometers(attribute(group, "stroke-width"))
+  paths = whole_ties else lines_in_group(svg, "ties")
   lines = paths.map(path => pieces(path))
   knots = lines.map(line => model.linked_dots(given, Dot {
     column: whole(line[0].0.x / F64(given.column_spacing)),

@@ -90,7 +90,10 @@ test "every dot and knot is drawn where the layout puts it" (job: Job) {
   expect_the_layout_drawn(job.plan())
 }
 
-test "the layout is drawn at any fullness too" (job: Job, opening: Percent) {
+test "at any fullness, every dot and knot is drawn where the layout puts it" (
+  job: Job,
+  opening: Percent,
+) {
   expect_the_layout_drawn(job.plan_opened_to(opening))
 }
 

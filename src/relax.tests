@@ -1,6 +1,6 @@
 import random
 import ./ceiling { Aim, Strand, ceiling }
-import ./samples { Percent, Sketch, Spacing, dot, each_example, honeycomb }
+import ./samples { Percent, Sketch, UsualSpacing, dot, each_example, honeycomb }
 import ./stretch
 
 fn gathered_size(text: Str) -> (Int, Int) {
@@ -30,7 +30,7 @@ test "a honeycomb with close rows opens only until its cells are square" {
   expect gathered_size(honeycomb.replace("10mm", "30mm x 10mm")) == (14_142, 14_142)
 }
 
-test "dots that aren't neighbors limit the layout too" {
+test "the cloth between dots that aren't neighbors limits the layout" {
   // The only cloth between one knot and the next along the row is 7 columns and 1 row.
   found = relax(pattern.parse("repeat 9 x 9\nspacing 10mm\ntie 0,0 2,1"))
   expect found.width <= 70_711
@@ -211,8 +211,8 @@ test "a fullness gets the most height, unless the cloth can't open that far" (
 // Its cells are diamonds, whose sides are a row apart. They open until they're square, or until
 // the cloth along a row is taut.
 test "a honeycomb of any spacing has the size that geometry gives" (
-  across: Spacing,
-  down: Spacing,
+  across: UsualSpacing,
+  down: UsualSpacing,
 ) {
   width = min(F64(across), F64(2).sqrt() * F64(down))
   height = (F64(4 * down * down) - width * width).sqrt()

@@ -44,10 +44,10 @@ pub fn plan_for(text: Str, width: Micrometers, height: Micrometers) -> Plan {
 
 // A generated pattern. It's small, so that its ties often meet, and they reach into the repeats on
 // every side.
-pub data Sketch { columns: Side, rows: Side, spacings: (Spacing, Spacing), ties: Ties }
+pub data Sketch { columns: Side, rows: Side, spacings: (UsualSpacing, UsualSpacing), ties: Ties }
 
 pub type Side = Int where 1 <= it <= 4
-pub type Spacing = Int where 1000 <= it <= 40_000
+pub type UsualSpacing = Int where 1000 <= it <= 40_000  // In micrometers.
 pub type Coordinate = Int where -1 <= it <= 4
 pub type Ties = List<(Coordinate, Coordinate, Coordinate, Coordinate)> where it.size <= 6
 
@@ -138,11 +138,11 @@ pub fn each_example() -> Plan {
 }
 
 // Patterns whose ties would lie on one another if each were drawn with no thought for the rest.
-pub const close_ties = [
-  "repeat 8 x 8\nspacing 10mm\ntie 0,0 6,5\ntie 1,1 7,6",
-  "repeat 2 x 2\nspacing 10mm\ntie 0,0 6,5",
-  "repeat 10 x 2\nspacing 10mm\ntie 0,0 7,0\ntie 1,0 6,0",
-]
+pub const slanted_pair = "repeat 8 x 8\nspacing 10mm\ntie 0,0 6,5\ntie 1,1 7,6"
+pub const slanted_copies = "repeat 2 x 2\nspacing 10mm\ntie 0,0 6,5"
+pub const nested_pleats = "repeat 10 x 2\nspacing 10mm\ntie 0,0 7,0\ntie 1,0 6,0"
+
+pub fn each_with_close_ties() -> Text { each(slanted_pair, slanted_copies, nested_pleats) }
 
 // Up to five ties that reach up to 7 dots, for up to 2 x 2 repeats. The spacings are on either side
 // of 10 mm, and are often equal.

@@ -3,7 +3,7 @@ import ./layout { Spot }
 import ./relax
 import ./samples { Sketch, dot, honeycomb }
 
-test "a micrometer and 0.02% are allowed, and no more" {
+test "a stretch of a micrometer and 0.02% is allowed, and no more" {
   plain = relax.relax(pattern.parse("repeat 1 x 1\nspacing 12mm"))
   grid = Grid { columns: 2, rows: 2 }
   expect find_stretch(Layout { ..plain, width: 12_003, height: 12_003 }, grid) is none
@@ -45,7 +45,7 @@ test "a plan that isn't flagged stretches the cloth no more than an estimate may
 
 type Lines = Size where it <= 9
 
-test "it agrees with measuring every pair of dots" (
+test "the search for stretch agrees with measuring every pair of dots" (
   sketch: Sketch,
   columns: Lines,
   rows: Lines,

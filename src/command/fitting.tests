@@ -162,7 +162,7 @@ test "the pages are for the lowered fullness, and the cloth is shown in the pane
   })
 }
 
-test "the estimate is lowered too, where the cloth can open further" with scenarios {
+test "a plan with no fullness is lowered to fit, where the cloth can open further" with scenarios {
   with_tool(() => {
     text = "repeat 2 x 2\nspacing 20mm x 10mm\ntie 0,0 1,0\ntie 1,1 2,1"
     options = "--width 48cm --height 4cm --cloth 130cm"
@@ -183,7 +183,7 @@ test "the estimate is lowered too, where the cloth can open further" with scenar
   })
 }
 
-test "the columns that the last knots need have to fit too" with scenarios {
+test "the columns that the last knots need have to fit the cloth" with scenarios {
   with_tool(() => {
     text = "repeat 4 x 2\nspacing 10mm x 15mm\ntie 0,0 2,0\ntie 3,1 5,1"
     options = "--width 30cm --height 5cm --fullness 3 --cloth 88cm"

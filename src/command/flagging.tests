@@ -22,7 +22,7 @@ test "a preview that would stretch the cloth is flagged" with scenarios {
   })
 }
 
-test "a slight stretch is flagged too" with scenarios {
+test "a stretch of under 1% is flagged" with scenarios {
   with_tool(() => {
     // These 220 repeats can open to 220 cm, and no further.
     pulled = run_command("honeycomb --width 221cm --height 1cm --fullness 1.991")
@@ -67,7 +67,7 @@ test "a flagged plan names a fullness that works" with scenarios {
   })
 }
 
-test "an exact fullness isn't rounded up" with scenarios {
+test "the fullness to try isn't rounded up if it's exact" with scenarios {
   with_tool(() => {
     text = honeycomb.replace("10mm", "10mm x 15mm")
     expect run_pattern(text, "--width 12in --height 4in --fullness 1.6") == CommandResult {

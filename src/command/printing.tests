@@ -168,7 +168,7 @@ test "--paper saves the plan's pages, and changes neither the plan nor the pictu
 
 test "nested pleats are planned and printed" with scenarios {
   with_tool(() => {
-    expect run_pattern(samples.close_ties[2], "--width 5cm --height 3cm --paper a4")
+    expect run_pattern(samples.nested_pleats, "--width 5cm --height 3cm --paper a4")
       == CommandResult {
         stdout: """
           Repeat     10 x 2 cm gathers to 3 x 2 cm
