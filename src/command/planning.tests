@@ -27,6 +27,26 @@ test "a honeycomb panel is planned" with scenarios {
   })
 }
 
+test "a knot across the repeat's edge is planned from a file with comments and CR LF"
+    with scenarios {
+  with_tool(() => {
+    text = "# Flowers, across the edge\r\ntie -1,1 0,1 0,2 -1,2  # one knot\r\n\r\nspacing 1.2cm\r\nrepeat 4x4\r\n"
+    expect run_pattern(text, "--width 100mm --height 2in --out cuff/left") == CommandResult {
+      stdout: """
+        Repeat     48 x 48 mm gathers to 36 x 36 mm
+        Shrinkage  25% in width, 25% in height
+        Mark       3 x 2 repeats: 13 x 9 dots, 12 x 12 mm apart
+        Cloth      144 x 96 mm from the first dot to the last, before seam allowances
+        Sew        6 knots of 24 dots, which gathers 117 dots into 99 points
+        Finished   about 108 x 72 mm, for a panel of 100 x 50.8 mm
+        Stretch    none
+        Saved      cuff/left/dots.svg and cuff/left/gathered.svg
+
+        """,
+    }
+  })
+}
+
 // The report and the pictures are checked against the model in their own modules' tests.
 test "the command prints and saves the plan for the pattern and panel that it's given" (
   job: Job,

@@ -129,6 +129,26 @@ test "the pages are sideways if only that way holds two columns" with scenarios 
   })
 }
 
+test "the pages go by the rounded spacing, so 51 spacings of 10/3mm take two" with scenarios {
+  with_tool(() => {
+    text = "repeat 3 x 1\nspacing 10/3mm x 20mm\n"
+    expect run_pattern(text, "--width 17cm --height 22cm --paper a4") == CommandResult {
+      stdout: """
+        Repeat     1 x 2 cm gathers to 1 x 2 cm
+        Shrinkage  0% in width, 0% in height
+        Mark       17 x 11 repeats: 52 x 12 dots, 0.333 x 2 cm apart
+        Cloth      17 x 22 cm from the first dot to the last, before seam allowances
+        Sew        0 knots of 0 dots, which gathers 624 dots into 624 points
+        Finished   about 17.003 x 22 cm, for a panel of 17 x 22 cm
+        Stretch    none
+        Print      2 pages of A4, upright, 2 across and 1 down
+        Saved      smocking/dots.svg, smocking/gathered.svg and smocking/dots-pages.html
+
+        """,
+    }
+  })
+}
+
 test "a chart that can't be printed is refused, and the earlier files stay" with scenarios {
   (spacing, side, message) = each(
     (
@@ -188,8 +208,21 @@ test "nested pleats are planned and printed" with scenarios {
 
 test "ties that are too crowded are only mentioned on the chart and the pages" with scenarios {
   with_tool(() => {
-    ran = run_pattern(samples.crowded, "--width 4cm --height 2cm --paper a4")
-    expect ran.exit_code == 0 and ran.stderr == "" and not ran.stdout.contains("CROWDED")
+    expect run_pattern(samples.crowded, "--width 4cm --height 2cm --paper a4") == CommandResult {
+      stdout: """
+        Repeat     12 x 1 cm gathers to 2 x 1 cm
+        Shrinkage  83.3% in width, 0% in height
+        Mark       2 x 2 repeats: 25 x 3 dots, 1 x 1 cm apart
+        Cloth      24 x 2 cm from the first dot to the last, before seam allowances
+        Sew        30 knots of 60 dots, which gathers 75 dots into 45 points
+        Finished   about 4 x 2 cm, for a panel of 4 x 2 cm
+        Stretch    none
+        Print      1 page of A4, sideways, 1 across and 1 down
+        Saved      smocking/dots.svg, smocking/gathered.svg and smocking/dots-pages.html
+
+        """,
+    }
+
     expect saved_files().map(file => file?.contains(">TIES TOO CROWDED to tell every knot apart<"))
       == [true, false, true]
   })

@@ -1,6 +1,6 @@
 // Which files a run replaces, removes and leaves alone.
 import server/scenarios { read_file, run_command, write_file }
-import ../main { saved_files, with_tool }
+import ../main { run_pattern, saved_files, with_tool }
 import ../samples { honeycomb }
 
 test "a picture never replaces the pattern" with scenarios {
@@ -9,6 +9,15 @@ test "a picture never replaces the pattern" with scenarios {
     write_file(name, honeycomb)
     expect run_command("{name} --width 1cm --height 1cm --out .").exit_code == 2
     expect read_file(name) == honeycomb
+  })
+}
+
+test "a pattern that's named like the preview is refused before the chart is saved" with scenarios {
+  with_tool(() => {
+    write_file("gathered.svg", honeycomb)
+    refused = run_command("gathered.svg --width 3cm --height 2cm --out .")
+    expect refused.exit_code == 2 and refused.stdout == ""
+    expect refused.stderr.contains("is the pattern") and read_file("dots.svg") is none
   })
 }
 
@@ -96,4 +105,26 @@ test "two runs at once leave the files of just one" with scenarios {
       "honeycomb --width 2cm --height 1cm {each("", "--paper a3")}",
     )
   )
+}
+
+test "a pattern or a panel that's refused saves nothing" with scenarios {
+  (text, options, reason) = each(
+    (
+      "repeat 3 x 2\nspacing 10mm\ntie 0,0 1,1\ntie 1,1 3,0\n",
+      "--width 30cm --height 8cm",
+      "chain",
+    ),
+    (
+      "repeat 2 x 2\n# The dots\nspacing 10mm\ntie 1,1 1,1\n",
+      "--width 30cm --height 8cm",
+      "line 4",
+    ),
+    ("repeat 1 x 1\nspacing 1mm\n", "--width 1999mm --height 2000mm", "2000 x 2001 dots"),
+    ("repeat 2 x 1\nspacing 1mm\ntie 0,0 9999,0\n", "--width 1cm --height 1cm", "to nothing"),
+  )
+  with_tool(() => {
+    refused = run_pattern(text, options)
+    expect refused.exit_code == 1 and refused.stdout == "" and refused.stderr.contains(reason)
+    expect saved_files() == [none, none, none]
+  })
 }
