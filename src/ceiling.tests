@@ -70,8 +70,8 @@ fn springs_of(given: Pattern, strands: [Strand]) -> List<Spring> {
     })
 
     lengths = from.flat_map(a => to.map(b => {
-      F64((a.column - b.column) * given.column_spacing).powi(2)
-        + F64((a.row - b.row) * given.row_spacing).powi(2)
+      F64((a.column - b.column) * given.pitch.across.rounded).powi(2)
+        + F64((a.row - b.row) * given.pitch.down.rounded).powi(2)
     }))
 
     springs.push(Spring {

@@ -41,7 +41,8 @@ pub fn chart(plan: Plan, unit: Unit) -> Text {
 // Shades the first repeat, rules off the rest, and numbers their columns and rows.
 fn guides(plan: Plan, page: Sheet) -> Html {
   pattern = plan.layout.pattern
-  corner = pattern.pitch().place(Dot { column: pattern.repeat.columns, row: pattern.repeat.rows })
+  corner =
+    pattern.pitch.written_place(Dot { column: pattern.repeat.columns, row: pattern.repeat.rows })
   (width, height) = (corner.x, corner.y)
   size = 0.75 * page.type_size()
   gap = -page.spill - size / 2.0
@@ -99,7 +100,7 @@ pub fn dot_group(id: Str, pitch: Pitch, dots: [Dot], scale: F64) -> Html {
   radius = mm(scale / 11.0)
   var circles: Html = ""
   for dot in dots {
-    place = pitch.place(dot)
+    place = pitch.written_place(dot)
     circles.add("<circle cx='{mm(place.x)}' cy='{mm(place.y)}' r='{radius}'/>\n")
   }
 

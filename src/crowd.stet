@@ -115,7 +115,7 @@ fn Crowd.clashes_in(self, cell: Dot, piece: Piece, may_cross: Bool) -> Bool {
       offset = Dot { column: cell.column - other.cell.column, row: cell.row - other.cell.row }
       if not @are_both_sewn(piece.owner, other.owner, offset) { continue }
 
-      shift = @pitch.place(offset)
+      shift = @pitch.written_place(offset)
       moved = Piece { ..other, from: other.from + shift, to: other.to + shift }
       if clash(piece, moved, near * @scale, may_cross) { return true }
     }

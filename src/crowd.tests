@@ -1,7 +1,9 @@
+import ./samples
+
 // Whether lines through these places, in millimeters, are clear in a repeat of 4 x 4 dots that are
 // 10 mm apart.
 fn are_clear(lines: [(List<(F64, F64)>, Owner)]) -> Bool {
-  pitch = Pitch { across: 10_000.0, down: 10_000.0 }
+  pitch = samples.pitch_of(10_000, 10_000)
   var drawn = Crowd(Repeat { columns: 4, rows: 4 }, pitch, 10_000.0, (2, 1)), end = 0
   for (corners, owner) in lines {
     end = drawn.add(corners.map(((x, y)) => Vec2 { x, y } * 1000.0), owner).1

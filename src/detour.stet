@@ -64,7 +64,7 @@ fn search(edit drawn: Crowd, course: Course, owner: Owner, may_cross: Bool) -> L
 }
 
 fn Course.new(tie: Tie, pitch: Pitch, scale: F64, side: F64) -> Course {
-  (start, end) = (pitch.place(tie.from), pitch.place(tie.to))
+  (start, end) = (pitch.written_place(tie.from), pitch.written_place(tie.to))
   (columns, rows) = ((tie.to.column - tie.from.column).abs(), (tie.to.row - tie.from.row).abs())
 
   // A step ends beside each dot that's on the straight line, so that the lanes there are all in
@@ -85,7 +85,8 @@ fn Course.new(tie: Tie, pitch: Pitch, scale: F64, side: F64) -> Course {
 }
 
 fn Course.place(self, step: Int, lane: Int) -> Vec2<F64> {
-  @pitch.place(@tie.from).mix(@pitch.place(@tie.to), F64(step) / F64(@steps)) + @aside * F64(lane)
+  @pitch.written_place(@tie.from).mix(@pitch.written_place(@tie.to), F64(step) / F64(@steps))
+    + @aside * F64(lane)
 }
 
 // The lanes that a step may go to, best first. A tie keeps near its straight line, which leaves its
@@ -111,7 +112,7 @@ fn Course.allows(self, from: Vec2<F64>, step: Int, lane: Int) -> Bool {
     for column in first.column..=last.column {
       dot = Dot { column, row }
       is_own = (step == 1 and dot == @tie.from) or (step == @steps and dot == @tie.to)
-      if not is_own and route.distance(@pitch.place(dot), from, to) < dot_room * @scale {
+      if not is_own and route.distance(@pitch.written_place(dot), from, to) < dot_room * @scale {
         return false
       }
     }

@@ -59,7 +59,7 @@ fn Elastic.new(pattern: Pattern, anchors: Anchors, held: Pins) -> Elastic {
     drift += (pin.gathered - pin.flat * shrink) / F64(held.pinned.size)
   }
 
-  var places = repeat.dots().map(dot => pattern.flat(dot) * shrink + drift)
+  var places = repeat.dots().map(dot => pattern.pitch.rounded_place(dot) * shrink + drift)
   for at, dot in anchors.dots { places[repeat.index_of(dot)] = held.pinned[at].gathered }
 
   var threads = List<Thread>()
@@ -71,7 +71,7 @@ fn Elastic.new(pattern: Pattern, anchors: Anchors, held: Pins) -> Elastic {
         from,
         to: repeat.index_of(next),
         wrap: Vec2 { x: F64(across), y: F64(down) } * held.gathered_size,
-        length: (pattern.flat(next) - pattern.flat(dot)).length(),
+        length: pattern.pitch.rounded_gap(dot, next).length(),
       })
     }
   }
@@ -113,7 +113,7 @@ fn Thread.pull(self, span: Vec2<F64>) -> Vec2<F64> {
 fn Elastic.pinned(self, pattern: Pattern, take held: Pins) -> List<Vec2<F64>> {
   var places = @places
   for dot in @loose {
-    flat = pattern.flat(pattern.repeat.dot_at(dot))
+    flat = pattern.pitch.rounded_place(pattern.repeat.dot_at(dot))
     places[dot] = held.pin_near(Pin { flat, gathered: places[dot] })
   }
 

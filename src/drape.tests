@@ -5,9 +5,9 @@ import ./samples { dot }
 fn draped(knot: [Dot], width: F64, height: F64) -> List<Vec2<F64>> {
   given = pattern.parse("repeat 12 x 12\nspacing 10mm")
   held = Pins {
-    flat_size: given.flat(dot(12, 12)),
+    flat_size: given.pitch.rounded_place(dot(12, 12)),
     gathered_size: Vec2 { x: width, y: height },
-    pinned: knot.map(one => Pin { flat: given.flat(one), gathered: Vec2.zero() }),
+    pinned: knot.map(one => Pin { flat: given.pitch.rounded_place(one), gathered: Vec2.zero() }),
     give: 1.0 + 1e-7,
   }
 

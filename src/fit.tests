@@ -48,7 +48,7 @@ test "only the plan that fits is limited to 4 million dots" {
 }
 
 fn span(planned: Plan) -> Int {
-  (planned.grid.columns - 1) * planned.layout.pattern.column_spacing
+  (planned.grid.columns - 1) * planned.layout.pattern.pitch.across.rounded
 }
 
 // Tries one fullness after another, as a dressmaker would, but only counts the repeats for each.

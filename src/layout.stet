@@ -2,7 +2,7 @@
 import ./gather { Gathering }
 import ./pattern { Dot, Pattern, Tie }
 
-// A place on the flat or the gathered cloth, in micrometers.
+// A place on the gathered cloth, in micrometers.
 pub data Spot { x: Int, y: Int }
 
 pub type Extent = Int where it >= 1
@@ -42,10 +42,6 @@ pub proof fn one_point_has_one_position(layout: Layout, tie: Tie) {
   require layout.gathering.joins(tie)
   claim layout.x_of(tie.from) == layout.x_of(tie.to)
   claim layout.y_of(tie.from) == layout.y_of(tie.to)
-}
-
-pub fn Layout.flat_position(self, dot: Dot) -> Spot {
-  Spot { x: dot.column * @pattern.column_spacing, y: dot.row * @pattern.row_spacing }
 }
 
 // The fractions of the flat cloth's width and height that the gathering takes up.

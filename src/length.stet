@@ -46,10 +46,6 @@ pub type Written { numerator: Integer, denominator: Integer }
 
 pub Written is Equal
 
-pub fn Written.whole(micrometers: Micrometers) -> Written {
-  Written { numerator: Integer.from_int(micrometers), denominator: Integer.from_int(1) }
-}
-
 // This many of the length, end to end. Only the total is rounded up.
 pub spec fn Written.total(self, count: Int) -> Int {
   (count * @numerator.value()).ceil_div(@denominator.value())

@@ -1,3 +1,7 @@
+pub fn whole(micrometers: Micrometers) -> Written {
+  Written { numerator: Integer.from_int(micrometers), denominator: Integer.from_int(1) }
+}
+
 fn micrometers_in(text: Str) -> Int? { parse_length(text)?.micrometers }
 
 test "lengths are read in each unit" {

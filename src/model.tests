@@ -96,8 +96,8 @@ pub fn page_lines(lines: Int, spacing: Int, room: Int) -> List<(Int, Int)>? {
 
 // The first and last dot of each page, in reading order, on paper that lies this wide and high.
 pub fn pages_on(given: Pattern, columns: Int, rows: Int, paper: (Int, Int)) -> List<(Dot, Dot)>? {
-  across = try page_lines(columns, given.column_spacing, paper.0 - 40_000)
-  down = try page_lines(rows, given.row_spacing, paper.1 - 60_000)
+  across = try page_lines(columns, given.pitch.across.rounded, paper.0 - 40_000)
+  down = try page_lines(rows, given.pitch.down.rounded, paper.1 - 60_000)
   down.flat_map(
     ((top, bottom)) => across.map(
       ((left, right)) => (Dot { column: left, row: top }, Dot { column: right, row: bottom })

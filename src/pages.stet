@@ -104,11 +104,11 @@ fn captions(plan: Plan, division: Division, page: Page, unit: Unit, is_crowded: 
 }
 
 // A page's part of the chart.
-data Part { repeat: Repeat, pitch: Pitch, page: Page, scale: F64 }
+data Part { repeat: Repeat, pitch: read Pitch, page: Page, scale: F64 }
 
 // From the page's first dot to its last.
 fn Part.area(self) -> Window {
-  Window { low: @pitch.place(@page.first), high: @pitch.place(@page.last) }
+  Window { low: @pitch.written_place(@page.first), high: @pitch.written_place(@page.last) }
 }
 
 // The area and half the scale around it. That holds the bend of a tie along its edge, and cuts off
@@ -141,7 +141,7 @@ fn Part.guides(self, plan: Plan) -> Html {
   (first, last, area) = (@page.first, @page.last, @area())
   columns = ruled(first.column, last.column, @repeat.columns, plan.across)
   rows = ruled(first.row, last.row, @repeat.rows, plan.down)
-  (across, down) = (@pitch.across, @pitch.down)
+  (across, down) = (@pitch.across.unrounded, @pitch.down.unrounded)
   var lines = "", numbers = List<Html>()
   for column in columns {
     lines.add("M{mm(F64(column) * across)} {mm(area.low.y)}V{mm(area.high.y)}")
@@ -175,7 +175,8 @@ fn Part.guides(self, plan: Plan) -> Html {
 // The page's share of the first repeat.
 fn Part.shading(self) -> Html {
   area = @area()
-  size = area.high.min(@pitch.place(Dot { column: @repeat.columns, row: @repeat.rows })) - area.low
+  size = area.high.min(@pitch.written_place(Dot { column: @repeat.columns, row: @repeat.rows }))
+    - area.low
   if size.x <= 0.0 or size.y <= 0.0 { return "" }
   "<rect id='repeat-{@page.number}' x='{mm(area.low.x)}' y='{mm(area.low.y)}' width='{mm(size.x)}' height='{mm(size.y)}' fill='{chart.shade_color}'/>\n"
 }

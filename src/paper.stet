@@ -1,5 +1,6 @@
 // Divides the grid of dots among sheets of ordinary paper.
-import ./pattern { Dot, Pattern, Spacing }
+import ./pattern { Dot, Pattern }
+import ./spacing { RoundedSpacing }
 import ./stretch { Grid }
 
 pub const max_pages = 200
@@ -32,7 +33,7 @@ pub data Split { spacings: Count, per_page: Count }
 pub type Count = Int where it >= 1
 
 // Returns none if there isn't room for two lines of dots.
-fn split(lines: Int, spacing: Spacing, room: Int) -> Split? {
+fn split(lines: Int, spacing: RoundedSpacing, room: Int) -> Split? {
   Split { spacings: lines - 1, per_page: try Count.of(room / spacing) }
 }
 
@@ -68,22 +69,22 @@ spec fn Split.fills(self, lines: Int, spacing: Int, room: Int) -> Bool {
 
 spec fn Division.fills(self, pattern: Pattern, grid: Grid) -> Bool {
   (width, height) = @paper.size(@way)
-  @across.fills(grid.columns, pattern.column_spacing, width - 40_000)
-    and @down.fills(grid.rows, pattern.row_spacing, height - 60_000)
+  @across.fills(grid.columns, pattern.pitch.across.rounded, width - 40_000)
+    and @down.fills(grid.rows, pattern.pitch.down.rounded, height - 60_000)
 }
 
 // Whether a page that lies this way can hold two columns and two rows.
 spec fn can_lie(pattern: Pattern, paper: Paper, way: Way) -> Bool {
   (width, height) = paper.size(way)
-  pattern.column_spacing <= width - 40_000 and pattern.row_spacing <= height - 60_000
+  pattern.pitch.across.rounded <= width - 40_000 and pattern.pitch.down.rounded <= height - 60_000
 }
 
 spec fn pages_needed(pattern: Pattern, grid: Grid, paper: Paper, way: Way) -> Int {
   if not can_lie(pattern, paper, way) { return 0 }
 
   (width, height) = paper.size(way)
-  (grid.columns - 1).ceil_div((width - 40_000) / pattern.column_spacing)
-    * (grid.rows - 1).ceil_div((height - 60_000) / pattern.row_spacing)
+  (grid.columns - 1).ceil_div((width - 40_000) / pattern.pitch.across.rounded)
+    * (grid.rows - 1).ceil_div((height - 60_000) / pattern.pitch.down.rounded)
 }
 
 // Whether the pages can lie this way, and the other way takes more, or as many if this is upright.
@@ -143,8 +144,8 @@ fn lay(pattern: Pattern, grid: Grid, paper: Paper, way: Way) -> Division? {
   Division {
     paper,
     way,
-    across: try split(grid.columns, pattern.column_spacing, width - 40_000),
-    down: try split(grid.rows, pattern.row_spacing, height - 60_000),
+    across: try split(grid.columns, pattern.pitch.across.rounded, width - 40_000),
+    down: try split(grid.rows, pattern.pitch.down.rounded, height - 60_000),
   }
 }
 

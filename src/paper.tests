@@ -2,11 +2,11 @@ import ./model
 import ./pattern { Repeat }
 import ./samples { dot }
 
-fn plain(column_spacing: Spacing, row_spacing: Spacing) -> Pattern {
+fn plain(column_spacing: RoundedSpacing, row_spacing: RoundedSpacing) -> Pattern {
   samples.pattern_of(Repeat { columns: 1, rows: 1 }, (column_spacing, row_spacing), [])
 }
 
-fn on_a4(spacing: Spacing, columns: Size, rows: Size) -> Division {
+fn on_a4(spacing: RoundedSpacing, columns: Size, rows: Size) -> Division {
   divide(plain(spacing, spacing), Grid { columns, rows }, :a4)
 }
 

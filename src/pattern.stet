@@ -5,16 +5,13 @@
 //     tie 0,0 1,0            # two or more dots, each as COLUMN,ROW
 //     tie 1,1 2,1            # column 2 is column 0 of the next repeat
 import vectors { Vec2 }
-import ./length { Micrometers, Written }
+import ./spacing { Spacing }
 
 pub const max_repeat_side = 100
 pub const max_tie_reach = 10_000
 
 // A count of columns or rows.
 pub type RepeatSide = Int where 1 <= it <= max_repeat_side
-
-// Below a millimeter, rounding to micrometers could pass for stretching.
-pub type Spacing = Micrometers where it >= 1000
 
 // A dot on the endless grid. Columns go right and rows go down, from the first repeat's top left.
 pub data Dot { column: Int, row: Int }
@@ -67,45 +64,36 @@ pub proof fn whole_repeats(line: Int, repeats: Int, side: RepeatSide) {
   claim (line + repeats * side).floor_mod(side) == line.floor_mod(side)
 }
 
-pub data Pattern {
-  repeat: Repeat,
-  // The estimate goes by these, which are rounded up.
-  column_spacing: Spacing,
-  row_spacing: Spacing,
-  // The dots are marked at these, which are the same spacings as they were written.
-  written_across: Written,
-  written_down: Written,
-  ties: List<Tie>,
-}
+pub data Pattern { repeat: Repeat, pitch: Pitch, ties: List<Tie> }
 
 // The size of one repeat before it's gathered, in micrometers.
-pub fn Pattern.flat_width(self) -> Int { @repeat.columns * @column_spacing }
-pub fn Pattern.flat_height(self) -> Int { @repeat.rows * @row_spacing }
+pub fn Pattern.flat_width(self) -> Int { @repeat.columns * @pitch.across.rounded }
+pub fn Pattern.flat_height(self) -> Int { @repeat.rows * @pitch.down.rounded }
 
 pub fn Pattern.flat_size(self) -> Vec2<F64> {
   Vec2 { x: F64(@flat_width()), y: F64(@flat_height()) }
 }
 
+// The spacing between the columns, and between the rows.
+pub data Pitch { across: Spacing, down: Spacing }
+
 // Where the estimate takes a dot to be on the flat cloth, in micrometers.
-pub fn Pattern.flat(self, dot: Dot) -> Vec2<F64> {
-  Vec2 { x: F64(dot.column * @column_spacing), y: F64(dot.row * @row_spacing) }
+pub fn Pitch.rounded_place(self, dot: Dot) -> Vec2<F64> {
+  Vec2 { x: F64(dot.column * @across.rounded), y: F64(dot.row * @down.rounded) }
 }
 
-// How far apart the columns and the rows are marked, in micrometers.
-pub data Pitch { across: F64, down: F64 }
-
-pub fn Pattern.pitch(self) -> Pitch {
-  Pitch { across: @written_across.to_float(), down: @written_down.to_float() }
+pub fn Pitch.rounded_gap(self, from: Dot, to: Dot) -> Vec2<F64> {
+  @rounded_place(to) - @rounded_place(from)
 }
 
-// Where a dot is marked.
-pub fn Pitch.place(self, dot: Dot) -> Vec2<F64> {
-  Vec2 { x: F64(dot.column) * @across, y: F64(dot.row) * @down }
+// Where a dot is marked on the flat cloth, in micrometers.
+pub fn Pitch.written_place(self, dot: Dot) -> Vec2<F64> {
+  Vec2 { x: F64(dot.column) * @across.unrounded, y: F64(dot.row) * @down.unrounded }
 }
 
 // A distance on the chart, in columns and rows.
 pub fn Pitch.in_spacings(self, gap: Vec2<F64>) -> Vec2<F64> {
-  Vec2 { x: gap.x / @across, y: gap.y / @down }
+  Vec2 { x: gap.x / @across.unrounded, y: gap.y / @down.unrounded }
 }
 
 // The dot at the top left of the cell that a place is in.
@@ -118,7 +106,7 @@ pub fn Pitch.cell_at(self, place: Vec2<F64>) -> Dot {
 }
 
 // The pictures scale their dots and lines by this.
-pub fn Pattern.closest_spacing(self) -> F64 { F64(min(@column_spacing, @row_spacing)) }
+pub fn Pattern.closest_spacing(self) -> F64 { F64(min(@pitch.across.rounded, @pitch.down.rounded)) }
 
 pub table Mistake | message: Str {
   unknown_line    | "expected a line that begins with repeat, spacing or tie"
@@ -136,7 +124,7 @@ pub table Mistake | message: Str {
 pub data BadPattern { line: Int?, mistake: Mistake }
 
 pub fn parse(text: Str) -> Pattern {
-  var repeat: Repeat? = none, spacings: (GivenSpacing, GivenSpacing)? = none, ties = List<Tie>()
+  var repeat: Repeat? = none, pitch: Pitch? = none, ties = List<Tie>()
   unix_text = text.trim_prefix("\u{feff}").replace("\r\n", "\n").replace("\r", "\n")
   for index, line in unix_text.lines() {
     content = line.cut('#').0.trim()
@@ -146,8 +134,8 @@ pub fn parse(text: Str) -> Pattern {
       match keyword {
         "repeat" if repeat is not none => fail Mistake.second_repeat
         "repeat" => repeat = parse_repeat(rest) else fail Mistake.bad_repeat
-        "spacing" if spacings is not none => fail Mistake.second_spacing
-        "spacing" => spacings = parse_spacings(rest) else fail Mistake.bad_spacing
+        "spacing" if pitch is not none => fail Mistake.second_spacing
+        "spacing" => pitch = parse_pitch(rest) else fail Mistake.bad_spacing
         "tie" => ties.append(parse_ties(rest))
         else => fail Mistake.unknown_line
       }
@@ -157,9 +145,8 @@ pub fn parse(text: Str) -> Pattern {
   }
 
   given_repeat = repeat else fail BadPattern { line: none, mistake: :no_repeat }
-  ((column_spacing, written_across), (row_spacing, written_down)) = spacings
-    else fail BadPattern { line: none, mistake: :no_spacing }
-  Pattern { repeat: given_repeat, column_spacing, row_spacing, written_across, written_down, ties }
+  given_pitch = pitch else fail BadPattern { line: none, mistake: :no_spacing }
+  Pattern { repeat: given_repeat, pitch: given_pitch, ties }
 }
 
 fn parse_repeat(text: Str) -> Repeat? {
@@ -169,16 +156,9 @@ fn parse_repeat(text: Str) -> Repeat? {
 
 fn parse_side(text: Str) -> RepeatSide? { RepeatSide.of(try text.trim().to_int()) }
 
-type GivenSpacing = (Spacing, Written)
-
-fn parse_spacings(text: Str) -> (GivenSpacing, GivenSpacing)? {
+fn parse_pitch(text: Str) -> Pitch? {
   (across, down) = text.cut('x')
-  (try parse_spacing(across), try parse_spacing(down else across))
-}
-
-fn parse_spacing(text: Str) -> GivenSpacing? {
-  (written, _) = try length.parse_written(text.trim())
-  (try Spacing.of(try written.rounded()), written)
+  Pitch { across: try spacing.parse(across), down: try spacing.parse(down else across) }
 }
 
 // Ties each dot on the line to the next.

@@ -1,16 +1,16 @@
+import ./length
+
 fn tie(from: (Int, Int), to: (Int, Int)) -> Tie {
   Tie { from: Dot { column: from.0, row: from.1 }, to: Dot { column: to.0, row: to.1 } }
 }
 
 test "a pattern is read, with its comments and blank lines" {
   text = "\u{feff}# Waves\r\n\r\ntie 0,0 1,0 # first\r\nspacing\t1cm x 15 mm\r\n repeat 2x3\r\ntie 1,1 2,1 -1,2"
-  expect parse(text) == Pattern {
-    repeat: Repeat { columns: 2, rows: 3 },
-    column_spacing: 10_000,
-    row_spacing: 15_000,
-    written_across: Written.whole(10_000),
-    written_down: Written.whole(15_000),
-    ties: [tie((0, 0), (1, 0)), tie((1, 1), (2, 1)), tie((2, 1), (-1, 2))],
+  read = parse(text)
+  expect read.repeat == Repeat { columns: 2, rows: 3 }
+  expect read.ties == [tie((0, 0), (1, 0)), tie((1, 1), (2, 1)), tie((2, 1), (-1, 2))]
+  for (one, micrometers) in [(read.pitch.across, 10_000), (read.pitch.down, 15_000)] {
+    expect one.rounded == micrometers and one.written == length.whole(micrometers)
   }
 }
 
@@ -40,6 +40,12 @@ test "every line counts, whatever ends it and whether or not it has a comment" (
 test "one spacing serves both ways" {
   pattern = parse("repeat 2 x 3\nspacing 1/2in")
   expect (pattern.flat_width(), pattern.flat_height()) == (25_400, 38_100)
+}
+
+test "a dot's place goes by the rounded spacing, or by the spacing as it was written" {
+  (pitch, dot) = (parse("repeat 1 x 1\nspacing 3/16in x 1/16in").pitch, Dot { column: 2, row: 4 })
+  expect pitch.rounded_place(dot) == Vec2 { x: 9_526.0, y: 6_352.0 }
+  expect pitch.written_place(dot) == Vec2 { x: 9_525.0, y: 6_350.0 }
 }
 
 test "a mistake is reported with its line" {

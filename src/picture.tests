@@ -12,7 +12,7 @@ pub fn micrometers(millimeters: Str) -> Int {
 
 // Where a dot should be marked, if the spacings are whole micrometers.
 pub fn spot_of(given: Pattern, dot: Dot) -> Spot {
-  Spot { x: dot.column * given.column_spacing, y: dot.row * given.row_spacing }
+  Spot { x: dot.column * given.pitch.across.rounded, y: dot.row * given.pitch.down.rounded }
 }
 
 // The first attribute of this name.
@@ -106,8 +106,8 @@ pub fn ties_run_together(planned: Plan, svg: Str, whole_ties: List<Text>? = none
   paths = whole_ties else lines_in_group(svg, "ties")
   lines = paths.map(path => pieces(path))
   knots = lines.map(line => model.linked_dots(given, Dot {
-    column: whole(line[0].0.x / F64(given.column_spacing)),
-    row: whole(line[0].0.y / F64(given.row_spacing)),
+    column: whole(line[0].0.x / F64(given.pitch.across.rounded)),
+    row: whole(line[0].0.y / F64(given.pitch.down.rounded)),
   }))
 
   var found = List<Spot>()

@@ -41,11 +41,13 @@ spec fn is_fewest(repeats: Int, each_repeat: Int, needed: Int) -> Bool {
 }
 
 // The distance from the grid's first column to its last.
-pub spec fn Plan.span(self) -> Int { @layout.pattern.written_across.total(@grid.columns - 1) }
+pub spec fn Plan.span(self) -> Int {
+  @layout.pattern.pitch.across.written.total(@grid.columns - 1)
+}
 
 // That distance, in a plan that has this many repeats across.
 pub spec fn span_of(given: Pattern, gathering: Gathering, across: Int) -> Int {
-  given.written_across.total(
+  given.pitch.across.written.total(
     corner_of_one_repeat(gathering).column + (across - 1) * given.repeat.columns
   )
 }
@@ -119,14 +121,15 @@ pub fn most_across(given: Pattern, cloth: Micrometers) -> Int {
   }
 
   gathering = gather.gather(given)
-  (spacings, first) = (given.written_across.most_in(cloth), corner_of_one_repeat(gathering).column)
+  written = given.pitch.across.written
+  (spacings, first) = (written.most_in(cloth), corner_of_one_repeat(gathering).column)
   most = 1 + (spacings - first).floor_div(given.repeat.columns)
   prove every across: Int {
     (across <= most) == (span_of(given, gathering, across) <= cloth)
   } by {
     spec count = first + (across - 1) * given.repeat.columns
-    length.more_is_no_shorter(given.written_across, count, spacings)
-    length.more_is_no_shorter(given.written_across, spacings + 1, count)
+    length.more_is_no_shorter(written, count, spacings)
+    length.more_is_no_shorter(written, spacings + 1, count)
   }
 
   most
@@ -142,10 +145,10 @@ pub fn Plan.finished_size(self) -> (Int, Int) {
 
 // The distances from the first marked dot to the last, in micrometers.
 pub fn Plan.flat_size(self) -> (Int, Int) {
-  claim result.0 == @span() and result.1 == @layout.pattern.written_down.total(@grid.rows - 1)
+  claim result.0 == @span() and result.1 == @layout.pattern.pitch.down.written.total(@grid.rows - 1)
 
-  given = @layout.pattern
-  (given.written_across.times(@grid.columns - 1), given.written_down.times(@grid.rows - 1))
+  pitch = @layout.pattern.pitch
+  (pitch.across.written.times(@grid.columns - 1), pitch.down.written.times(@grid.rows - 1))
 }
 
 // Every knot that lies wholly on the marked grid. One that would run off the edge is left unsewn.

@@ -109,12 +109,12 @@ fn line_through(plan: Plan, dots: [Dot]) -> Text {
 // A tie closes the cloth on each side of it into a fold, which leaves the knot at right angles to
 // the tie and runs to the next dots.
 fn folds(plan: Plan, knots: [Knot], scale: F64) -> Html {
+  pitch = plan.layout.pattern.pitch
   var drawn = Set<(Spot, Spot)>(), curves = ""
   for knot in knots {
     for tie in pinches(knot) {
       start = plan.layout.position(tie.from)
-      along =
-        vector(plan.layout.flat_position(tie.to)) - vector(plan.layout.flat_position(tie.from))
+      along = pitch.rounded_gap(tie.from, tie.to)
       outward = along.perpendicular().normalize_or_zero()
       for dot in flanking_dots(tie).filter(dot => plan.grid.holds(dot)) {
         end = plan.layout.position(dot)

@@ -102,8 +102,8 @@ test "each example's layout is drawn" { expect_the_layout_drawn(each_example()) 
 // Whether the places that two dots are drawn at, less a micrometer each way, are over 0.02% farther
 // apart than the dots were.
 fn is_too_far(given: pattern.Pattern, a: (Dot, Spot), b: (Dot, Spot)) -> Bool {
-  flat_x = (a.0.column - b.0.column) * given.column_spacing
-  flat_y = (a.0.row - b.0.row) * given.row_spacing
+  flat_x = (a.0.column - b.0.column) * given.pitch.across.rounded
+  flat_y = (a.0.row - b.0.row) * given.pitch.down.rounded
   (x, y) = (max((a.1.x - b.1.x).abs() - 1, 0), max((a.1.y - b.1.y).abs() - 1, 0))
   10_000 * (x * x + y * y) > 10_004 * (flat_x * flat_x + flat_y * flat_y)
 }

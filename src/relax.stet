@@ -80,7 +80,7 @@ pub fn relax(pattern: Pattern, fullness: Fullness? = none) -> Layout {
 
   var cloth = Cloth(pattern)
   found = cloth.settle(none)
-  cloth.rounded(found, estimated_extent(found.width, pattern.column_spacing))
+  cloth.rounded(found, estimated_extent(found.width, pattern.pitch.across.rounded))
 }
 
 // A repeat's width at this fullness. Rounding down could cost a repeat that isn't needed.
@@ -103,7 +103,7 @@ pub fn relax_to(pattern: Pattern, width: Extent) -> Layout {
   cloth = Cloth(pattern)
   usual = cloth.settle(none)
   usual_width: Extent? = estimated_extent(
-    usual.width, pattern.column_spacing,
+    usual.width, pattern.pitch.across.rounded,
   ) catch GatheredToNothing(_) {
     none
   }
@@ -209,7 +209,7 @@ fn Cloth.link(edit self, a: Dot, b: Dot, is_over_loose_cloth: Bool = false) {
   key = (first, second, across, down)
   if (second, first, -across, -down) < key { return @link(b, a, is_over_loose_cloth) }
 
-  length = (@pattern.flat(a) - @pattern.flat(b)).length()
+  length = @pattern.pitch.rounded_gap(a, b).length()
   edit known = @shortest.get_or_insert(key, Link { from: first, to: second, across, down, length })
   if length > known.length { return }
   known.length = length
@@ -219,11 +219,11 @@ fn Cloth.link(edit self, a: Dot, b: Dot, is_over_loose_cloth: Bool = false) {
 // Draws two dots toward where an even shrinking would put them, so that neither folds the cloth
 // between them for no reason.
 fn even_spring(pattern: Pattern, a: Dot, b: Dot) -> Spring {
-  gap = pattern.flat(b) - pattern.flat(a)
+  gap = pattern.pitch.rounded_gap(a, b)
 
   // Where one spacing is tiny beside the other, a spring in that unit would be stiff enough to
   // change the size.
-  units = pattern.flat(Dot { column: 1, row: 1 })
+  units = pattern.pitch.rounded_place(Dot { column: 1, row: 1 })
     .map(spacing => max(spacing, gap.length() / F64(max_repeat_side)))
   Spring {
     rest: gap / pattern.flat_size(),
@@ -238,7 +238,7 @@ fn Cloth.pins(self, found: Spread) -> Pins {
     flat_size: @pattern.flat_size(),
     gathered_size: Vec2 { x: found.width, y: found.height },
     pinned: @anchors.dots.map(dot => Pin {
-      flat: @pattern.flat(dot),
+      flat: @pattern.pitch.rounded_place(dot),
       gathered: @gathered(found, dot),
     }),
     give,
@@ -261,7 +261,7 @@ fn Cloth.strained_pairs(self, found: Spread) -> List<(Dot, Dot)> {
 
 // Rounds to micrometers, and centers the points on where an even shrinking would have put them.
 fn Cloth.rounded(self, found: Spread, width: Extent) -> Layout {
-  height = estimated_extent(found.height, @pattern.row_spacing)
+  height = estimated_extent(found.height, @pattern.pitch.down.rounded)
   size = Vec2 { x: F64(width), y: F64(height) }
   scale = size / Vec2 { x: found.width, y: found.height }
   shrink = size / @pattern.flat_size()
@@ -269,7 +269,10 @@ fn Cloth.rounded(self, found: Spread, width: Extent) -> Layout {
   dots = @pattern.repeat.dots()
   draped = drape.drape(@pattern, @anchors, @pins(found))
   var drift = Vec2 { x: 0.0, y: 0.0 }
-  for at, dot in dots { drift += draped[at] * scale - @pattern.flat(dot) * shrink }
+  for at, dot in dots {
+    drift += draped[at] * scale - @pattern.pitch.rounded_place(dot) * shrink
+  }
+
   drift /= F64(dots.size)
 
   var places = Map<Int, Spot>()

@@ -46,7 +46,7 @@ test "no two dots end up farther apart than the cloth between them" (sketch: Ske
     for row in -12..16 {
       for column in -12..16 {
         to = dot(column, row)
-        cloth = layout.distance(found.flat_position(from), found.flat_position(to))
+        cloth = found.pattern.pitch.rounded_gap(from, to).length()
         expect layout.distance(found.position(from), found.position(to)) <= cloth * 1.0003 + 1.5
       }
     }
@@ -307,7 +307,7 @@ fn motifs(seed: u64, count: samples.Side) -> Pattern {
 // From one dot of a layout to another, in spacings.
 fn span(laid: Layout, from: Dot, to: Dot) -> Vec2<F64> {
   (a, b) = (laid.position(from), laid.position(to))
-  Vec2 { x: F64(b.x - a.x), y: F64(b.y - a.y) } / laid.pattern.flat(dot(1, 1))
+  Vec2 { x: F64(b.x - a.x), y: F64(b.y - a.y) } / laid.pattern.pitch.rounded_place(dot(1, 1))
 }
 
 fn cells_face_down(laid: Layout) -> F64 {

@@ -43,7 +43,7 @@ pub fn repeats(plan: Plan) -> Text { "{plan.across} x {plan.down} repeats" }
 
 pub fn grid(plan: Plan, unit: Unit) -> Text {
   pattern = plan.layout.pattern
-  "{plan.grid.columns} x {plan.grid.rows} dots, {unit.show_size(pattern.column_spacing, pattern.row_spacing)} apart"
+  "{plan.grid.columns} x {plan.grid.rows} dots, {unit.show_size(pattern.pitch.across.rounded, pattern.pitch.down.rounded)} apart"
 }
 
 pub fn cloth(plan: Plan, unit: Unit) -> Text {

@@ -41,7 +41,7 @@ fn are_within(shown: [Int], exact: [Int], rounding: Int) -> Bool {
 fn expect_a_true_report(planned: Plan) {
   (laid, given) = (planned.layout, planned.layout.pattern)
   (columns, rows) = (planned.grid.columns, planned.grid.rows)
-  (across, down) = (given.column_spacing, given.row_spacing)
+  (across, down) = (given.pitch.across.rounded, given.pitch.down.rounded)
   (flat_width, flat_height) = (given.repeat.columns * across, given.repeat.rows * down)
   text = report(planned, :mm)
   expect are_within(

@@ -16,7 +16,7 @@ pub type Route = line(List<Vec2<F64>>) | bow(Vec2<F64>, Vec2<F64>, Vec2<F64>)
 // A tie keeps clear of the dots that it passes, so that they don't look tied. `scale` is the
 // spacing that the dots and lines are sized for, and a tie bends aside by less than half of it.
 pub fn route_of(pitch: Pitch, tie: Tie, scale: F64) -> Route {
-  (start, end) = (pitch.place(tie.from), pitch.place(tie.to))
+  (start, end) = (pitch.written_place(tie.from), pitch.written_place(tie.to))
   (columns, rows) = ((tie.to.column - tie.from.column).abs(), (tie.to.row - tie.from.row).abs())
   (span, steps) = (max(columns, rows), columns.gcd(rows))
   aside = (start - end).perpendicular().normalize_or_zero() * scale

@@ -37,7 +37,7 @@ pub fn Routing.new(plan: Plan) -> Routing {
 }
 
 fn Routes.new(plan: Plan, scale: F64) -> Routes {
-  (repeat, pitch) = (plan.layout.pattern.repeat, plan.layout.pattern.pitch())
+  (repeat, pitch) = (plan.layout.pattern.repeat, plan.layout.pattern.pitch)
   ties = first_ties(plan)
   var copies = (1, 1)
   for (_, owner) in ties {
@@ -66,8 +66,9 @@ fn Routes.new(plan: Plan, scale: F64) -> Routes {
 // Short ties go first, so that a pleat lies inside a longer one. A tie that finds no way through
 // goes first on the next try.
 fn find_detours(edit drawn: Crowd, ties: [(Tie, Owner)]) -> Map<Tie, List<Vec2<F64>>>? {
-  var order =
-    ties.sorted_by(((tie, _)) => (drawn.pitch.place(tie.to) - drawn.pitch.place(tie.from)).length())
+  var order = ties.sorted_by(
+    ((tie, _)) => (drawn.pitch.written_place(tie.to) - drawn.pitch.written_place(tie.from)).length()
+  )
   kept = drawn.size()
   for attempt in 0..tries {
     side = if attempt % 2 == 0 { 1.0 } else { -1.0 }
@@ -106,6 +107,6 @@ fn first_ties(plan: Plan) -> List<(Tie, Owner)> {
 
 pub fn Routes.of(self, tie: Tie) -> Route {
   turns = @detours.get(in_first_repeat(@repeat, tie)) else return route_of(@pitch, tie, @scale)
-  start = @pitch.place(tie.from)
-  :line([start] + turns.map(turn => start + turn) + [@pitch.place(tie.to)])
+  start = @pitch.written_place(tie.from)
+  :line([start] + turns.map(turn => start + turn) + [@pitch.written_place(tie.to)])
 }

@@ -1,31 +1,32 @@
 // Patterns and helpers that several modules' tests share.
 import random
 import ./layout { Layout }
-import ./length { Micrometers, Written }
+import ./length { Micrometers }
 import ./model
-import ./pattern { Dot, Pattern, Repeat, Tie }
+import ./pattern { Dot, Pattern, Pitch, Repeat, Tie }
 import ./plan { Panel, Plan }
 import ./relax
+import ./spacing { RoundedSpacing }
 
 pub const honeycomb = "repeat 2 x 2\nspacing 10mm\ntie 0,0 1,0\ntie 1,1 2,1\n"
 pub const bodice = "repeat 2 x 2\nspacing 10mm x 15mm\ntie 0,0 1,0\ntie 1,1 2,1"
 
 pub fn dot(column: Int, row: Int) -> Dot { Dot { column, row } }
 
-// A pattern whose spacings are whole micrometers.
+// Spacings that are whole micrometers.
+pub fn pitch_of(across: RoundedSpacing, down: RoundedSpacing) -> Pitch {
+  Pitch {
+    across: spacing.parse(in_mm(across)) else panic("it's in range"),
+    down: spacing.parse(in_mm(down)) else panic("it's in range"),
+  }
+}
+
 pub fn pattern_of(
   repeat: Repeat,
-  spacings: (pattern.Spacing, pattern.Spacing),
+  spacings: (RoundedSpacing, RoundedSpacing),
   ties: [Tie],
 ) -> Pattern {
-  Pattern {
-    repeat,
-    column_spacing: spacings.0,
-    row_spacing: spacings.1,
-    written_across: Written.whole(spacings.0),
-    written_down: Written.whole(spacings.1),
-    ties,
-  }
+  Pattern { repeat, pitch: pitch_of(spacings.0, spacings.1), ties }
 }
 
 pub fn in_mm(micrometers: Int) -> Text {
@@ -34,7 +35,7 @@ pub fn in_mm(micrometers: Int) -> Text {
 
 pub fn pattern_file(given: Pattern) -> Text {
   "repeat {given.repeat.columns} x {given.repeat.rows}\n"
-    + "spacing {in_mm(given.column_spacing)} x {in_mm(given.row_spacing)}\n"
+    + "spacing {in_mm(given.pitch.across.rounded)} x {in_mm(given.pitch.down.rounded)}\n"
     + given.ties.map(tie => "tie {tie.from} {tie.to}\n").join("")
 }
 

@@ -24,8 +24,8 @@ pub spec fn Grid.has(self, dot: Dot) -> Bool { 0 <= dot.column < @columns and 0 
 // explains.
 pub spec fn is_stretched(layout: Layout, a: Dot, b: Dot) -> Bool {
   (x, y) = (layout.x_of(b) - layout.x_of(a), layout.y_of(b) - layout.y_of(a))
-  flat_x = (b.column - a.column) * layout.pattern.column_spacing
-  flat_y = (b.row - a.row) * layout.pattern.row_spacing
+  flat_x = (b.column - a.column) * layout.pattern.pitch.across.rounded
+  flat_y = (b.row - a.row) * layout.pattern.pitch.down.rounded
   is_too_long(x, y, flat_x, flat_y)
 }
 
@@ -111,16 +111,16 @@ fn stretched_copies(layout: Layout, grid: Grid, a: Dot, b: Dot) -> Stretch? {
   repeat = layout.gathering.repeat
   (from, to) = (layout.position(a), layout.position(b))
   sideways = Gap {
-    flat: (b.column - a.column) * layout.pattern.column_spacing,
+    flat: (b.column - a.column) * layout.pattern.pitch.across.rounded,
     gathered: to.x - from.x,
-    flat_step: repeat.columns * layout.pattern.column_spacing,
+    flat_step: repeat.columns * layout.pattern.pitch.across.rounded,
     gathered_step: layout.width,
   }
 
   downward = Gap {
-    flat: (b.row - a.row) * layout.pattern.row_spacing,
+    flat: (b.row - a.row) * layout.pattern.pitch.down.rounded,
     gathered: to.y - from.y,
-    flat_step: repeat.rows * layout.pattern.row_spacing,
+    flat_step: repeat.rows * layout.pattern.pitch.down.rounded,
     gathered_step: layout.height,
   }
 
@@ -245,8 +245,8 @@ pub fn stretches(layout: Layout, a: Dot, b: Dot) -> Bool {
   claim result == is_stretched(layout, a, b)
 
   (from, to) = (layout.position(a), layout.position(b))
-  flat_x = (b.column - a.column) * layout.pattern.column_spacing
-  flat_y = (b.row - a.row) * layout.pattern.row_spacing
+  flat_x = (b.column - a.column) * layout.pattern.pitch.across.rounded
+  flat_y = (b.row - a.row) * layout.pattern.pitch.down.rounded
   axis_excess(to.x - from.x, flat_x) + axis_excess(to.y - from.y, flat_y) > 0
 }
 
@@ -256,7 +256,8 @@ pub fn Stretch.apart(self, laid: Layout) -> F64 {
 }
 
 pub fn Stretch.cloth(self, laid: Layout) -> F64 {
-  layout.distance(laid.flat_position(@from), laid.flat_position(@to))
+  gap = laid.pattern.pitch.rounded_gap(@from, @to)
+  gap.x.hypot(gap.y)
 }
 
 pub fn Stretch.strain(self, laid: Layout) -> F64 { @apart(laid) / @cloth(laid) }
@@ -331,12 +332,12 @@ proof fn excess_measures_stretch(
   spec repeat = layout.gathering.repeat
 
   require repeat.is_first_copy(a, c), repeat.is_first_copy(b, d)
-  require sideways.flat == (b.column - a.column) * layout.pattern.column_spacing
-  require sideways.flat_step == repeat.columns * layout.pattern.column_spacing
+  require sideways.flat == (b.column - a.column) * layout.pattern.pitch.across.rounded
+  require sideways.flat_step == repeat.columns * layout.pattern.pitch.across.rounded
   require sideways.gathered == layout.x_of(b) - layout.x_of(a),
     sideways.gathered_step == layout.width
-  require downward.flat == (b.row - a.row) * layout.pattern.row_spacing
-  require downward.flat_step == repeat.rows * layout.pattern.row_spacing
+  require downward.flat == (b.row - a.row) * layout.pattern.pitch.down.rounded
+  require downward.flat_step == repeat.rows * layout.pattern.pitch.down.rounded
   require downward.gathered == layout.y_of(b) - layout.y_of(a),
     downward.gathered_step == layout.height
 
@@ -349,9 +350,10 @@ proof fn excess_measures_stretch(
   gather.point_follows_repeat(layout.gathering, b, d)
   prove layout.x_of(d) - layout.x_of(c) == sideways.gathered + across * sideways.gathered_step
   prove layout.y_of(d) - layout.y_of(c) == downward.gathered + down * downward.gathered_step
-  prove (d.column - c.column) * layout.pattern.column_spacing
+  prove (d.column - c.column) * layout.pattern.pitch.across.rounded
     == sideways.flat + across * sideways.flat_step
-  prove (d.row - c.row) * layout.pattern.row_spacing == downward.flat + down * downward.flat_step
+  prove (d.row - c.row) * layout.pattern.pitch.down.rounded
+    == downward.flat + down * downward.flat_step
   excess_measures_length(sideways, across, downward, down)
 }
 
