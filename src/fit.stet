@@ -119,23 +119,6 @@ pub fn plan_within(
   fail TooNarrow.would_stretch(hundredths)
 }
 
-// Whether this cloth would be called too narrow if a flagged plan's fullness were left out. The
-// fullness to try gets the same answer, since it gathers at least as closely.
-pub fn refuses_advice(cloth: Micrometers, flagged: Plan) -> Bool {
-  (given, panel) = (flagged.layout.pattern, flagged.panel)
-  usual_width = flagged.layout.usual_width else return false
-  {
-    // Where the usual plan fits, there's no need to relax the repeat again.
-    if plan.most_across(given, cloth) * usual_width < panel.width {
-      _ = plan_within(cloth, given, none, panel)
-    }
-
-    false
-  } catch problem {
-    problem is TooNarrow(_)
-  }
-}
-
 // The greatest fullness at which this many repeats cover the panel's width.
 fn greatest_fullness(given: Pattern, panel: Panel, repeats: Int) -> Hundredths? {
   require repeats < panel.width

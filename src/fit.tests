@@ -52,7 +52,7 @@ fn span(planned: Plan) -> Int {
 }
 
 // Tries one fullness after another, as a dressmaker would, but only counts the repeats for each.
-fn fullness_by_trial(asked: Plan, cloth: Int) -> Int? {
+fn fullness_by_trial(asked: Plan, cloth: Int) -> Hundredths? {
   flat = asked.layout.pattern.flat_width()
   beyond_repeats = span(asked) - asked.across * flat
   for hundredths in reverse 100..=(100 * flat).ceil_div(asked.layout.width) {

@@ -7,6 +7,13 @@ pub data Spot { x: Int, y: Int }
 
 pub type Extent = Int where it >= 1
 
+// How a repeat came to be as wide as it is. If a fullness asks for more than the cloth can open to,
+// the layout with no fullness is pulled out to that width.
+pub type Opening =
+  | relaxed
+  | pulled_from(usual_width: Extent)
+  | pulled_from_nothing  // With no fullness, the ties gather it to under a micrometer.
+
 pub data Layout {
   pattern: Pattern,
   gathering: Gathering,
@@ -15,9 +22,7 @@ pub data Layout {
   height: Extent,
   // Where each family's point of the first repeat lies.
   places: Map<Int, Spot>,
-  // If a fullness has pulled it wider than the cloth can open, its width with no fullness. That's
-  // none too if the ties gather it to nothing.
-  usual_width: Extent? = none,
+  opening: Opening = :relaxed,
 }
 
 // A dot's position depends only on its point, so tied dots can't come apart.
@@ -47,17 +52,6 @@ pub proof fn one_point_has_one_position(layout: Layout, tie: Tie) {
 // The fractions of the flat cloth's width and height that the gathering takes up.
 pub fn Layout.shrinkage(self) -> (F64, F64) {
   (1.0 - F64(@width) / F64(@pattern.flat_width()), 1.0 - F64(@height) / F64(@pattern.flat_height()))
-}
-
-// For a layout that's pulled too wide, the least fullness that's no wider than usual, in
-// hundredths.
-pub fn Layout.fullness_to_try(self) -> Int? {
-  claim (result is none) == (@usual_width is none)
-  claim if result is some(hundredths) and @usual_width is some(usual) {
-    (hundredths - 1) * usual < 100 * @pattern.flat_width() <= hundredths * usual
-  }
-
-  (100 * @pattern.flat_width()).ceil_div(try @usual_width)
 }
 
 pub fn distance(a: Spot, b: Spot) -> F64 { F64(a.x - b.x).hypot(F64(a.y - b.y)) }

@@ -5,6 +5,7 @@
 import cli
 import io
 import system
+import ./advice
 import ./chart
 import ./fit { Fit }
 import ./gather
@@ -176,7 +177,8 @@ fn run(options: Options) -> Exit {
   }
 
   if planned.stretch is none { return :planned }
-  io.print_error("smock: {report.advice(planned, fitted)}")
+  advised = advice.advise(planned, fitted?.cloth)
+  io.print_error("smock: {report.advice_line(advised)}")
   :stretched
 }
 

@@ -10,7 +10,7 @@ import ./anchors { Anchors }
 import ./chain
 import ./drape
 import ./gather { Gathering }
-import ./layout { Extent, Layout, Spot }
+import ./layout { Extent, Layout, Opening, Spot }
 import ./length { rounded_up }
 import ./pattern { Dot, Pattern, max_repeat_side }
 import ./pins { Pin, Pins }
@@ -102,13 +102,13 @@ pub fn relax_to(pattern: Pattern, width: Extent) -> Layout {
   // This starts afresh, so that it finds exactly what a run with no fullness would.
   cloth = Cloth(pattern)
   usual = cloth.settle(none)
-  usual_width: Extent? = estimated_extent(
-    usual.width, pattern.pitch.across.rounded,
+  opening = Opening.pulled_from(
+    estimated_extent(usual.width, pattern.pitch.across.rounded)
   ) catch GatheredToNothing(_) {
-    none
+    Opening.pulled_from_nothing
   }
 
-  Layout { ..cloth.rounded(usual, width), usual_width }
+  Layout { ..cloth.rounded(usual, width), opening }
 }
 
 // Spreads the points until no pair of dots is strained, and as near to any given width as it can.

@@ -1,5 +1,6 @@
 // The plan in words.
-import ./fit { Fit }
+import ./advice { Advice }
+import ./fit { Fit, Hundredths }
 import ./length { Unit }
 import ./paper { Division }
 import ./plan { Plan }
@@ -71,19 +72,17 @@ pub fn warning(plan: Plan, unit: Unit) -> Text? {
   "WOULD STRETCH the {unit.show(between)} of cloth between dots {found.from} and {found.to} by {percent(excess, places: 2)}"
 }
 
-// What to do about a plan that's flagged.
-pub fn advice(plan: Plan, fitted: Fit?) -> Text {
-  problem = "this preview would stretch the cloth"
-  if fitted is some(how) and fit.refuses_advice(how.cloth, plan) {
-    return "{problem}, and the cloth is too narrow for a plan that wouldn't"
+pub fn advice_line(advice: Advice) -> Text {
+  ending = match advice {
+    :try_fullness(hundredths) => "so try --fullness {fullness(hundredths)}, or leave it out"
+    :cloth_too_narrow => "and the cloth is too narrow for a plan that wouldn't"
+    :no_usual_width => "since the ties gather a repeat to nothing"
   }
 
-  hundredths =
-    plan.layout.fullness_to_try() else return "{problem}, since the ties gather a repeat to nothing"
-  "{problem}, so try --fullness {fullness(hundredths)}, or leave it out"
+  "this preview would stretch the cloth, {ending}"
 }
 
-pub fn fullness(hundredths: Int) -> Text {
+pub fn fullness(hundredths: Hundredths) -> Text {
   "{hundredths / 100}.{(hundredths % 100).zero_pad(2)}".without_trailing_zeros()
 }
 
