@@ -9,10 +9,10 @@ import ./relax { Fullness }
 // A fullness, such as 280 for 2.8.
 pub type Hundredths = Int where it >= 100
 
-// The width that there is for the dots, and the fullness at which they fit it.
-pub data Fit { cloth: Micrometers, fullness: Chosen = :as_asked }
+// The width that there is for the dots, and how the fullness was chosen for them to fit it.
+pub data Fit { cloth: Micrometers, choice: Choice = :as_asked }
 
-pub type Chosen = as_asked | lowered(Hundredths) | patterns_own
+pub type Choice = as_asked | lowered(Hundredths) | patterns_own
 
 pub type TooNarrow = at_any_fullness | would_stretch(Hundredths)
 
@@ -29,10 +29,21 @@ spec fn holds_usual_plan(cloth: Int, given: Pattern, panel: Panel) -> Bool {
   usual.width <= given.flat_width() and fits(cloth, given, panel, usual.width)
 }
 
+// Whether this is a plan of the pattern and the panel that spans at most this many repeats across.
+spec fn is_within(planned: Plan, given: Pattern, panel: Panel, repeats: Int) -> Bool {
+  gathering = gather.gather(given) catch _ { return false }
+  planned.layout.pattern == given
+    and planned.panel == panel
+    and planned.across <= repeats
+    and planned.span() == plan.span_of(given, gathering, planned.across)
+}
+
 spec fn width_for(given: Pattern, hundredths: Hundredths) -> Int {
   (100 * given.flat_width()).ceil_div(hundredths)
 }
 
+// Tries three plans in turn: the one that was asked for, the one at the greatest fullness that
+// fits, and the one with no fullness.
 pub fn plan_within(
   cloth: Micrometers,
   given: Pattern,
@@ -43,11 +54,11 @@ pub fn plan_within(
   claim if succeeds { result.0.layout.pattern == given and result.0.panel == panel }
 
   // The plan is the one that I asked for, unless that doesn't fit.
-  claim if succeeds and result.1.fullness is :as_asked {
+  claim if succeeds and result.1.choice is :as_asked {
     identical(result.0.layout, relax.relax(given, fullness))
   }
 
-  claim if (succeeds and result.1.fullness is not :as_asked) or fails TooNarrow(_) {
+  claim if (succeeds and result.1.choice is not :as_asked) or fails TooNarrow(_) {
     not fits(
       cloth,
       given,
@@ -57,7 +68,7 @@ pub fn plan_within(
   }
 
   // A fullness that's lowered is the greatest that fits, and is never flagged.
-  claim if succeeds and result.1.fullness is :lowered(lowered) {
+  claim if succeeds and result.1.choice is :lowered(lowered) {
     result.0.layout.width == width_for(given, lowered)
       and result.0.stretch is none
       and every other: Hundredths {
@@ -65,7 +76,7 @@ pub fn plan_within(
       }
   }
 
-  claim if succeeds and result.1.fullness is :patterns_own {
+  claim if succeeds and result.1.choice is :patterns_own {
     identical(result.0.layout, relax.relax(given))
   }
 
@@ -83,40 +94,61 @@ pub fn plan_within(
     }
   }
 
-  // Relaxing a large repeat can take over a minute, so it's skipped for a fullness that won't fit.
-  is_too_full = fullness is some(ratio) and repeats * relax.width_at(given, ratio) < panel.width
-  if not is_too_full {
-    // This isn't made a plan unless it fits, since it might be refused for dots that I won't mark.
-    asked = relax.relax(given, fullness)
-    if repeats * asked.width >= panel.width { return (Plan(asked, panel), Fit { cloth }) }
-  }
+  if asked_plan(given, fullness, panel, repeats) is some(asked) { return (asked, Fit { cloth }) }
 
   prove width_for(given, 100) == given.flat_width()
   prove if holds_usual_plan(cloth, given, panel) { repeats * given.flat_width() >= panel.width }
   hundredths = greatest_fullness(given, panel, repeats) else fail TooNarrow.at_any_fullness
-  lowered = Plan(relax.relax_to(given, (100 * given.flat_width()).ceil_div(hundredths)), panel)
-  prove repeats * width_for(given, hundredths) >= panel.width
-  prove lowered.layout.width == width_for(given, hundredths)
-  prove lowered.across <= repeats
-
-  if lowered.stretch is none {
-    return (lowered, Fit { cloth, fullness: :lowered(hundredths) })
+  if lowered_plan(given, hundredths, panel, repeats) is some(lowered) {
+    return (lowered, Fit { cloth, choice: :lowered(hundredths) })
   }
 
-  // The pattern's own fullness may lie between this hundredth and the next.
-  if fullness is not none {
-    usual = relax.relax(given) catch relax.GatheredToNothing(_) {
-      fail TooNarrow.would_stretch(hundredths)
-    }
-
-    if repeats * usual.width >= panel.width {
-      own = Plan(usual, panel)
-      prove own.across <= repeats
-      return (own, Fit { cloth, fullness: :patterns_own })
-    }
+  // The pattern's own fullness may lie between this hundredth and the next. If no fullness was
+  // asked for, it was the first to be tried.
+  if fullness is not none and own_plan(given, panel, repeats) is some(own) {
+    return (own, Fit { cloth, choice: :patterns_own })
   }
 
   fail TooNarrow.would_stretch(hundredths)
+}
+
+// The plan at this fullness, or none if it takes more than this many repeats across.
+fn asked_plan(given: Pattern, fullness: Fullness?, panel: Panel, repeats: Int) -> Plan? {
+  claim if succeeds and result is some(asked) {
+    is_within(asked, given, panel, repeats)
+      and identical(asked.layout, relax.relax(given, fullness))
+  }
+
+  // Relaxing a large repeat can take over a minute, so it's skipped for a fullness that won't fit.
+  if fullness is some(ratio) and repeats * relax.width_at(given, ratio) < panel.width {
+    return none
+  }
+
+  // This isn't made a plan unless it fits, since it might be refused for dots that I won't mark.
+  laid = relax.relax(given, fullness)
+  if repeats * laid.width < panel.width { return none }
+  Plan(laid, panel)
+}
+
+// The plan at a fullness that fits in this many repeats, or none if it would stretch the cloth.
+fn lowered_plan(given: Pattern, hundredths: Hundredths, panel: Panel, repeats: Int) -> Plan? {
+  proved require repeats * width_for(given, hundredths) >= panel.width
+  claim if succeeds and result is some(lowered) {
+    is_within(lowered, given, panel, repeats)
+      and lowered.layout.width == width_for(given, hundredths)
+      and lowered.stretch is none
+  }
+
+  lowered = Plan(relax.relax_to(given, (100 * given.flat_width()).ceil_div(hundredths)), panel)
+  prove lowered.layout.width == width_for(given, hundredths)
+  prove lowered.across <= repeats
+  if lowered.stretch is none { lowered } else { none }
+}
+
+// The plan with no fullness, or none if it takes more than this many repeats or can't be made with
+// any.
+fn own_plan(given: Pattern, panel: Panel, repeats: Int) -> Plan? {
+  asked_plan(given, none, panel, repeats) catch relax.GatheredToNothing(_) { none }
 }
 
 // The greatest fullness at which this many repeats cover the panel's width.

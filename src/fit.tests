@@ -6,20 +6,20 @@ fn fitted(text: Str, width: Micrometers, cloth: Micrometers, fullness: Fullness?
 }
 
 test "cloth that is a micrometer too narrow costs a repeat" {
-  expect fitted(honeycomb, 300_000, 900_000, 3.0).1.fullness is :as_asked
+  expect fitted(honeycomb, 300_000, 900_000, 3.0).1.choice is :as_asked
 
   (planned, how) = fitted(honeycomb, 300_000, 899_999, 3.0)
-  expect planned.across == 44 and how.fullness == :lowered(293)
+  expect planned.across == 44 and how.choice == :lowered(293)
 }
 
 test "the fullness may go down to where the cloth is taut, but no further" {
-  expect fitted(honeycomb, 300_000, 600_000, 3.0).1.fullness == :lowered(200)
+  expect fitted(honeycomb, 300_000, 600_000, 3.0).1.choice == :lowered(200)
   expect fitted(honeycomb, 300_001, 600_000, 3.0) fails TooNarrow.would_stretch(199)
 }
 
 test "cloth with no ties may go down to fullness 1" {
   plain = "repeat 1 x 1\nspacing 10mm"
-  expect fitted(plain, 300_000, 300_000, 3.0).1.fullness == :lowered(100)
+  expect fitted(plain, 300_000, 300_000, 3.0).1.choice == :lowered(100)
   expect fitted(plain, 300_001, 300_000, 3.0) fails TooNarrow.at_any_fullness
 }
 
@@ -41,7 +41,7 @@ test "the cloth has to hold one repeat's knots, however small the panel" {
 test "only the plan that fits is limited to 4 million dots" {
   (given, panel) = (pattern.parse(honeycomb), Panel { width: 400_000, height: 400_000 })
   expect Plan(relax.relax(given, 1e12), panel) fails plan.TooManyDots { .. }
-  expect plan_within(1_120_000, given, 1e12, panel).1.fullness == :lowered(280)
+  expect plan_within(1_120_000, given, 1e12, panel).1.choice == :lowered(280)
 
   tall = Panel { ..panel, height: 1_000_000_000 }
   expect plan_within(1_120_000, given, 1e12, tall) fails plan.TooManyDots { columns: 113, .. }
@@ -81,10 +81,9 @@ fn expect_the_plan_by_trial(usual: Layout, fullness: Fullness?, asked: Plan, clo
   own = Plan(usual, panel)
   if by_hand.stretch is none {
     expect plan_within(cloth, given, fullness, panel)
-      == (by_hand, Fit { cloth, fullness: :lowered(hundredths) })
+      == (by_hand, Fit { cloth, choice: :lowered(hundredths) })
   } else if span(own) <= cloth {
-    expect plan_within(cloth, given, fullness, panel)
-      == (own, Fit { cloth, fullness: :patterns_own })
+    expect plan_within(cloth, given, fullness, panel) == (own, Fit { cloth, choice: :patterns_own })
   } else {
     expect plan_within(cloth, given, fullness, panel) fails TooNarrow.would_stretch(_)
   }

@@ -27,7 +27,7 @@ pub fn report(plan: Plan, unit: Unit, fitted: Fit? = none) -> Text {
 
 fn fits_line(plan: Plan, fitted: Fit, unit: Unit) -> Text {
   spare = fitted.cloth - plan.flat_size().0
-  changed = match fitted.fullness {
+  changed = match fitted.choice {
     :as_asked => ""
     :lowered(hundredths) => " at fullness {fullness(hundredths)}"
     :patterns_own => " at the pattern's own fullness"
