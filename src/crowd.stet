@@ -3,6 +3,7 @@
 // them, so the work doesn't grow with the panel. Lengths are in micrometers.
 import vectors { Vec2 }
 import ./pattern { Dot, Pitch, Repeat }
+import ./plan { Copies, Owner }
 import ./route
 
 // Two ties are near if their middles are closer than this part of the scale. That's two lines'
@@ -16,8 +17,12 @@ const least_sine = 0.5
 // the same cell of the grid, or in neighboring ones.
 const longest_piece = 0.8
 
-// Which of the first repeat's knots a tie is in, and how many times that's sewn each way.
-pub data Owner { knot: Size, across: Int, down: Int }
+// The positions in a crowd of some pieces that were added one after another.
+pub data PieceRange { first: Size, end: Size }
+
+// A cell's index in its repeat, and the block of the grid that it's in. The blocks keep the far
+// ends of a very long tie from being compared.
+data Shelf { index: Size, across: Int, down: Int }
 
 // A straight part of a tie. `heading` and `came` are its direction and that of the part before it.
 data Piece {
@@ -35,30 +40,39 @@ pub type Crowd {
   pub readonly scale: F64,
   pieces: List<Piece> = [],
   // Cells that are this many columns or rows apart are never on one another in any two copies.
-  reach: (Int, Int),
-  // The positions in `pieces`, by `shelf`.
-  shelves: Map<(Size, Int, Int), List<Size>> = Map(),
+  sewn_columns: Int,
+  sewn_rows: Int,
+  // The positions in `pieces`.
+  shelves: Map<Shelf, List<Size>> = Map(),
 }
 
-// `copies` is the most times that a knot is sewn, across and down.
-pub fn Crowd.new(repeat: Repeat, pitch: Pitch, scale: F64, copies: (Int, Int)) -> Crowd {
-  Crowd { repeat, pitch, scale, reach: (copies.0 * repeat.columns, copies.1 * repeat.rows) }
+// `most` is the most times that any knot is sewn, each way.
+pub fn Crowd.new(repeat: Repeat, pitch: Pitch, scale: F64, most: Copies) -> Crowd {
+  Crowd {
+    repeat,
+    pitch,
+    scale,
+    sewn_columns: most.across * repeat.columns,
+    sewn_rows: most.down * repeat.rows,
+  }
 }
 
-// A cell's index in its repeat, and the block of the grid that it's in. The blocks keep the far
-// ends of a very long tie from being compared.
-fn Crowd.shelf(self, cell: Dot) -> (Size, Int, Int) {
-  (@repeat.index_of(cell), cell.column.floor_div(2 * @reach.0), cell.row.floor_div(2 * @reach.1))
+fn Crowd.shelf(self, cell: Dot) -> Shelf {
+  Shelf {
+    index: @repeat.index_of(cell),
+    across: cell.column.floor_div(2 * @sewn_columns),
+    down: cell.row.floor_div(2 * @sewn_rows),
+  }
 }
 
-// Adds a tie that's drawn through these places, and returns the positions of its pieces.
-pub fn Crowd.add(edit self, places: [Vec2<F64>], owner: Owner) -> (Size, Size) {
+// Adds a tie that's drawn through these places.
+pub fn Crowd.add(edit self, places: [Vec2<F64>], owner: Owner) -> PieceRange {
   first = @pieces.size
   for at in 1..places.size {
     @add_leg(places[max(at - 2, 0)], places[at - 1], places[at], owner)
   }
 
-  (first, @pieces.size)
+  @since(first)
 }
 
 // Adds the part of a tie from one corner to the next. `before` is the corner before those, or
@@ -80,6 +94,9 @@ pub fn Crowd.add_leg(edit self, before: Vec2<F64>, from: Vec2<F64>, to: Vec2<F64
 
 pub fn Crowd.size(self) -> Size { @pieces.size }
 
+// The pieces that were added since the crowd had this size.
+pub fn Crowd.since(self, size: Size) -> PieceRange { PieceRange { first: size, end: @pieces.size } }
+
 // Takes back all but this many pieces.
 pub fn Crowd.truncate(edit self, size: Size) {
   for piece in @pieces[size..] {
@@ -92,8 +109,8 @@ pub fn Crowd.truncate(edit self, size: Size) {
 
 // Whether the pieces in this range can be told from every other knot's. Without `may_cross`, they
 // have to keep away from those altogether.
-pub fn Crowd.is_clear(self, first: Size, end: Size, may_cross: Bool = true) -> Bool {
-  for piece in @pieces[first..end] {
+pub fn Crowd.is_clear(self, range: PieceRange, may_cross: Bool = true) -> Bool {
+  for piece in @pieces[range.first..range.end] {
     for down in -1..=1 {
       for right in -1..=1 {
         if @clashes_in(piece.cell.step(right, down), piece, may_cross) { return false }
@@ -106,10 +123,11 @@ pub fn Crowd.is_clear(self, first: Size, end: Size, may_cross: Bool = true) -> B
 
 // Whether the piece clashes with one that some repeat has in this cell.
 fn Crowd.clashes_in(self, cell: Dot, piece: Piece, may_cross: Bool) -> Bool {
-  // The cells within reach are in this block, or the next one either way.
-  (index, left, top) = @shelf(cell.step(-@reach.0, -@reach.1))
+  // The cells that a copy could lay on this one are in this block, or the next one either way.
+  first = @shelf(cell.step(-@sewn_columns, -@sewn_rows))
   for (right, down) in [(0, 0), (1, 0), (0, 1), (1, 1)] {
-    shelved = @shelves.get((index, left + right, top + down)) else continue
+    shelf = Shelf { ..first, across: first.across + right, down: first.down + down }
+    shelved = @shelves.get(shelf) else continue
     for at in shelved {
       other = @pieces[at]
       offset = Dot { column: cell.column - other.cell.column, row: cell.row - other.cell.row }
@@ -127,28 +145,28 @@ fn Crowd.clashes_in(self, cell: Dot, piece: Piece, may_cross: Bool) -> Bool {
 // Whether the chart has a copy of one knot, and a different knot that's the other's copy this many
 // dots further on.
 fn Crowd.are_both_sewn(self, one: Owner, other: Owner, offset: Dot) -> Bool {
-  -one.across * @repeat.columns < offset.column < other.across * @repeat.columns
-    and -one.down * @repeat.rows < offset.row < other.down * @repeat.rows
+  -one.copies.across * @repeat.columns < offset.column < other.copies.across * @repeat.columns
+    and -one.copies.down * @repeat.rows < offset.row < other.copies.down * @repeat.rows
     and (one.knot != other.knot or offset != Dot { column: 0, row: 0 })
 }
 
 // If two ties are steep to each other wherever they're near, and neither turns back there, then
 // they cross.
-fn clash(a: Piece, b: Piece, reach: F64, may_cross: Bool) -> Bool {
+fn clash(a: Piece, b: Piece, clearance: F64, may_cross: Bool) -> Bool {
   if may_cross and a.heading.cross(b.heading).abs() >= least_sine {
-    return a.turns_back_near(b, reach) or b.turns_back_near(a, reach)
+    return a.turns_back_near(b, clearance) or b.turns_back_near(a, clearance)
   }
 
   (a.splits(b) and b.splits(a))
     or min(
       min(a.distance_to(b.from), a.distance_to(b.to)),
       min(b.distance_to(a.from), b.distance_to(a.to)),
-    ) < reach
+    ) < clearance
 }
 
-fn Piece.turns_back_near(self, other: Piece, reach: F64) -> Bool {
+fn Piece.turns_back_near(self, other: Piece, clearance: F64) -> Bool {
   @came.cross(other.heading) * @heading.cross(other.heading) < 0.0
-    and other.distance_to(@from) < reach
+    and other.distance_to(@from) < clearance
 }
 
 // Whether the other piece's ends are on opposite sides of this one's line.

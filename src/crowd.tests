@@ -4,15 +4,17 @@ import ./samples
 // 10 mm apart.
 fn are_clear(lines: [(List<(F64, F64)>, Owner)]) -> Bool {
   pitch = samples.pitch_of(10_000, 10_000)
-  var drawn = Crowd(Repeat { columns: 4, rows: 4 }, pitch, 10_000.0, (2, 1)), end = 0
+  var drawn = Crowd(Repeat { columns: 4, rows: 4 }, pitch, 10_000.0, twice.copies)
   for (corners, owner) in lines {
-    end = drawn.add(corners.map(((x, y)) => Vec2 { x, y } * 1000.0), owner).1
+    _ = drawn.add(corners.map(((x, y)) => Vec2 { x, y } * 1000.0), owner)
   }
 
-  drawn.is_clear(0, end)
+  drawn.is_clear(drawn.since(0))
 }
 
-fn once(knot: Size) -> Owner { Owner { knot, across: 1, down: 1 } }
+fn once(knot: Size) -> Owner { Owner { knot, copies: Copies { across: 1, down: 1 } } }
+
+const twice = Owner { knot: 0, copies: Copies { across: 2, down: 1 } }
 
 const level: List<(F64, F64)> = [(0.0, 5.0), (30.0, 5.0)]
 
@@ -40,7 +42,6 @@ test "the ties of one knot may run together" {
 test "a tie only meets the copies that are sewn" {
   // This lies on the level line's copy in the next repeat to the right.
   beside: List<(F64, F64)> = [(45.0, 5.0), (65.0, 5.0)]
-  twice = Owner { knot: 0, across: 2, down: 1 }
   expect are_clear([(level, once(0)), (beside, once(1))])
   expect are_clear([(level, once(1)), (beside, twice)])
   expect not are_clear([(level, twice), (beside, once(1))])
@@ -49,7 +50,6 @@ test "a tie only meets the copies that are sewn" {
 
 test "a tie meets another's copy wherever on the grid they are" (column: i8, row: i8) {
   (x, y) = (10.0 * F64(column), 10.0 * F64(row) + 5.0)
-  twice = Owner { knot: 0, across: 2, down: 1 }
   lines: List<(List<(F64, F64)>, Owner)> = [
     ([(x, y), (x + 2.0, y)], twice),
     ([(x + 40.0, y), (x + 42.0, y)], once(1)),

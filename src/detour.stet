@@ -1,8 +1,9 @@
 // Finds another route for a tie, between the dots and the ties that are already drawn. It goes from
 // one end to the other in equal steps, each of which ends in a lane beside the straight line.
 import vectors { Vec2 }
-import ./crowd { Crowd, Owner }
+import ./crowd { Crowd }
 import ./pattern { Dot, Pitch, Tie }
+import ./plan { Owner }
 import ./route { Window }
 
 // These are parts of the scale. A dot's radius and a line's width come to 0.174.
@@ -44,7 +45,7 @@ fn search(edit drawn: Crowd, course: Course, owner: Owner, may_cross: Bool) -> L
       if visited.has((step, lane)) or not course.allows(from, step, lane) { continue }
 
       drawn.add_leg(before, from, course.place(step, lane), owner)
-      if drawn.is_clear(mark, drawn.size(), may_cross) {
+      if drawn.is_clear(drawn.since(mark), may_cross) {
         _ = visited.add((step, lane))
         lanes.push(lane)
         marks.push(mark)

@@ -33,6 +33,14 @@ pub type Plan {
 // Two or more dots that are drawn into one point, and the ties that do it.
 pub data Knot { dots: List<Dot>, ties: List<Tie> }
 
+// How many times a knot is sewn, each way.
+pub data Copies { across: Int, down: Int }
+
+// Which of the first repeat's knots a tie is in, and how many copies of that are sewn.
+pub data Owner { knot: Size, copies: Copies }
+
+pub data OwnedTie { tie: Tie, owner: Owner }
+
 pub data TooManyDots { columns: Int, rows: Int }
 
 // This many repeats cover the length that's needed, and no smaller number does.
@@ -185,20 +193,23 @@ pub fn Plan.knots(self) -> List<Knot> {
   knots
 }
 
-// The first copy of each knot that's sewn, and how many copies there are across and down.
-pub fn Plan.repeated_knots(self) -> List<(Knot, Int, Int)> {
-  first_knots(@layout).map(knot => {
-    (across, down) = copy_counts(far_corner(knot.dots), @layout.pattern.repeat, @grid)
-    (knot, across, down)
-  })
+// The first copy of each tie that's sewn.
+pub fn Plan.first_ties(self) -> List<OwnedTie> {
+  var ties = List<OwnedTie>()
+  for at, knot in first_knots(@layout) {
+    copies = copies_that_fit(far_corner(knot.dots), @layout.pattern.repeat, @grid)
+    ties.append(knot.ties.map(tie => OwnedTie { tie, owner: Owner { knot: at, copies } }))
+  }
+
+  ties
 }
 
-// How many copies of a knot with this far corner fit on the grid, across and down.
-fn copy_counts(corner: Dot, repeat: Repeat, grid: Grid) -> (Int, Int) {
-  (
-    (grid.columns - corner.column).ceil_div(repeat.columns),
-    (grid.rows - corner.row).ceil_div(repeat.rows),
-  )
+// How many copies of a knot with this far corner fit on the grid.
+fn copies_that_fit(corner: Dot, repeat: Repeat, grid: Grid) -> Copies {
+  Copies {
+    across: (grid.columns - corner.column).ceil_div(repeat.columns),
+    down: (grid.rows - corner.row).ceil_div(repeat.rows),
+  }
 }
 
 // Whether one of the knots has a tie between these two dots, in either direction.
@@ -232,14 +243,14 @@ fn Knot.copies_on(self, repeat: Repeat, grid: Grid) -> List<Knot> {
   }
 
   corner = far_corner(@dots)
-  (across_count, down_count) = copy_counts(corner, repeat, grid)
+  count = copies_that_fit(corner, repeat, grid)
   var copies = List<Knot>()
-  for down in 0..down_count {
-    for across in 0..across_count {
+  for down in 0..count.down {
+    for across in 0..count.across {
       invariant every a: Site {
         every b: Site {
           is_sewn(copies, a, b) == any shift: Shift {
-            0 <= shift.across < across_count
+            0 <= shift.across < count.across
               and 0 <= shift.down
               and (shift.down < down or (shift.down == down and shift.across < across))
               and @sews_moved(repeat, shift.across, shift.down, a, b)
@@ -253,7 +264,7 @@ fn Knot.copies_on(self, repeat: Repeat, grid: Grid) -> List<Knot> {
 
   prove every shift: Shift {
     @fits_moved(repeat, grid, shift.across, shift.down)
-      == (0 <= shift.across < across_count and 0 <= shift.down < down_count)
+      == (0 <= shift.across < count.across and 0 <= shift.down < count.down)
   } by {
     fits_by_its_corner(self, repeat, grid, corner, shift.across, shift.down)
   }

@@ -1,9 +1,9 @@
 // Chooses the routes of a plan's ties together, so that those of different knots can be told apart.
 import vectors { Vec2 }
-import ./crowd { Crowd, Owner }
+import ./crowd { Crowd, PieceRange }
 import ./detour
 import ./pattern { Pitch, Repeat, Tie }
-import ./plan { Plan }
+import ./plan { Copies, OwnedTie, Plan }
 import ./route { Route, route_of }
 
 // A page's dots and ties are drawn as on the chart up to this spacing. Larger ones would spill into
@@ -38,24 +38,20 @@ pub fn Routing.new(plan: Plan) -> Routing {
 
 fn Routes.new(plan: Plan, scale: F64) -> Routes {
   (repeat, pitch) = (plan.layout.pattern.repeat, plan.layout.pattern.pitch)
-  ties = first_ties(plan)
-  var copies = (1, 1)
-  for (_, owner) in ties {
-    copies = (max(copies.0, owner.across), max(copies.1, owner.down))
-  }
-
-  var all = Crowd(repeat, pitch, scale, copies), ranges = List<(Size, Size)>()
-  for (tie, owner) in ties {
-    ranges.push(all.add(route_of(pitch, tie, scale).corners(), owner))
+  ties = plan.first_ties()
+  most = most_copies(ties)
+  var all = Crowd(repeat, pitch, scale, most), ranges = List<PieceRange>()
+  for one in ties {
+    ranges.push(all.add(route_of(pitch, one.tie, scale).corners(), one.owner))
   }
 
   // A tie that's clear of all the others on its usual route keeps it.
-  var kept = Crowd(repeat, pitch, scale, copies), moving = List<(Tie, Owner)>()
-  for at, (tie, owner) in ties {
-    if all.is_clear(ranges[at].0, ranges[at].1) {
-      _ = kept.add(route_of(pitch, tie, scale).corners(), owner)
+  var kept = Crowd(repeat, pitch, scale, most), moving = List<OwnedTie>()
+  for at, one in ties {
+    if all.is_clear(ranges[at]) {
+      _ = kept.add(route_of(pitch, one.tie, scale).corners(), one.owner)
     } else {
-      moving.push((tie, owner))
+      moving.push(one)
     }
   }
 
@@ -63,17 +59,25 @@ fn Routes.new(plan: Plan, scale: F64) -> Routes {
   Routes { repeat, pitch, scale, is_crowded: detours is none, detours: detours else Map() }
 }
 
+fn most_copies(ties: [OwnedTie]) -> Copies {
+  Copies {
+    across: ties.map(one => one.owner.copies.across).max() else 1,
+    down: ties.map(one => one.owner.copies.down).max() else 1,
+  }
+}
+
 // Short ties go first, so that a pleat lies inside a longer one. A tie that finds no way through
 // goes first on the next try.
-fn find_detours(edit drawn: Crowd, ties: [(Tie, Owner)]) -> Map<Tie, List<Vec2<F64>>>? {
+fn find_detours(edit drawn: Crowd, ties: [OwnedTie]) -> Map<Tie, List<Vec2<F64>>>? {
+  pitch = drawn.pitch
   var order = ties.sorted_by(
-    ((tie, _)) => (drawn.pitch.written_place(tie.to) - drawn.pitch.written_place(tie.from)).length()
+    one => (pitch.written_place(one.tie.to) - pitch.written_place(one.tie.from)).length()
   )
   kept = drawn.size()
   for attempt in 0..tries {
     side = if attempt % 2 == 0 { 1.0 } else { -1.0 }
     var detours = Map<Tie, List<Vec2<F64>>>()
-    for (tie, owner) in order {
+    for OwnedTie { tie, owner } in order {
       turns = detour.draw(edit drawn, tie, owner, side) else break
       detours[in_first_repeat(drawn.repeat, tie)] = turns
     }
@@ -93,16 +97,6 @@ fn in_first_repeat(repeat: Repeat, tie: Tie) -> Tie {
     -tie.from.column.floor_div(repeat.columns),
     -tie.from.row.floor_div(repeat.rows),
   )
-}
-
-// One copy of each tie.
-fn first_ties(plan: Plan) -> List<(Tie, Owner)> {
-  var ties = List<(Tie, Owner)>()
-  for at, (knot, across, down) in plan.repeated_knots() {
-    ties.append(knot.ties.map(tie => (tie, Owner { knot: at, across, down })))
-  }
-
-  ties
 }
 
 pub fn Routes.of(self, tie: Tie) -> Route {
