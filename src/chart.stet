@@ -1,11 +1,13 @@
 // Draws the dots to mark on the flat cloth, and the ties to sew between them.
 import markup
+import ./draft { Draft }
 import ./length { Unit }
-import ./pattern { Dot, Pitch }
+import ./pattern { Dot }
+import ./pen { Pen }
 import ./plan { Plan }
 import ./report
 import ./route { Route }
-import ./routing { Routes, Routing }
+import ./routing
 import ./sheet { Sheet, mm }
 
 const thread = "#b0306a"
@@ -13,13 +15,13 @@ pub const shade_color = "#fdeec9"
 pub const rule_color = "#c5d3dc"
 pub const number_color = "#66757f"
 
-pub fn chart(plan: Plan, unit: Unit) -> Text {
+pub fn chart(draft: Draft, unit: Unit) -> Text {
+  plan = draft.plan
+  pen = draft.chart_pen
   (width, height) = plan.flat_size()
-  routed = Routing(plan)
-  (pitch, scale) = (routed.chart.pitch, routed.chart.scale)
   var warnings = List<Text>()
   if report.warning(plan, unit) is some(words) { warnings.push(words) }
-  if routed.is_crowded { warnings.push(routing.warning) }
+  if draft.is_crowded { warnings.push(routing.warning) }
 
   page = Sheet {
     title: "Dots to mark",
@@ -31,11 +33,11 @@ pub fn chart(plan: Plan, unit: Unit) -> Text {
     unit,
     width: F64(width),
     height: F64(height),
-    spill: scale / 2.0,
+    spill: pen.scale / 2.0,
   }
 
-  dots = dot_group("dots", pitch, plan.grid.dots(), scale)
-  page.svg(Html.join([guides(plan, page), ties(plan, routed.chart), dots]))
+  dots = dot_group("dots", plan.grid.dots(), pen)
+  page.svg(Html.join([guides(plan, page), ties(plan, pen), dots]))
 }
 
 // Shades the first repeat, rules off the rest, and numbers their columns and rows.
@@ -81,26 +83,26 @@ fn numbering_step(repeat_length: F64, room: F64) -> Int {
   (room / repeat_length).ceil().to_int() else panic("a repeat has a length")
 }
 
-fn ties(plan: Plan, routes: Routes) -> Html {
+fn ties(plan: Plan, pen: Pen) -> Html {
   var paths: Html = ""
   for knot in plan.knots() {
-    for tie in knot.ties { paths.add(tie_path(routes.of(tie))) }
+    for tie in knot.ties { paths.add(tie_path(pen.route(tie))) }
   }
 
-  tie_group("ties", paths, routes.scale)
+  tie_group("ties", paths, pen)
 }
 
 pub fn tie_path(route: Route) -> Html { "<path d='{route.path()}'/>\n" }
 
-pub fn tie_group(id: Str, paths: Html, scale: F64) -> Html {
-  "<g id='{id}' fill='none' stroke='{thread}' stroke-width='{mm(scale / 12.0)}'>\n{paths}</g>\n"
+pub fn tie_group(id: Str, paths: Html, pen: Pen) -> Html {
+  "<g id='{id}' fill='none' stroke='{thread}' stroke-width='{mm(pen.line_width())}'>\n{paths}</g>\n"
 }
 
-pub fn dot_group(id: Str, pitch: Pitch, dots: [Dot], scale: F64) -> Html {
-  radius = mm(scale / 11.0)
+pub fn dot_group(id: Str, dots: [Dot], pen: Pen) -> Html {
+  radius = mm(pen.dot_radius())
   var circles: Html = ""
   for dot in dots {
-    place = pitch.written_place(dot)
+    place = pen.pitch.written_place(dot)
     circles.add("<circle cx='{mm(place.x)}' cy='{mm(place.y)}' r='{radius}'/>\n")
   }
 

@@ -5,8 +5,10 @@ import ./picture { attribute, element, lines_in_group, micrometers, ties_run_tog
 import ./relax
 import ./samples { Job, each_example, honeycomb, plan_for }
 
+pub fn chart_of(planned: Plan, unit: Unit) -> Text { chart(Draft(planned), unit) }
+
 test "the chart has each dot and tie at its place, in millimeters" {
-  svg = chart(plan_for(honeycomb.replace("10mm", "11mm x 1/2in"), 1, 1), :mm)
+  svg = chart_of(plan_for(honeycomb.replace("10mm", "11mm x 1/2in"), 1, 1), :mm)
   expect lines_in_group(svg, "ties")
     == ["<path d='M0 0L11 0'/>", "<path d='M0 25.4L11 25.4'/>", "<path d='M11 12.7L22 12.7'/>"]
   expect lines_in_group(svg, "dots") == ["0", "12.7", "25.4"].flat_map(
@@ -15,7 +17,7 @@ test "the chart has each dot and tie at its place, in millimeters" {
 }
 
 test "the chart's units are millimeters, even for a plan in inches" {
-  svg = chart(plan_for(honeycomb, 300_000, 200_000), :inches)
+  svg = chart_of(plan_for(honeycomb, 300_000, 200_000), :inches)
   (width, height) = (attribute(svg, "width"), attribute(svg, "height"))
   expect width.ends_with("mm") and height.ends_with("mm")
   expect attribute(svg, "viewBox") == "0 0 {width} {height}".replace("mm", "")
@@ -25,7 +27,7 @@ test "the chart's units are millimeters, even for a plan in inches" {
 }
 
 test "a tie bows around a dot that it skips" {
-  svg = chart(plan_for("repeat 3 x 2\nspacing 10mm\ntie 0,1 2,1", 1, 1), :mm)
+  svg = chart_of(plan_for("repeat 3 x 2\nspacing 10mm\ntie 0,1 2,1", 1, 1), :mm)
   expect lines_in_group(svg, "ties") == ["<path d='M0 10Q10 4 20 10'/>"]
 }
 
@@ -46,14 +48,14 @@ fn dots_touched_in_passing(svg: Str) -> List<Spot> {
 
 test "a long tie doesn't look joined to a dot that it passes" {
   end = each("6,2", "10,0", "9,1")
-  svg = chart(plan_for("repeat 7 x 1\nspacing 10mm\ntie 0,0 {end}", 1, 1), :mm)
+  svg = chart_of(plan_for("repeat 7 x 1\nspacing 10mm\ntie 0,0 {end}", 1, 1), :mm)
   expect dots_touched_in_passing(svg) == []
 }
 
 // Reads the chart as a dressmaker would: which dots are marked, and which of them a tie joins.
 fn expect_a_true_chart(planned: Plan) {
   (given, grid) = (planned.layout.pattern, planned.grid)
-  svg = chart(planned, :mm)
+  svg = chart_of(planned, :mm)
   dots = model.grid_dots(grid.columns, grid.rows)
   marks = picture.centers(svg, "dots")
   expect marks == dots.map(dot => picture.spot_of(given, dot))
@@ -97,13 +99,13 @@ test "a tie of any length and slope is drawn between its dots, and touches no ot
 }
 
 test "all three ties of a flower are drawn" {
-  svg = chart(plan_for("repeat 3 x 3\nspacing 15mm\ntie 1,1 2,1 2,2 1,2", 1, 1), :mm)
+  svg = chart_of(plan_for("repeat 3 x 3\nspacing 15mm\ntie 1,1 2,1 2,2 1,2", 1, 1), :mm)
   expect lines_in_group(svg, "ties")
     == ["<path d='M15 15L30 15'/>", "<path d='M30 15L30 30'/>", "<path d='M30 30L15 30'/>"]
 }
 
 test "the guides shade one repeat, and rule off and number the rest" {
-  svg = chart(plan_for("repeat 3 x 2\nspacing 10mm x 7mm", 60_000, 14_000), :mm)
+  svg = chart_of(plan_for("repeat 3 x 2\nspacing 10mm x 7mm", 60_000, 14_000), :mm)
   expect element(svg, "repeat").starts_with(` width="30" height="14" `)
   expect attribute(element(svg, "rules"), "d") == "M0 0V14M30 0V14M60 0V14M0 0H60M0 14H60"
   expect lines_in_group(svg, "numbers") == [
@@ -118,7 +120,7 @@ test "the guides shade one repeat, and rule off and number the rest" {
 test "the ruler is as long as it says" {
   (unit, label, length) =
     each((Unit.mm, "50 mm", 50_000), (Unit.cm, "5 cm", 50_000), (Unit.inches, "2 in", 50_800))
-  svg = chart(plan_for(honeycomb, 1, 1), unit)
+  svg = chart_of(plan_for(honeycomb, 1, 1), unit)
   path = attribute(element(svg, "ruler"), "d")
   left = path[1..].cut(' ').0
   right = (path.cut('H').1 else panic("the ruler has no length")).cut('V').0
@@ -127,19 +129,19 @@ test "the ruler is as long as it says" {
 }
 
 test "the caption says what to mark, and on how much cloth" {
-  expect chart(plan_for(honeycomb, 26_000, 9_000), :cm)
+  expect chart_of(plan_for(honeycomb, 26_000, 9_000), :cm)
     .contains(">3 x 1 repeats: 7 x 3 dots, 1 x 1 cm apart, over 6 x 2 cm<")
 }
 
 test "long slanted ties and nested pleats are kept apart on the chart" {
   planned = plan_for(samples.each_with_close_ties(), 10_000, 10_000)
-  svg = chart(planned, :mm)
+  svg = chart_of(planned, :mm)
   expect ties_run_together(planned, svg) == [] and not svg.contains(sheet.alarm)
   expect_a_true_chart(planned)
 }
 
 fn expect_ties_apart_or_a_warning(planned: Plan) {
-  svg = chart(planned, :mm)
+  svg = chart_of(planned, :mm)
   expect svg.contains("TOO CROWDED") or ties_run_together(planned, svg) == []
 }
 
@@ -157,7 +159,7 @@ test "long ties are drawn truly, and only meet where they cross unless the chart
   expect_a_true_chart(planned)
 }
 
-test "no example is called crowded" { expect not chart(each_example(), :mm).contains("CROWDED") }
+test "no example is called crowded" { expect not chart_of(each_example(), :mm).contains("CROWDED") }
 
 test "close ties are kept apart in a panel of several repeats, and at any of four spacings" {
   set_time_limit(120s)
@@ -165,7 +167,7 @@ test "close ties are kept apart in a panel of several repeats, and at any of fou
   laid = relax.relax(pattern.parse(text))
   (across, down) = each((1, 2), (2, 1), (2, 2), (4, 4))
   planned = Plan(laid, plan.Panel { width: across * laid.width, height: down * laid.height })
-  svg = chart(planned, :mm)
+  svg = chart_of(planned, :mm)
   expect ties_run_together(planned, svg) == [] and not svg.contains(sheet.alarm)
   expect dots_touched_in_passing(svg) == []
 }
@@ -180,13 +182,13 @@ test "four pleats may pass the same dots, nested or staggered, along a row or a 
   }
 
   planned = plan_for(text, 1, 1)
-  expect chart(planned, :mm).contains("TOO CROWDED") == (count > 4)
+  expect chart_of(planned, :mm).contains("TOO CROWDED") == (count > 4)
   expect_ties_apart_or_a_warning(planned)
   expect_a_true_chart(planned)
 }
 
 test "an outer pleat goes around an inner one, and a tie that's clear of both is left alone" {
-  svg = chart(plan_for(samples.nested_pleats + "\ntie 7,1 9,1", 1, 1), :mm)
+  svg = chart_of(plan_for(samples.nested_pleats + "\ntie 7,1 9,1", 1, 1), :mm)
   expect lines_in_group(svg, "ties").filter(path => not path.contains(" 20L")) == [
     "<path d='M0 0L5 0L10 -2L15 -2L20 -4L65 -4L70 0'/>",
     "<path d='M10 0L15 0L20 -2L55 -2L60 0'/>",
@@ -197,6 +199,6 @@ test "an outer pleat goes around an inner one, and a tie that's clear of both is
 test "four nested pleats have room at a spacing of 3/16in" {
   text = "repeat 14 x 1\nspacing 3/16in\ntie 0,0 12,0\ntie 1,0 11,0\ntie 2,0 10,0\ntie 3,0 9,0"
   planned = plan_for(text, 1, 1)
-  svg = chart(planned, :mm)
+  svg = chart_of(planned, :mm)
   expect ties_run_together(planned, svg) == [] and not svg.contains(sheet.alarm)
 }

@@ -3,12 +3,13 @@
 // them, so the work doesn't grow with the panel. Lengths are in micrometers.
 import vectors { Vec2 }
 import ./pattern { Dot, Pitch, Repeat }
+import ./pen
 import ./plan { Copies, Owner }
 import ./route
 
 // Two ties are near if their middles are closer than this part of the scale. That's two lines'
 // widths, so ties that aren't near have a line's width of paper between them.
-const near = 1.0 / 6.0
+const near = 2.0 / pen.lines_per_scale
 
 // Ties that are near have to cross, at an angle with at least this sine. It's 30 degrees.
 const least_sine = 0.5

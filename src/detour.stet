@@ -3,14 +3,18 @@
 import vectors { Vec2 }
 import ./crowd { Crowd }
 import ./pattern { Dot, Pitch, Tie }
+import ./pen
 import ./plan { Owner }
 import ./route { Window }
 
-// These are parts of the scale. A dot's radius and a line's width come to 0.174.
+// These are parts of the scale.
 const step_length = 0.5
 const lane_width = 0.1
-const dot_room = 0.18
 const spill = 0.45
+
+// A tie keeps a dot's radius and a line's width from a dot's center, rounded up to a hundredth of
+// the scale.
+const dot_room = (100.0 / pen.radii_per_scale + 100.0 / pen.lines_per_scale).ceil() / 100.0
 
 // Where the dots are much farther apart than the scale, the steps are longer.
 const max_steps_per_spacing = 64

@@ -7,6 +7,7 @@ import io
 import system
 import ./advice
 import ./chart
+import ./draft { Draft }
 import ./fit { Fit }
 import ./gather
 import ./length { Length }
@@ -138,10 +139,11 @@ fn deliver(planned: Plan, fitted: Fit?, division: Division?, options: Options) {
   // Runs take turns in a folder, or one's pages could be left there after the other's report.
   _lock = io.lock("{folder_for(options)}/")
   remove_old_pages(options)
-  io.save(dots, chart.chart(planned, unit))
+  drafted = Draft(planned)
+  io.save(dots, chart.chart(drafted, unit))
   io.save(gathered, preview.preview(planned, unit))
   ending = if printing is some((divided, path)) {
-    io.save(path, pages.pages(planned, divided, unit))
+    io.save(path, pages.pages(drafted, divided, unit))
     report.print_line(divided) + "Saved      {dots}, {gathered} and {path}\n"
   } else {
     "Saved      {dots} and {gathered}\n"

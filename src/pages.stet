@@ -3,13 +3,15 @@
 import markup
 import vectors { Vec2 }
 import ./chart
+import ./draft { Draft }
 import ./length { Unit }
 import ./paper { Division, Page, Paper, Way }
-import ./pattern { Dot, Pitch, Repeat, RepeatSide }
+import ./pattern { Dot, RepeatSide }
+import ./pen { Pen }
 import ./plan { Plan }
 import ./report
 import ./route { Route, Window }
-import ./routing { Routing }
+import ./routing
 import ./sheet { alarm, ink, mm, pair }
 import ./stretch { Grid }
 
@@ -27,19 +29,19 @@ const line_height = 1.3 * small_type
 // How far the numbers are from the dots, which clears the largest spill.
 const number_gap = 5_600.0
 
-pub fn pages(plan: Plan, division: Division, unit: Unit) -> Text {
-  routed = Routing(plan)
-  (pitch, scale) = (routed.pages.pitch, routed.pages.scale)
-  routes = plan.knots().flat_map(knot => knot.ties.map(tie => routed.pages.of(tie)))
+pub fn pages(draft: Draft, division: Division, unit: Unit) -> Text {
+  plan = draft.plan
+  pen = draft.page_pen
+  routes = plan.knots().flat_map(knot => knot.ties.map(tie => pen.route(tie)))
   bounds = routes.map(route => route.bounds())
   (width, height) = division.paper.size(division.way)
   size = Vec2 { x: F64(width), y: F64(height) }
   var sheets: Html = ""
   for page in division.pages() {
-    part = Part { repeat: plan.layout.pattern.repeat, pitch, page, scale }
+    part = Part { pen, page }
     sheets.add("""
       <svg xmlns="http://www.w3.org/2000/svg" width="{mm(size.x)}mm" height="{mm(size.y)}mm" viewBox="0 0 {pair(size)}" font-family="sans-serif" fill="{ink}">
-      {captions(plan, division, page, unit, routed.is_crowded)}
+      {captions(plan, division, page, unit, draft.is_crowded)}
       <g transform="translate({pair(first_dot - part.area().low)})" stroke-linecap="round" stroke-linejoin="round">
       {part.guides(plan)}{part.joins(division)}{part.ties(routes, bounds)}{part.dots()}</g>
       </svg>
@@ -104,17 +106,17 @@ fn captions(plan: Plan, division: Division, page: Page, unit: Unit, is_crowded: 
 }
 
 // A page's part of the chart.
-data Part { repeat: Repeat, pitch: read Pitch, page: Page, scale: F64 }
+data Part { pen: read Pen, page: Page }
 
 // From the page's first dot to its last.
 fn Part.area(self) -> Window {
-  Window { low: @pitch.written_place(@page.first), high: @pitch.written_place(@page.last) }
+  Window { low: @pen.pitch.written_place(@page.first), high: @pen.pitch.written_place(@page.last) }
 }
 
 // The area and half the scale around it. That holds the bend of a tie along its edge, and cuts off
 // a tie that leaves it well clear of any dot.
 fn Part.view(self) -> Window {
-  spill = Vec2 { x: @scale / 2.0, y: @scale / 2.0 }
+  spill = Vec2 { x: @pen.scale / 2.0, y: @pen.scale / 2.0 }
   Window { low: @area().low - spill, high: @area().high + spill }
 }
 
@@ -126,22 +128,22 @@ fn Part.ties(self, routes: [Route], bounds: [Window]) -> Html {
     for shown in route.within(view) { paths.add(chart.tie_path(shown)) }
   }
 
-  chart.tie_group("ties-{@page.number}", paths, @scale)
+  chart.tie_group("ties-{@page.number}", paths, @pen)
 }
 
 fn Part.dots(self) -> Html {
   (first, last) = (@page.first, @page.last)
   grid = Grid { columns: last.column - first.column + 1, rows: last.row - first.row + 1 }
   dots = grid.dots().map(dot => first.step(dot.column, dot.row))
-  chart.dot_group("dots-{@page.number}", @pitch, dots, @scale)
+  chart.dot_group("dots-{@page.number}", dots, @pen)
 }
 
 // The chart's shading and rules, and the numbers of the columns and rows.
 fn Part.guides(self, plan: Plan) -> Html {
   (first, last, area) = (@page.first, @page.last, @area())
-  columns = ruled(first.column, last.column, @repeat.columns, plan.across)
-  rows = ruled(first.row, last.row, @repeat.rows, plan.down)
-  (across, down) = (@pitch.across.unrounded, @pitch.down.unrounded)
+  columns = ruled(first.column, last.column, @pen.repeat.columns, plan.across)
+  rows = ruled(first.row, last.row, @pen.repeat.rows, plan.down)
+  (across, down) = (@pen.pitch.across.unrounded, @pen.pitch.down.unrounded)
   var lines = "", numbers = List<Html>()
   for column in columns {
     lines.add("M{mm(F64(column) * across)} {mm(area.low.y)}V{mm(area.high.y)}")
@@ -165,7 +167,7 @@ fn Part.guides(self, plan: Plan) -> Html {
   }
 
   """
-    {@shading()}<path id='rules-{@page.number}' d="{lines}" stroke="{chart.rule_color}" stroke-width="{mm(@scale / 50.0)}"/>
+    {@shading()}<path id='rules-{@page.number}' d="{lines}" stroke="{chart.rule_color}" stroke-width="{mm(@pen.scale / 50.0)}"/>
     <g id='numbers-{@page.number}' font-size="{mm(small_type)}" fill="{chart.number_color}">
     {numbers}</g>
 
@@ -175,8 +177,11 @@ fn Part.guides(self, plan: Plan) -> Html {
 // The page's share of the first repeat.
 fn Part.shading(self) -> Html {
   area = @area()
-  size = area.high.min(@pitch.written_place(Dot { column: @repeat.columns, row: @repeat.rows }))
-    - area.low
+  size = area.high.min(@pen.pitch.written_place(Dot {
+    column: @pen.repeat.columns,
+    row: @pen.repeat.rows,
+  })) - area.low
+
   if size.x <= 0.0 or size.y <= 0.0 { return "" }
   "<rect id='repeat-{@page.number}' x='{mm(area.low.x)}' y='{mm(area.low.y)}' width='{mm(size.x)}' height='{mm(size.y)}' fill='{chart.shade_color}'/>\n"
 }
@@ -245,7 +250,7 @@ fn Part.joins(self, division: Division) -> Html {
 
 fn Part.join(self, line: Str, x: F64, y: F64, anchor: Str, label: Str) -> Html {
   // It's thinner than the dots that it runs through, but thick enough to print.
-  thickness = max(@scale / 40.0, 100.0)
+  thickness = max(@pen.scale / 40.0, 100.0)
   """
     <path d='{line}' stroke='{join_color}' stroke-width='{mm(thickness)}' stroke-dasharray='2 1'/>
     <text x='{mm(x)}' y='{mm(y)}' text-anchor='{anchor}'>{label}</text>

@@ -12,7 +12,8 @@ data Printed { page: Page, svg: Text }
 
 fn print(planned: Plan, on: Paper) -> List<Printed> {
   division = paper.divide(planned.layout.pattern, planned.grid, on)
-  pictures = pages(planned, division, :mm).split_text("<svg").list()[1..].map(svg => Text(svg))
+  pictures =
+    pages(Draft(planned), division, :mm).split_text("<svg").list()[1..].map(svg => Text(svg))
   expect pictures.size == division.page_count()
   division.pages().map(page => Printed { page, svg: pictures[page.number - 1] })
 }
@@ -50,7 +51,7 @@ test "each page is the paper's size, and a browser is told so" {
   (spacing, width, height) =
     each(("10mm x {large}mm", short, long), ("{large}mm x 10mm", long, short))
   planned = plan_for("repeat 1 x 1\nspacing {spacing}", 310_000, 310_000)
-  file = pages(planned, paper.divide(planned.layout.pattern, planned.grid, on), :mm)
+  file = pages(Draft(planned), paper.divide(planned.layout.pattern, planned.grid, on), :mm)
   expect file.contains("@page \{ size: {width}mm {height}mm; margin: 0 }")
   expect print(planned, on)
     .all(one => one.paper_size() == Spot { x: micrometers(width), y: micrometers(height) })
@@ -92,11 +93,11 @@ fn whole_ties(planned: Plan) -> List<Text> {
   sewn = planned.knots().flat_map(knot => knot.ties)
   expect model.sorted_ties(sewn) == model.ties_on(given, planned.grid.columns, planned.grid.rows)
   if given.closest_spacing() <= 10_000.0 {
-    return lines_in_group(chart.chart(planned, :mm), "ties")
+    return lines_in_group(chart.chart_of(planned, :mm), "ties")
   }
 
-  routes = Routing(planned).pages
-  sewn.map(tie => "<path d='{routes.of(tie).path()}'/>")
+  drafted = Draft(planned)
+  sewn.map(tie => "<path d='{drafted.page_pen.route(tie).path()}'/>")
 }
 
 // Lines the pages up, and compares each with its part of the whole.
@@ -364,7 +365,8 @@ test "long slanted ties and nested pleats are kept apart on the pages" {
 test "ties of different knots only meet where they cross, or every page says so" (seed: u64) {
   set_time_limit(120s)
   planned = samples.long_ties(seed)
-  (printed, is_crowded) = (print(planned, :a4), chart.chart(planned, :mm).contains("TOO CROWDED"))
+  (printed, is_crowded) =
+    (print(planned, :a4), chart.chart_of(planned, :mm).contains("TOO CROWDED"))
   expect printed.all(one => one.svg.contains("TOO CROWDED") == is_crowded)
   expect is_crowded or ties_run_together(planned, printed[0].svg, whole_ties(planned)) == []
 }

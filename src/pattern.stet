@@ -53,6 +53,11 @@ pub fn Repeat.moved_tie(self, tie: Tie, across: Int, down: Int) -> Tie {
   Tie { from: @moved(tie.from, across, down), to: @moved(tie.to, across, down) }
 }
 
+// The copy of a tie that begins in the first repeat.
+pub fn Repeat.first_copy(self, tie: Tie) -> Tie {
+  @moved_tie(tie, -tie.from.column.floor_div(@columns), -tie.from.row.floor_div(@rows))
+}
+
 // Whether `first` is the first repeat's counterpart of the dot.
 pub spec fn Repeat.is_first_copy(self, first: Dot, dot: Dot) -> Bool {
   first.column == dot.column.floor_mod(@columns) and first.row == dot.row.floor_mod(@rows)

@@ -63,7 +63,7 @@ test "the command prints and saves the plan for the pattern and panel that it's 
     ran = run_pattern(pattern_file(given), options)
     expect ran.stdout
       == report.report(planned, :mm) + "Saved      here/dots.svg and here/gathered.svg\n"
-    expect read_file("here/dots.svg") == chart.chart(planned, :mm)
+    expect read_file("here/dots.svg") == chart.chart_of(planned, :mm)
     expect read_file("here/gathered.svg") == preview.preview(planned, :mm)
     expect ran.exit_code == if planned.stretch is none { 0 } else { 4 }
     expect (ran.stderr == "") == (planned.stretch is none)

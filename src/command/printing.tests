@@ -1,6 +1,7 @@
 // The pages that --paper saves.
 import server/scenarios { CommandResult, run_command }
 import ../chart
+import ../draft { Draft }
 import ../main { advice_to_try, refusal, run_pattern, saved_files, with_tool }
 import ../pages
 import ../paper { Paper }
@@ -179,9 +180,9 @@ test "--paper saves the plan's pages, and changes neither the plan nor the pictu
     ran = run_pattern(pattern_file(planned.layout.pattern), options)
     expect ran.exit_code == 0 and ran.stdout.starts_with(report.report(planned, :mm) + "Print ")
     expect saved_files() == [
-      chart.chart(planned, :mm),
+      chart.chart_of(planned, :mm),
       preview.preview(planned, :mm),
-      pages.pages(planned, division, :mm),
+      pages.pages(Draft(planned), division, :mm),
     ]
   })
 }
