@@ -1,19 +1,18 @@
 // Draws the dots to mark on the flat cloth, and the ties to sew between them.
 import markup
+import vectors { Vec2 }
 import ./draft { Draft }
+import ./guides { Axis, Guides, Number, shade_color }
 import ./length { Unit }
-import ./pattern { Dot }
+import ./pattern { Dot, RepeatSide }
 import ./pen { Pen }
 import ./plan { Plan }
 import ./report
-import ./route { Route }
+import ./route { Route, Window }
 import ./routing
 import ./sheet { Sheet, mm }
 
 const thread = "#b0306a"
-pub const shade_color = "#fdeec9"
-pub const rule_color = "#c5d3dc"
-pub const number_color = "#66757f"
 
 pub fn chart(draft: Draft, unit: Unit) -> Text {
   plan = draft.plan
@@ -23,7 +22,7 @@ pub fn chart(draft: Draft, unit: Unit) -> Text {
   if report.warning(plan, unit) is some(words) { warnings.push(words) }
   if draft.is_crowded { warnings.push(routing.warning) }
 
-  page = Sheet {
+  sheet = Sheet {
     title: "Dots to mark",
     captions: [
       "{report.repeats(plan)}: {report.grid(plan, unit)}, over {report.cloth(plan, unit)}",
@@ -37,50 +36,39 @@ pub fn chart(draft: Draft, unit: Unit) -> Text {
   }
 
   dots = dot_group("dots", plan.grid.dots(), pen)
-  page.svg(Html.join([guides(plan, page), ties(plan, pen), dots]))
+  sheet.svg(Html.join([repeat_guides(plan, sheet, pen), ties(plan, pen), dots]))
 }
 
 // Shades the first repeat, rules off the rest, and numbers their columns and rows.
-fn guides(plan: Plan, page: Sheet) -> Html {
-  pattern = plan.layout.pattern
-  corner =
-    pattern.pitch.written_place(Dot { column: pattern.repeat.columns, row: pattern.repeat.rows })
-  (width, height) = (corner.x, corner.y)
-  size = 0.75 * page.type_size()
-  gap = -page.spill - size / 2.0
-  var lines = "", numbers = List<Html>()
-  for repeat in 0..=plan.across {
-    x = mm(F64(repeat) * width)
-    lines.add("M{x} 0V{mm(page.height)}")
-    if repeat % numbering_step(width, 3.5 * size) == 0 {
-      numbers.push(
-        "<text x='{x}' y='{mm(gap)}' text-anchor='middle'>{repeat * pattern.repeat.columns}</text>\n"
-      )
-    }
-  }
-
-  for repeat in 0..=plan.down {
-    y = F64(repeat) * height
-    lines.add("M0 {mm(y)}H{mm(page.width)}")
-    if repeat % numbering_step(height, 2.0 * size) == 0 {
-      numbers.push(
-        "<text x='{mm(gap)}' y='{mm(y + size / 3.0)}' text-anchor='end'>{repeat * pattern.repeat.rows}</text>\n"
-      )
-    }
+fn repeat_guides(plan: Plan, sheet: Sheet, pen: Pen) -> Html {
+  repeat = pen.repeat
+  block = pen.pitch.written_place(Dot { column: repeat.columns, row: repeat.rows })
+  type_size = 0.75 * sheet.type_size()
+  drawn = Guides {
+    area: Window { low: Vec2.zero(), high: Vec2 { x: sheet.width, y: sheet.height } },
+    number_gap: sheet.spill + type_size / 2.0,
+    columns: axis(plan.across, repeat.columns, block.x, room: 3.5 * type_size),
+    rows: axis(plan.down, repeat.rows, block.y, room: 2.0 * type_size),
+    scale: pen.scale,
+    type_size,
   }
 
   """
-    <rect id='repeat' width="{mm(width)}" height="{mm(height)}" fill="{shade_color}"/>
-    <path id='rules' d="{lines}" stroke="{rule_color}" stroke-width="{mm(pattern.closest_spacing() / 50.0)}"/>
-    <g id='numbers' font-size="{mm(size)}" fill="{number_color}">
-    {numbers}</g>
-
+    <rect id='repeat' width="{mm(block.x)}" height="{mm(block.y)}" fill="{shade_color}"/>
+    {drawn.svg("")}
     """
 }
 
-// Returns how many repeats apart the numbers have to be, for each to have this much room.
-fn numbering_step(repeat_length: F64, room: F64) -> Int {
-  (room / repeat_length).ceil().to_int() else panic("a repeat has a length")
+// Rules off this many repeats, and numbers them evenly, as often as leaves each number its room.
+fn axis(repeats: Int, side: RepeatSide, repeat_length: F64, room: F64) -> Axis {
+  step = (room / repeat_length).ceil().to_int() else panic("a repeat has a length")
+  rules = List.filled_by(repeats + 1, at => F64(at) * repeat_length)
+  numbers = List.filled_by(repeats / step + 1, at => Number {
+    line: at * step * side,
+    place: rules[at * step],
+  })
+
+  Axis { rules, numbers }
 }
 
 fn ties(plan: Plan, pen: Pen) -> Html {

@@ -4,6 +4,7 @@ import markup
 import vectors { Vec2 }
 import ./chart
 import ./draft { Draft }
+import ./guides { Axis, Guides, Number, shade_color }
 import ./length { Unit }
 import ./paper { Division, Page, Paper, Way }
 import ./pattern { Dot, RepeatSide }
@@ -140,38 +141,20 @@ fn Part.dots(self) -> Html {
 
 // The chart's shading and rules, and the numbers of the columns and rows.
 fn Part.guides(self, plan: Plan) -> Html {
-  (first, last, area) = (@page.first, @page.last, @area())
+  (first, last) = (@page.first, @page.last)
   columns = ruled(first.column, last.column, @pen.repeat.columns, plan.across)
   rows = ruled(first.row, last.row, @pen.repeat.rows, plan.down)
-  (across, down) = (@pen.pitch.across.unrounded, @pen.pitch.down.unrounded)
-  var lines = "", numbers = List<Html>()
-  for column in columns {
-    lines.add("M{mm(F64(column) * across)} {mm(area.low.y)}V{mm(area.high.y)}")
-  }
-
-  for row in rows {
-    lines.add("M{mm(area.low.x)} {mm(F64(row) * down)}H{mm(area.high.x)}")
-  }
-
   number_width = (F64("{last.column}".size) + 0.75) * digit_width
-  for (column, x) in numbered(first.column, last.column, columns, across, number_width) {
-    numbers.push(
-      "<text x='{mm(x)}' y='{mm(area.low.y - number_gap)}' text-anchor='middle'>{column}</text>\n"
-    )
+  drawn = Guides {
+    area: @area(),
+    number_gap,
+    columns: axis(first.column, last.column, columns, @pen.pitch.across.unrounded, number_width),
+    rows: axis(first.row, last.row, rows, @pen.pitch.down.unrounded, line_height),
+    scale: @pen.scale,
+    type_size: small_type,
   }
 
-  for (row, y) in numbered(first.row, last.row, rows, down, line_height) {
-    numbers.push(
-      "<text x='{mm(area.low.x - number_gap)}' y='{mm(y + small_type / 3.0)}' text-anchor='end'>{row}</text>\n"
-    )
-  }
-
-  """
-    {@shading()}<path id='rules-{@page.number}' d="{lines}" stroke="{chart.rule_color}" stroke-width="{mm(@pen.scale / 50.0)}"/>
-    <g id='numbers-{@page.number}' font-size="{mm(small_type)}" fill="{chart.number_color}">
-    {numbers}</g>
-
-    """
+  "{@shading()}{drawn.svg("-{@page.number}")}"
 }
 
 // The page's share of the first repeat.
@@ -183,7 +166,7 @@ fn Part.shading(self) -> Html {
   })) - area.low
 
   if size.x <= 0.0 or size.y <= 0.0 { return "" }
-  "<rect id='repeat-{@page.number}' x='{mm(area.low.x)}' y='{mm(area.low.y)}' width='{mm(size.x)}' height='{mm(size.y)}' fill='{chart.shade_color}'/>\n"
+  "<rect id='repeat-{@page.number}' x='{mm(area.low.x)}' y='{mm(area.low.y)}' width='{mm(size.x)}' height='{mm(size.y)}' fill='{shade_color}'/>\n"
 }
 
 // The lines of dots, from first to last, on which a planned repeat begins or ends.
@@ -193,21 +176,22 @@ fn ruled(first: Int, last: Int, side: RepeatSide, repeats: Int) -> List<Int> {
   lines
 }
 
-// The lines to number, and where each number goes, so that they're all `room` apart. The first and
-// the last always have one, so on a very narrow page those two move outward.
-fn numbered(first: Int, last: Int, rules: [Int], spacing: F64, room: F64) -> List<(Int, F64)> {
+// Rules these lines, and numbers those that can be `room` apart. The first and the last line always
+// have a number, so on a very narrow page those two move outward.
+fn axis(first: Int, last: Int, lines: [Int], spacing: F64, room: F64) -> Axis {
   (start, end) = (F64(first) * spacing, F64(last) * spacing)
   outward = max(room - (end - start), 0.0) / 2.0
-  var numbers: List<(Int, F64)> = [(first, start - outward)], previous = start
-  for line in rules {
-    place = F64(line) * spacing
+  rules = lines.map(line => F64(line) * spacing)
+  var numbers: List<Number> = [Number { line: first, place: start - outward }], previous = start
+  for at, place in rules {
     if place - previous >= room and end - place >= room {
-      numbers.push((line, place))
+      numbers.push(Number { line: lines[at], place })
       previous = place
     }
   }
 
-  numbers + [(last, end + outward)]
+  numbers.push(Number { line: last, place: end + outward })
+  Axis { rules, numbers }
 }
 
 // A dashed line along each shared line of dots, with the number of the page that joins there.
