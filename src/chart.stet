@@ -9,7 +9,6 @@ import ./pen { Pen }
 import ./plan { Plan }
 import ./report
 import ./route { Route, Window }
-import ./routing
 import ./sheet { Sheet, mm }
 
 const thread = "#b0306a"
@@ -18,17 +17,13 @@ pub fn chart(draft: Draft, unit: Unit) -> Text {
   plan = draft.plan
   pen = draft.chart_pen
   (width, height) = plan.flat_size()
-  var warnings = List<Text>()
-  if report.warning(plan, unit) is some(words) { warnings.push(words) }
-  if draft.is_crowded { warnings.push(routing.warning) }
-
   sheet = Sheet {
     title: "Dots to mark",
     captions: [
       "{report.repeats(plan)}: {report.grid(plan, unit)}, over {report.cloth(plan, unit)}",
       "Draw each group of joined dots into one knot. The shaded block is one repeat.",
     ],
-    warnings,
+    warnings: report.warnings(plan, unit, draft.is_crowded),
     unit,
     width: F64(width),
     height: F64(height),

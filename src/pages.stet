@@ -10,15 +10,23 @@ import ./paper { Division, Page, Paper, Way }
 import ./pattern { Dot, RepeatSide }
 import ./pen { Pen }
 import ./plan { Plan }
-import ./report
+import ./report { Warning }
 import ./route { Route, Window }
-import ./routing
 import ./sheet { alarm, ink, mm, pair }
 import ./stretch { Grid }
 
 // Where a page's first dot is on the paper. A full page then has 16 mm to its right and 24 mm
 // below. All that's around the dots has to fit there, without the outer 10 mm.
 const first_dot = Vec2 { x: 24_000.0, y: 36_000.0 }
+
+// The captions' type, and their distances from the paper's sides, its top and its foot.
+const heading_type = 4_500.0
+const caption_type = 3_000.0
+const caption_margin = 11_000.0
+const heading_baseline = 14_800.0
+const caption_baseline = 19_000.0
+const stretch_baseline = 22_800.0
+const ruler_margin = 11_200.0
 
 const join_color = "#1f6fb5"
 
@@ -37,12 +45,13 @@ pub fn pages(draft: Draft, division: Division, unit: Unit) -> Text {
   bounds = routes.map(route => route.bounds())
   (width, height) = division.paper.size(division.way)
   size = Vec2 { x: F64(width), y: F64(height) }
-  var sheets: Html = ""
+  warnings = report.warnings(plan, unit, draft.is_crowded)
+  var pictures: Html = ""
   for page in division.pages() {
     part = Part { pen, page }
-    sheets.add("""
+    pictures.add("""
       <svg xmlns="http://www.w3.org/2000/svg" width="{mm(size.x)}mm" height="{mm(size.y)}mm" viewBox="0 0 {pair(size)}" font-family="sans-serif" fill="{ink}">
-      {captions(plan, division, page, unit, draft.is_crowded)}
+      {captions(plan, division, page, unit, warnings)}
       <g transform="translate({pair(first_dot - part.area().low)})" stroke-linecap="round" stroke-linejoin="round">
       {part.guides(plan)}{part.joins(division)}{part.ties(routes, bounds)}{part.dots()}</g>
       </svg>
@@ -63,7 +72,7 @@ pub fn pages(draft: Draft, division: Division, unit: Unit) -> Text {
     @media screen \{ body \{ background: #ccc } svg \{ margin: 5mm auto; background: #fff } }
     </style>
     <body>
-    {sheets}</body>
+    {pictures}</body>
     </html>
 
     """
@@ -81,27 +90,20 @@ table page_rule(paper: Paper, way: Way) -> Html {
 }
 
 // The heading and any warnings at the top of the paper, and the ruler at its foot.
-fn captions(plan: Plan, division: Division, page: Page, unit: Unit, is_crowded: Bool) -> Html {
-  (left, type_size) = (11_000.0, 3_000.0)
+fn captions(plan: Plan, division: Division, page: Page, unit: Unit, warnings: [Warning]) -> Html {
   (width, height) = division.paper.size(division.way)
-  (right, foot) = (F64(width) - left, F64(height) - 11_200.0)
-  warning: Html = if report.warning(plan, unit) is some(words) {
-    "<text x='{mm(left)}' y='22.8' fill='{alarm}'>{words}</text>\n"
-  } else {
-    ""
-  }
-
-  crowding: Html = if is_crowded {
-    "<text x='{mm(right)}' y='14.8' text-anchor='end' fill='{alarm}'>{routing.warning}</text>\n"
-  } else {
-    ""
-  }
+  (left, right) = (caption_margin, F64(width) - caption_margin)
+  alarms: List<Html> = warnings.map(warning => match warning.about {
+    :stretch =>
+      "<text x='{mm(left)}' y='{mm(stretch_baseline)}' fill='{alarm}'>{warning.words}</text>\n"
+    :crowding => "<text x='{mm(right)}' y='{mm(heading_baseline)}' text-anchor='end' fill='{alarm}'>{warning.words}</text>\n"
+  })
 
   """
-    <g id='captions-{page.number}' font-size="{mm(type_size)}">
-    <text x='{mm(left)}' y='14.8' font-size="4.5" font-weight="bold">Page {page.number} of {division.page_count()}: row {page.row}, column {page.column}</text>
-    <text x='{mm(left)}' y='19'>{report.repeats(plan)}: {report.grid(plan, unit)}</text>
-    {warning}{crowding}{sheet.ruler("ruler-{page.number}", unit, type_size, left, foot)}
+    <g id='captions-{page.number}' font-size="{mm(caption_type)}">
+    <text x='{mm(left)}' y='{mm(heading_baseline)}' font-size="{mm(heading_type)}" font-weight="bold">Page {page.number} of {division.page_count()}: row {page.row}, column {page.column}</text>
+    <text x='{mm(left)}' y='{mm(caption_baseline)}'>{report.repeats(plan)}: {report.grid(plan, unit)}</text>
+    {alarms}{sheet.ruler("ruler-{page.number}", unit, caption_type, left, F64(height) - ruler_margin)}
     </g>
     """
 }

@@ -244,8 +244,8 @@ fn pulled_flat(text: Str, width: length.Micrometers, height: length.Micrometers)
 
 test "every page of a flagged plan has the warning" {
   flagged = pulled_flat(honeycomb, 400_000, 10_000)
-  warning = report.warning(flagged, :mm) else panic("it isn't flagged")
-  expect print(flagged, :a4).map(one => one.svg.contains(">{warning}<")) == [true, true]
+  [warning] = report.warnings(flagged, :mm) else panic("it isn't flagged")
+  expect print(flagged, :a4).map(one => one.svg.contains(">{warning.words}<")) == [true, true]
 }
 
 // Each join's line, as "x=…" if it runs down the page and "y=…" if across, and the page it names.

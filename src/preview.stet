@@ -36,13 +36,13 @@ pub fn preview(plan: Plan, unit: Unit) -> Text {
     (low, high) = (min(low, min(place.x, place.y)), high.max(place))
   }
 
-  page = Sheet {
+  sheet = Sheet {
     title: "Gathered pattern",
     captions: [
       "Finished {report.finished(plan, unit)} (dashed)",
       "{report.repeats(plan)}, which shrink {report.shrinkage(plan)}",
     ],
-    warnings: if report.warning(plan, unit) is some(words) { [words] } else { [] },
+    warnings: report.warnings(plan, unit),
     unit,
     width: high.x,
     height: high.y,
@@ -54,10 +54,10 @@ pub fn preview(plan: Plan, unit: Unit) -> Text {
     folds(plan, knots, scale),
     stretches(plan, scale),
     beads(plan, knots, scale),
-    panel_outline(plan, page),
+    panel_outline(plan, sheet),
   ]
 
-  page.svg(Html.join(layers))
+  sheet.svg(Html.join(layers))
 }
 
 fn vector(spot: Spot) -> Vec2<F64> { Vec2 { x: F64(spot.x), y: F64(spot.y) } }
@@ -187,7 +187,7 @@ fn beads(plan: Plan, knots: [Knot], scale: F64) -> Html {
 
 // The panel, centered between the planned repeats' edges. It has two colors, to show on light and
 // dark alike.
-fn panel_outline(plan: Plan, page: Sheet) -> Html {
+fn panel_outline(plan: Plan, sheet: Sheet) -> Html {
   (width, height) = plan.finished_size()
   repeat = plan.layout.pattern.repeat
 
@@ -198,7 +198,7 @@ fn panel_outline(plan: Plan, page: Sheet) -> Html {
   top = top_edge + F64(height - plan.panel.height) / 2.0
   rectangle =
     "M{mm(left)} {mm(top)}h{mm(F64(plan.panel.width))}v{mm(F64(plan.panel.height))}H{mm(left)}Z"
-  dash = page.type_size() / 2.0
+  dash = sheet.type_size() / 2.0
   """
     <g id='panel' fill="none" stroke-width="{mm(dash / 4.0)}" stroke-linecap="butt">
     <path d="{rectangle}" stroke="#fff"/>

@@ -20,7 +20,7 @@ pub fn report(plan: Plan, unit: Unit, fitted: Fit? = none) -> Text {
     Cloth      {cloth(plan, unit)} from the first dot to the last, before seam allowances
     {fits}Sew        {knots.size.with_noun("knot", "knots")} of {tied_count.with_commas()} dots, which gathers {dot_count.with_commas()} dots into {point_count.with_commas()} points
     Finished   {finished(plan, unit)}
-    Stretch    {warning(plan, unit) else "none"}
+    Stretch    {stretch_warning(plan, unit) else "none"}
 
     """
 }
@@ -62,8 +62,24 @@ pub fn shrinkage(plan: Plan) -> Text {
   "{percent(across)} in width, {percent(down)} in height"
 }
 
+// What a picture says in red.
+pub data Warning { about: Trouble, words: Text }
+
+pub type Trouble = stretch | crowding
+
+// Only a picture that shows the ties can be crowded.
+pub fn warnings(plan: Plan, unit: Unit, is_crowded: Bool = false) -> List<Warning> {
+  var all = List<Warning>()
+  if stretch_warning(plan, unit) is some(words) { all.push(Warning { about: :stretch, words }) }
+  if is_crowded {
+    all.push(Warning { about: :crowding, words: "TIES TOO CROWDED to tell every knot apart" })
+  }
+
+  all
+}
+
 // Returns none if the preview doesn't stretch the cloth.
-pub fn warning(plan: Plan, unit: Unit) -> Text? {
+fn stretch_warning(plan: Plan, unit: Unit) -> Text? {
   claim (result is none) == (plan.stretch is none)
 
   found = try plan.stretch

@@ -15,10 +15,12 @@ test "knots of three and four dots are counted dot by dot" {
 test "the warning gives the cloth's length, its two dots and how much too far apart they are" {
   plain = relax.relax(pattern.parse("repeat 1 x 1\nspacing 10mm x 20mm"))
   pulled = Plan(Layout { ..plain, height: 21_500 }, Panel { width: 1, height: 1 })
-  expect warning(pulled, :cm) == "WOULD STRETCH the 2 cm of cloth between dots 0,0 and 0,1 by 7.5%"
+  expect stretch_warning(pulled, :cm)
+    == "WOULD STRETCH the 2 cm of cloth between dots 0,0 and 0,1 by 7.5%"
 
   barely = Plan(Layout { ..plain, height: 20_006 }, Panel { width: 1, height: 1 })
-  expect warning(barely, :cm) == "WOULD STRETCH the 2 cm of cloth between dots 0,0 and 0,1 by 0.03%"
+  expect stretch_warning(barely, :cm)
+    == "WOULD STRETCH the 2 cm of cloth between dots 0,0 and 0,1 by 0.03%"
 }
 
 // The numbers on the report's line with this heading, in thousandths.

@@ -9,8 +9,6 @@ import ./route { route_of }
 // before they're called too crowded.
 const tries = 6
 
-pub const warning = "TIES TOO CROWDED to tell every knot apart"
-
 // The detours for a picture of this scale, or none if the ties are too crowded.
 pub fn detours_for(plan: Plan, scale: F64) -> Detours? {
   (repeat, pitch) = (plan.layout.pattern.repeat, plan.layout.pattern.pitch)

@@ -1,8 +1,10 @@
-// What the two pictures share: a page at true size, with a heading and a ruler. Its SVG units are
-// millimeters, and all that's passed in is in micrometers.
+// A Sheet is the chart's or the preview's whole picture, at true size, with a heading and a ruler.
+// The printed pages have a frame of their own, but share the ruler, the colors and `mm`. SVG units
+// are millimeters, and all that's passed in is in micrometers.
 import markup
 import vectors { Vec2 }
 import ./length { Unit }
+import ./report { Warning }
 
 pub const ink = "#33302e"
 pub const alarm = "#d3182a"
@@ -13,7 +15,7 @@ const heading_width = 44.0
 pub data Sheet {
   title: Text,
   captions: List<Text>,
-  warnings: List<Text>,
+  warnings: List<Warning>,
   unit: Unit,
   // The drawing's size, from its own 0,0, and how far it may spill over each edge.
   width: F64,
@@ -24,14 +26,14 @@ pub data Sheet {
 pub fn mm(micrometers: F64) -> Text { (micrometers / 1000.0).to_fixed(3).without_trailing_zeros() }
 pub fn pair(place: Vec2<F64>) -> Text { "{mm(place.x)} {mm(place.y)}" }
 
-// The type grows with the drawing, so that it can be read when the whole page is in view.
+// The type grows with the drawing, so that it can be read when the whole sheet is in view.
 pub fn Sheet.type_size(self) -> F64 { max(3200.0, max(@width, @height) / 60.0) }
 
 pub fn Sheet.svg(self, drawing: Html) -> Text {
   size = @type_size()
   margin = 3.0 * size
   var lines = @captions.map(caption => (caption, Text(ink)))
-  for warning in @warnings { lines.push((warning, alarm)) }
+  for warning in @warnings { lines.push((warning.words, alarm)) }
 
   var heading = List<Html>(), baseline = margin + size
   for (line, color) in lines {
@@ -40,11 +42,11 @@ pub fn Sheet.svg(self, drawing: Html) -> Text {
   }
 
   (left, top) = (margin + @spill, baseline + margin + @spill)
-  page_width = 2.0 * margin + max(@width + 2.0 * @spill, heading_width * size)
+  sheet_width = 2.0 * margin + max(@width + 2.0 * @spill, heading_width * size)
   ruler_top = top + @height + @spill + 2.0 * size
-  page_height = ruler_top + margin
-  page: Html = """
-    <svg xmlns="http://www.w3.org/2000/svg" width="{mm(page_width)}mm" height="{mm(page_height)}mm" viewBox="0 0 {mm(page_width)} {mm(page_height)}" font-family="sans-serif" font-size="{mm(size)}" fill="{ink}">
+  sheet_height = ruler_top + margin
+  picture: Html = """
+    <svg xmlns="http://www.w3.org/2000/svg" width="{mm(sheet_width)}mm" height="{mm(sheet_height)}mm" viewBox="0 0 {mm(sheet_width)} {mm(sheet_height)}" font-family="sans-serif" font-size="{mm(size)}" fill="{ink}">
     <rect width="100%" height="100%" fill="#fff"/>
     <text x="{mm(margin)}" y="{mm(margin + 0.5 * size)}" font-size="{mm(1.6 * size)}" font-weight="bold">{@title}</text>
     {heading}<g transform="translate({mm(left)} {mm(top)})" stroke-linecap="round" stroke-linejoin="round">
@@ -53,7 +55,7 @@ pub fn Sheet.svg(self, drawing: Html) -> Text {
     </svg>
 
     """
-  page.xml()
+  picture.xml()
 }
 
 // A known length, by which to check that a print wasn't scaled.
