@@ -15,8 +15,9 @@ import ./route { Route, Window }
 import ./sheet { alarm, ink, mm, pair }
 import ./stretch { Grid }
 
-// Where a page's first dot is on the paper. A full page then has 16 mm to its right and 24 mm
-// below. All that's around the dots has to fit there, without the outer 10 mm.
+// Where a page's first dot is on the paper. Of the margins that paper.stet keeps, that leaves 16 mm
+// to the right and 24 mm below. All that's around the dots has to fit there, without the outer 10
+// mm.
 const first_dot = Vec2 { x: 24_000.0, y: 36_000.0 }
 
 // The captions' type, and their distances from the paper's sides, its top and its foot.
@@ -28,8 +29,6 @@ const caption_baseline = 19_000.0
 const stretch_baseline = 22_800.0
 const ruler_margin = 11_200.0
 
-const join_color = "#1f6fb5"
-
 // The type for numbers and joins, and the room that a digit and a line of it take in a wide font.
 const small_type = 2_600.0
 const digit_width = 0.65 * small_type
@@ -37,6 +36,20 @@ const line_height = 1.3 * small_type
 
 // How far the numbers are from the dots, which clears the largest spill.
 const number_gap = 5_600.0
+
+const join_color = "#1f6fb5"
+
+// A join's line is thinner than the dots that it runs through, but thick enough to print.
+const joins_per_scale = 40.0
+const thinnest_join = 100.0
+
+// How far a left or right join's label is from its line, and about half of a label's width.
+const label_inset = 1_000.0
+const half_label = 12_000.0
+
+// The top and bottom labels are centered at least this far from the first column, so that on a
+// narrow page they keep clear of the left one.
+const least_middle = 42_000.0
 
 pub fn pages(draft: Draft, division: Division, unit: Unit) -> Text {
   plan = draft.plan
@@ -196,50 +209,54 @@ fn axis(first: Int, last: Int, lines: [Int], spacing: F64, room: F64) -> Axis {
   Axis { rules, numbers }
 }
 
+// A page's edges, each with the way to its neighbor, and how its label is aligned and pointed.
+table Edge | across: Int | down: Int | anchor: Str | before: Str | after: Str {
+  left     | -1          | 0         | "start"     | "← "        | ""
+  right    | 1           | 0         | "end"       | ""          | " →"
+  top      | 0           | -1        | "middle"    | "↑ "        | ""
+  bottom   | 0           | 1         | "middle"    | "↓ "        | ""
+}
+
 // A dashed line along each shared line of dots, with the number of the page that joins there.
 fn Part.joins(self, division: Division) -> Html {
-  (row, column) = (@page.row, @page.column)
-  (low, high) = (@area().low, @area().high)
-  (above, below) = (low.y - number_gap - line_height, high.y + number_gap + small_type)
-
-  // On a narrow page, the labels for the top and the bottom keep clear of the one for the left, and
-  // their lines run on to reach them.
-  middle = max((low.x + high.x) / 2.0, low.x + 42_000.0)
-  down = "{mm(@view().low.y)}V{mm(below)}"
-  across = "H{mm(max(@view().high.x, middle + 12_000.0))}"
-  start = mm(@view().low.x)
   var marks = List<Html>()
-  if division.number_at(row, column - 1) is some(left) {
-    marks.push(@join("M{mm(low.x)} {down}", low.x + 1_000.0, below, "start", "← joins page {left}"))
-  }
-
-  if division.number_at(row, column + 1) is some(right) {
-    marks.push(
-      @join("M{mm(high.x)} {down}", high.x - 1_000.0, below, "end", "joins page {right} →")
-    )
-  }
-
-  if division.number_at(row - 1, column) is some(upper) {
-    marks.push(
-      @join("M{start} {mm(low.y)}{across}", middle, above, "middle", "↑ joins page {upper}")
-    )
-  }
-
-  if division.number_at(row + 1, column) is some(lower) {
-    marks.push(
-      @join("M{start} {mm(high.y)}{across}", middle, below, "middle", "↓ joins page {lower}")
-    )
+  for edge in Edge.all {
+    neighbor = division.number_at(@page.row + edge.down, @page.column + edge.across) else continue
+    marks.push(@join(edge, neighbor))
   }
 
   "<g id='joins-{@page.number}' font-size='{mm(small_type)}' fill='{join_color}'>\n{marks}</g>\n"
 }
 
-fn Part.join(self, line: Str, x: F64, y: F64, anchor: Str, label: Str) -> Html {
-  // It's thinner than the dots that it runs through, but thick enough to print.
-  thickness = max(@pen.scale / 40.0, 100.0)
+fn Part.join(self, edge: Edge, neighbor: Int) -> Html {
+  (area, view, label) = (@area(), @view(), @label_place(edge))
+  shared = if edge is :left | :top { area.low } else { area.high }
+
+  // Each line runs on as far as its label.
+  line = if edge is :left | :right {
+    "M{mm(shared.x)} {mm(view.low.y)}V{mm(label.y)}"
+  } else {
+    "M{mm(view.low.x)} {mm(shared.y)}H{mm(max(view.high.x, label.x + half_label))}"
+  }
+
+  thickness = max(@pen.scale / joins_per_scale, thinnest_join)
   """
     <path d='{line}' stroke='{join_color}' stroke-width='{mm(thickness)}' stroke-dasharray='2 1'/>
-    <text x='{mm(x)}' y='{mm(y)}' text-anchor='{anchor}'>{label}</text>
+    <text x='{mm(label.x)}' y='{mm(label.y)}' text-anchor='{edge.anchor}'>{edge.before}joins page {neighbor}{edge.after}</text>
 
     """
+}
+
+// The top edge's label is above the column numbers, and the others are below the dots.
+fn Part.label_place(self, edge: Edge) -> Vec2<F64> {
+  Window { low, high } = @area()
+  middle = max((low.x + high.x) / 2.0, low.x + least_middle)
+  x = match edge {
+    :left => low.x + label_inset
+    :right => high.x - label_inset
+    :top | :bottom => middle
+  }
+
+  y = if edge is :top { low.y - number_gap - line_height } else { high.y + number_gap + small_type }
+  Vec2 { x, y }
 }

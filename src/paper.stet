@@ -5,6 +5,11 @@ import ./stretch { Grid }
 
 pub const max_pages = 200
 
+// What a page keeps free of dots, in micrometers: at its left and right together, and at its top
+// and foot. The claims have their own figures, so that a slip here can't change them too.
+const side_margins = 40_000
+const top_and_foot_margins = 60_000
+
 // The sizes are in micrometers.
 pub table Paper | title: Str | short_side: Int | long_side: Int {
   a4            | "A4"       | 210_000         | 297_000
@@ -144,8 +149,8 @@ fn lay(pattern: Pattern, grid: Grid, paper: Paper, way: Way) -> Division? {
   Division {
     paper,
     way,
-    across: try split(grid.columns, pattern.pitch.across.rounded, width - 40_000),
-    down: try split(grid.rows, pattern.pitch.down.rounded, height - 60_000),
+    across: try split(grid.columns, pattern.pitch.across.rounded, width - side_margins),
+    down: try split(grid.rows, pattern.pitch.down.rounded, height - top_and_foot_margins),
   }
 }
 
