@@ -4,6 +4,7 @@ import markup
 import vectors { Vec2 }
 import ./chart
 import ./draft { Draft }
+import ./grid { Grid }
 import ./guides { Axis, Guides, Number, shade_color }
 import ./length { Unit }
 import ./paper { Division, Page, Paper, Way }
@@ -13,7 +14,6 @@ import ./plan { Plan }
 import ./report { Warning }
 import ./route { Route, Window }
 import ./sheet { alarm, ink, mm, pair }
-import ./stretch { Grid }
 
 // Where a page's first dot is on the paper. Of the margins that paper.stet keeps, that leaves 16 mm
 // to the right and 24 mm below. All that's around the dots has to fit there, without the outer 10

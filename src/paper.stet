@@ -1,7 +1,7 @@
 // Divides the grid of dots among sheets of ordinary paper.
+import ./grid { Grid }
 import ./pattern { Dot, Pattern }
 import ./spacing { RoundedSpacing }
-import ./stretch { Grid }
 
 pub const max_pages = 200
 

@@ -3,10 +3,11 @@ part proofs/plan
 
 import ./chain { Site, are_counterparts, is_among, is_copy, is_linked, is_tied, site_of }
 import ./gather { Gathering }
+import ./grid { Grid }
 import ./layout { Layout }
 import ./length { Micrometers }
 import ./pattern { Dot, Pattern, Repeat, Tie }
-import ./stretch { Grid, Stretch }
+import ./stretch { Stretch }
 
 // This is a 10 m square at 5 mm. It's here so that a slip in a size can't fill the memory.
 pub const max_dots = 4_000_000

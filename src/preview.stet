@@ -1,6 +1,7 @@
 // Draws the gathered cloth: its knots, the folds that run between them, and any stretched cloth.
 import markup
 import vectors { Vec2 }
+import ./grid { Grid }
 import ./layout { Spot }
 import ./length { Unit }
 import ./pattern { Dot, Tie }
@@ -50,6 +51,7 @@ pub fn preview(plan: Plan, unit: Unit) -> Text {
   }
 
   layers = [
+    repeats_under_cloth(plan),
     cloth(plan, scale),
     folds(plan, knots, scale),
     stretches(plan, scale),
@@ -70,31 +72,31 @@ fn drawing_scale(plan: Plan) -> F64 {
   plan.layout.pattern.closest_spacing() * min(1.0, 2.0 * (1.0 - max(across, down)))
 }
 
+// Lines of dots that the last knots need may fold back, and the cloth's outline then leaves out
+// some of the repeats. So if there are such lines, the repeats are filled first.
+fn repeats_under_cloth(plan: Plan) -> Html {
+  repeat = plan.layout.pattern.repeat
+  repeats = Grid { columns: plan.across * repeat.columns + 1, rows: plan.down * repeat.rows + 1 }
+  if repeats == plan.grid { return "" }
+  "<path id='repeats' d=\"{outline(plan, repeats)}\" fill=\"{hollow}\"/>\n"
+}
+
 // The cloth's outline, and its grain: the lines that the columns and rows of dots now follow.
 fn cloth(plan: Plan, scale: F64) -> Html {
   (columns, rows) = (plan.grid.columns, plan.grid.rows)
   down_column = List.filled_by(columns, column => List.filled_by(rows, row => Dot { column, row }))
   along_row = List.filled_by(rows, row => List.filled_by(columns, column => Dot { column, row }))
   grain = (down_column + along_row).map(dots => line_through(plan, dots)).join("\n")
-
-  // The lines that the last knots need may fold back, and then the grid's outline leaves out some
-  // of the repeats.
-  repeats = plan.layout.pattern.repeat.moved(Dot { column: 1, row: 1 }, plan.across, plan.down)
-  under: Html = if (repeats.column, repeats.row) == (columns, rows) {
-    ""
-  } else {
-    "<path id='repeats' d=\"{outline(plan, repeats.column, repeats.row)}\" fill=\"{hollow}\"/>\n"
-  }
-
   """
-    {under}<path id='edge' d="{outline(plan, columns, rows)}" fill="{hollow}" stroke="{hollow}" stroke-width="{mm(0.7 * scale)}"/>
+    <path id='edge' d="{outline(plan, plan.grid)}" fill="{hollow}" stroke="{hollow}" stroke-width="{mm(0.7 * scale)}"/>
     <path id='grain' d="{grain}" fill="none" stroke="#468892" stroke-width="{mm(scale / 40.0)}"/>
 
     """
 }
 
-// A closed line around this many of the grid's columns and rows.
-fn outline(plan: Plan, columns: Size, rows: Size) -> Text {
+// A closed line through the outermost dots of a grid.
+fn outline(plan: Plan, grid: Grid) -> Text {
+  Grid { columns, rows } = grid
   edge = List.filled_by(columns, column => Dot { column, row: 0 })
     + List.filled_by(rows, row => Dot { column: columns - 1, row })
     + List.filled_by(columns, column => Dot { column, row: rows - 1 }).reversed()

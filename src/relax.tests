@@ -1,5 +1,6 @@
 import random
 import ./ceiling { Aim, Strand, ceiling }
+import ./grid { Grid }
 import ./samples { Percent, Sketch, UsualSpacing, dot, each_example, honeycomb }
 import ./stretch
 
@@ -98,7 +99,7 @@ test "a width that the cloth can only just reach is reached without stretching" 
   // Its cells close up entirely at 20 mm. The height is √(20² - 19.96²) mm.
   held = relax(pattern.parse(honeycomb.replace("10mm", "39.92mm x 10mm")), 4.0)
   expect (held.width, held.height) == (19_960, 1_264)
-  expect stretch.find_stretch(held, stretch.Grid { columns: 99, rows: 99 }) is none
+  expect stretch.find_stretch(held, Grid { columns: 99, rows: 99 }) is none
 }
 
 test "a fullness that the cloth can't reach is still given" {
@@ -111,7 +112,7 @@ test "more fullness than the estimate never stretches the cloth" (sketch: Sketch
   fullness = F64(free.pattern.flat_width()) / F64(free.width) + F64(extra) / 50.0
   held = relax(free.pattern, fullness)
   expect (F64(held.width) - F64(free.pattern.flat_width()) / fullness).abs() <= 1.001
-  expect stretch.find_stretch(held, stretch.Grid { columns: 99, rows: 99 }) is none
+  expect stretch.find_stretch(held, Grid { columns: 99, rows: 99 }) is none
 }
 
 type Digits = Int where 0 <= it <= 18
@@ -160,7 +161,7 @@ fn expect_the_most_area(given: Pattern) {
 
   expect is_rounded_from(estimate.width, found.width)
   expect is_rounded_from(estimate.height, found.height)
-  expect stretch.find_stretch(estimate, stretch.Grid { columns: 99, rows: 99 }) is none
+  expect stretch.find_stretch(estimate, Grid { columns: 99, rows: 99 }) is none
 }
 
 test "no layout has more area than the estimate" (sketch: Sketch) {
@@ -192,7 +193,7 @@ fn expect_the_most_height(given: Pattern, opening: Percent) {
   if held.width * 1.0001 >= F64(estimate.width) {
     expect cloth.is_best(held, :height_at(held.width), held.height)
     expect is_rounded_from(estimate.height, held.height)
-    expect stretch.find_stretch(estimate, stretch.Grid { columns: 99, rows: 99 }) is none
+    expect stretch.find_stretch(estimate, Grid { columns: 99, rows: 99 }) is none
   } else {
     // The solver gives up the last 0.1% of width, where that would cost nearly all the height.
     goal = F64(estimate.width) * 1.001

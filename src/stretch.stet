@@ -1,24 +1,14 @@
 // Checks a layout against the cloth, in exact arithmetic and without trusting how it was found.
 import ./gather
+import ./grid { Grid }
 import ./layout { Layout }
 import ./pattern { Dot, Repeat }
 
 // Two dots that a layout puts farther apart than the cloth between them reaches.
 pub data Stretch { from: Dot, to: Dot }
 
-// The grid of marked dots, which starts at 0,0.
-pub data Grid { columns: Size, rows: Size }
-
-pub fn Grid.holds(self, dot: Dot) -> Bool { 0 <= dot.column < @columns and 0 <= dot.row < @rows }
-
-pub fn Grid.dots(self) -> List<Dot> {
-  List.filled_by(@columns * @rows, at => Dot { column: at % @columns, row: at / @columns })
-}
-
 // How far one dot is from another along one axis, and what each repeat between them adds to that.
 data Gap { flat: Int, gathered: Int, flat_step: Int, gathered_step: Int }
-
-pub spec fn Grid.has(self, dot: Dot) -> Bool { 0 <= dot.column < @columns and 0 <= dot.row < @rows }
 
 // Whether two dots lie farther apart than they did on the flat cloth, by more than rounding
 // explains.
