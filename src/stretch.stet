@@ -1,4 +1,6 @@
 // Checks a layout against the cloth, in exact arithmetic and without trusting how it was found.
+part proofs/stretch
+
 import ./gather
 import ./grid { Grid }
 import ./layout { Layout }
@@ -38,6 +40,10 @@ pub spec fn is_verdict(verdict: Stretch?, layout: Layout, grid: Grid) -> Bool {
       if grid.has(a) and grid.has(b) { not is_stretched(layout, a, b) }
     }
   }
+}
+
+spec fn Stretch.is_real(self, layout: Layout, grid: Grid) -> Bool {
+  grid.has(@from) and grid.has(@to) and is_stretched(layout, @from, @to)
 }
 
 // Looks at every pair of dots on the grid, and returns a badly stretched one if any is stretched.
@@ -121,25 +127,7 @@ fn stretched_copies(layout: Layout, grid: Grid, a: Dot, b: Dot) -> Stretch? {
   down =
     downward.tightest((grid.rows - 1 - a.row) / repeat.rows, (grid.rows - 1 - b.row) / repeat.rows)
   if sideways.excess(across) + downward.excess(down) <= 0 {
-    prove every c: Dot {
-      every d: Dot {
-        if grid.has(c)
-            and grid.has(d)
-            and repeat.is_first_copy(a, c)
-            and repeat.is_first_copy(b, d) {
-          not is_stretched(layout, c, d)
-        }
-      }
-    } by {
-      if grid.has(c) and grid.has(d) and repeat.is_first_copy(a, c) and repeat.is_first_copy(b, d) {
-        excess_measures_stretch(layout, a, b, c, d, sideways, downward)
-        copy_is_in_range(c.column, repeat.columns, grid.columns)
-        copy_is_in_range(d.column, repeat.columns, grid.columns)
-        copy_is_in_range(c.row, repeat.rows, grid.rows)
-        copy_is_in_range(d.row, repeat.rows, grid.rows)
-      }
-    }
-
+    proof no_copies_are_stretched(layout, grid, a, b, sideways, downward, across, down)
     return none
   }
 
@@ -148,10 +136,8 @@ fn stretched_copies(layout: Layout, grid: Grid, a: Dot, b: Dot) -> Stretch? {
     to: repeat.moved(b, max(across, 0), max(down, 0)),
   }
 
-  proof pattern.whole_repeats(a.column, max(-across, 0), repeat.columns)
-  proof pattern.whole_repeats(b.column, max(across, 0), repeat.columns)
-  proof pattern.whole_repeats(a.row, max(-down, 0), repeat.rows)
-  proof pattern.whole_repeats(b.row, max(down, 0), repeat.rows)
+  proof moved_dots_are_copies(repeat, a, max(-across, 0), max(-down, 0))
+  proof moved_dots_are_copies(repeat, b, max(across, 0), max(down, 0))
   proof excess_measures_stretch(layout, a, b, found.from, found.to, sideways, downward)
   found
 }
@@ -251,107 +237,3 @@ pub fn Stretch.cloth(self, laid: Layout) -> F64 {
 }
 
 pub fn Stretch.strain(self, laid: Layout) -> F64 { @apart(laid) / @cloth(laid) }
-
-spec fn Stretch.is_real(self, layout: Layout, grid: Grid) -> Bool {
-  grid.has(@from) and grid.has(@to) and is_stretched(layout, @from, @to)
-}
-
-// Whether no copy of `a` on the grid is stretched from any copy of `b`.
-spec fn copies_fit(layout: Layout, grid: Grid, a: Dot, b: Dot) -> Bool {
-  repeat = layout.gathering.repeat
-  every c: Dot {
-    every d: Dot {
-      if grid.has(c) and grid.has(d) and repeat.is_first_copy(a, c) and repeat.is_first_copy(b, d) {
-        not is_stretched(layout, c, d)
-      }
-    }
-  }
-}
-
-spec fn Gap.exact_excess(self, repeats: Int) -> Int {
-  gathered = @gathered + repeats * @gathered_step
-  flat = @flat + repeats * @flat_step
-  2500 * least_square(gathered) - 2501 * (flat * flat)
-}
-
-// Each repeat adds no more to the excess than the one before it did, which is why it has one peak.
-proof fn excess_bends_down(gap: Gap, at: Int) {
-  require 0 <= gap.gathered_step <= gap.flat_step
-  claim gap.exact_excess(at - 1) + gap.exact_excess(at + 1) <= 2 * gap.exact_excess(at)
-}
-
-proof fn has_been_rising(gap: Gap, earlier: Int, at: Int) {
-  require 0 <= gap.gathered_step <= gap.flat_step
-  require earlier <= at, gap.exact_excess(at - 1) <= gap.exact_excess(at)
-  claim gap.exact_excess(earlier) <= gap.exact_excess(at)
-  decreases at - earlier
-
-  if earlier < at {
-    excess_bends_down(gap, at - 1)  // So it rose before that too.
-    has_been_rising(gap, earlier, at - 1)
-  }
-}
-
-proof fn keeps_falling(gap: Gap, at: Int, later: Int) {
-  require 0 <= gap.gathered_step <= gap.flat_step
-  require at <= later, gap.exact_excess(at + 1) <= gap.exact_excess(at)
-  claim gap.exact_excess(later) <= gap.exact_excess(at)
-  decreases later - at
-
-  if at < later {
-    excess_bends_down(gap, at + 1)  // So it falls after that too.
-    keeps_falling(gap, at + 1, later)
-  }
-}
-
-proof fn copy_is_in_range(line: Int, side: Int, lines: Int) {
-  require side >= 1, 0 <= line < lines
-  claim 0 <= line.floor_div(side) <= (lines - 1 - line.floor_mod(side)) / side
-}
-
-// The gaps between `a` and `b` decide whether their copies `c` and `d` are stretched.
-proof fn excess_measures_stretch(
-  layout: Layout,
-  a: Dot,
-  b: Dot,
-  c: Dot,
-  d: Dot,
-  sideways: Gap,
-  downward: Gap,
-) {
-  spec repeat = layout.gathering.repeat
-
-  require repeat.is_first_copy(a, c), repeat.is_first_copy(b, d)
-  require sideways.flat == (b.column - a.column) * layout.pattern.pitch.across.rounded
-  require sideways.flat_step == repeat.columns * layout.pattern.pitch.across.rounded
-  require sideways.gathered == layout.x_of(b) - layout.x_of(a),
-    sideways.gathered_step == layout.width
-  require downward.flat == (b.row - a.row) * layout.pattern.pitch.down.rounded
-  require downward.flat_step == repeat.rows * layout.pattern.pitch.down.rounded
-  require downward.gathered == layout.y_of(b) - layout.y_of(a),
-    downward.gathered_step == layout.height
-
-  spec across = d.column.floor_div(repeat.columns) - c.column.floor_div(repeat.columns)
-  spec down = d.row.floor_div(repeat.rows) - c.row.floor_div(repeat.rows)
-  claim is_stretched(layout, c, d)
-    == (sideways.exact_excess(across) + downward.exact_excess(down) > 0)
-
-  gather.point_follows_repeat(layout.gathering, a, c)
-  gather.point_follows_repeat(layout.gathering, b, d)
-  prove layout.x_of(d) - layout.x_of(c) == sideways.gathered + across * sideways.gathered_step
-  prove layout.y_of(d) - layout.y_of(c) == downward.gathered + down * downward.gathered_step
-  prove (d.column - c.column) * layout.pattern.pitch.across.rounded
-    == sideways.flat + across * sideways.flat_step
-  prove (d.row - c.row) * layout.pattern.pitch.down.rounded
-    == downward.flat + down * downward.flat_step
-  excess_measures_length(sideways, across, downward, down)
-}
-
-proof fn excess_measures_length(sideways: Gap, across: Int, downward: Gap, down: Int) {
-  claim (sideways.exact_excess(across) + downward.exact_excess(down) > 0) == is_too_long(
-    sideways.gathered + across * sideways.gathered_step,
-    downward.gathered + down * downward.gathered_step,
-    sideways.flat + across * sideways.flat_step,
-    downward.flat + down * downward.flat_step,
-  )
-}
