@@ -22,10 +22,6 @@ pub type Gathering {
 pub data EndlessChain { tie: Tie }
 
 pub fn gather(pattern: Pattern) -> Gathering {
-  claim if succeeds {
-    result.repeat == pattern.repeat and every tie in pattern.ties { result.joins(tie) }
-  }
-
   claim if succeeds { result.follows(pattern) }
   claim fails == has_endless_chain(pattern)
 

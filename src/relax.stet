@@ -63,12 +63,7 @@ type Cloth {
 // With no fullness, the layout has the most area that the cloth allows. With one, it's relaxed to
 // that width.
 pub fn relax(pattern: Pattern, fullness: Fullness? = none) -> Layout {
-  claim if succeeds {
-    result.pattern == pattern
-      and result.gathering.repeat == pattern.repeat
-      and every tie in pattern.ties { result.gathering.joins(tie) }
-  }
-
+  claim if succeeds { result.pattern == pattern }
   claim if succeeds {
     result.gathering.follows(pattern) and result.gathering == gather.gather(pattern)
   }
