@@ -97,7 +97,6 @@ pub fn plan_within(
   if asked_plan(given, fullness, panel, repeats) is some(asked) { return (asked, Fit { cloth }) }
 
   prove width_for(given, 100) == given.flat_width()
-  prove if holds_usual_plan(cloth, given, panel) { repeats * given.flat_width() >= panel.width }
   hundredths = greatest_fullness(given, panel, repeats) else fail TooNarrow.at_any_fullness
   if lowered_plan(given, hundredths, panel, repeats) is some(lowered) {
     return (lowered, Fit { cloth, choice: :lowered(hundredths) })

@@ -173,8 +173,10 @@ fn Gap.near_peak(self, low: Int, high: Int) -> (Int, Int) {
 
   var first = low, last = high
   while last - first > 4 and 0 <= @gathered_step <= @flat_step {
-    // Nothing that's been cut off either end beats that end.
+    // Nothing that's been cut off the low end beats that end.
     invariant every repeats in low..first { @exact_excess(repeats) <= @exact_excess(first) }
+
+    // The same goes for the high end.
     invariant every repeats in last..=high { @exact_excess(repeats) <= @exact_excess(last) }
 
     // The peak is nearly always from -1 to 1, so the first cuts are on each side of that.

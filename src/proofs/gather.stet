@@ -77,7 +77,7 @@ proof fn bridged_dots_are_linked(given: Pattern, gathering: Gathering, tie: Tie,
   point_moves(gathering, site_of(tie.from), across, down)
   point_moves(gathering, site_of(tie.to), across, down)
   prove gathering.merges(a, near) and gathering.merges(near, a)
-  prove gathering.merges(b, far) and gathering.merges(far, b)
+  prove gathering.merges(b, far) and gathering.merges(far, b)  // As at the near end.
   chain.linked_through(given, a, near, far, b)
   chain.linked_through(given, b, far, near, a)
 }

@@ -65,9 +65,6 @@ proof fn fits_by_its_corner(
 proof fn ties_repeat(given: Pattern, a: Site, b: Site, across: Int, down: Int) {
   require is_tied(given, a, b)
   claim is_tied(given, a.moved(given.repeat, across, down), b.moved(given.repeat, across, down))
-
-  pattern.whole_repeats(b.column, across, given.repeat.columns)
-  pattern.whole_repeats(b.row, down, given.repeat.rows)
 }
 
 // A tie of a moved knot was asked for, and it fits just if that moved knot does.

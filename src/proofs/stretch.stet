@@ -63,9 +63,6 @@ proof fn moved_dots_are_copies(repeat: Repeat, first: Dot, across: Int, down: In
   claim column.floor_mod(repeat.columns) == first.column
     and column.floor_div(repeat.columns) == across
   claim row.floor_mod(repeat.rows) == first.row and row.floor_div(repeat.rows) == down
-
-  pattern.whole_repeats(first.column, across, repeat.columns)
-  pattern.whole_repeats(first.row, down, repeat.rows)
 }
 
 // Whether these are the gaps from `a` to `b`.
