@@ -87,7 +87,10 @@ pub fn width_at(pattern: Pattern, fullness: Fullness) -> Extent {
 // layout is pulled out to it.
 pub fn relax_to(pattern: Pattern, width: Extent) -> Layout {
   claim if succeeds { result.pattern == pattern and result.width == width }
-  claim if succeeds { result.gathering == gather.gather(pattern) }
+  claim if succeeds {
+    result.gathering.follows(pattern) and result.gathering == gather.gather(pattern)
+  }
+
   claim (fails gather.EndlessChain) == chain.has_endless_chain(pattern)
 
   var cloth = Cloth(pattern)
